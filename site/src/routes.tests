@@ -1,0 +1,28 @@
+fn link(from: Size, to: Size, cost: Cost) -> Link { Link { from, to, cost } }
+
+test "three cheap steps beat one dear one" {
+  links = [link(0, 3, 10), link(0, 1, 3), link(1, 2, 3), link(2, 3, 3)]
+  network = Network { roles: [:start, :between, :between, :goal], links }
+  expect cheapest(network) == some([link(0, 1, 3), link(1, 2, 3), link(2, 3, 3)])
+}
+
+test "the route takes whichever start and goal are cheapest" {
+  links = [link(0, 2, 5), link(0, 3, 6), link(1, 2, 7), link(1, 3, 4)]
+  network = Network { roles: [:start, :start, :goal, :goal], links }
+  expect cheapest(network) == some([link(1, 3, 4)])
+}
+
+test "a link only goes one way" {
+  expect cheapest(Network { roles: [:start, :goal], links: [link(1, 0, 1)] }) is none
+}
+
+type Node = Size where it < 6
+type SmallCost = Int where 1 <= it <= 9
+
+// The proofs don't say that the search ends, so this runs it on networks with loops and ties.
+test "the search ends on any network" (steps: List<(Node, Node, SmallCost)>) {
+  links = steps.map(((from, to, cost)) => link(from, to, cost))
+  roles: List<Role> = [:start, :start, :between, :between, :between, :goal]
+  route = cheapest(Network { roles, links }) else return
+  expect route[0].from < 2 and route[route.size - 1].to == 5
+}
