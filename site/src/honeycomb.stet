@@ -1,0 +1,94 @@
+// Divides a slab into grains. They're all the same hexagon, so that the sugar is equally strong
+// everywhere, and only what a player can see will steer a crack.
+import ./slab { Bubble, Corner, Grain, Mosaic, Nut, Outline, RimEdge, Seam, max_radius }
+import ./vector { Vector }
+
+const seam_length = 2.2
+const half_width = seam_length * 0.8660254
+
+// A spot on the grid that holds every hexagon's center and corners. A hexagon is two steps wide
+// and four steps tall.
+data Spot { x: Int, y: Int }
+
+// These go clockwise from the top.
+const corner_steps = [(0, -2), (1, -1), (1, 1), (0, 2), (-1, 1), (-1, -1)]
+
+fn Spot.point(self) -> Vector {
+  Vector { x: F64(@x) * half_width, y: F64(@y) * seam_length / 2.0 }
+}
+
+fn Spot.corner(self, index: Int) -> Spot {
+  (dx, dy) = corner_steps[index % 6]
+  Spot { x: @x + dx, y: @y + dy }
+}
+
+// The hexagon beyond the side that begins at this corner.
+fn Spot.neighbor(self, index: Int) -> Spot { @corner(index).corner(index + 1) }
+
+pub fn mosaic(outline: Outline, nuts: [Nut], bubbles: [Bubble]) -> Mosaic {
+  (grains, grain_at) = lay_grains(outline, nuts)
+  var corners = Corners {}, seams = List<Seam>(), rim = List<RimEdge>()
+  for hexagon, grain in grain_at {
+    for side in 0..6 {
+      beyond = grain_at.get(hexagon.neighbor(side))
+
+      // Each seam is met from both sides, and only the first grain adds it.
+      if beyond is some(other) and other <= grain { continue }
+      (from, to) = (corners.number(hexagon.corner(side)), corners.number(hexagon.corner(side + 1)))
+      middle = (corners.list[from].at + corners.list[to].at) / 2.0
+      if beyond is some(left) {
+        is_in_bubble = bubbles.any(bubble => bubble.covers(middle))
+        seams.push(Seam { from, to, middle, right: grain, left, is_in_bubble })
+      } else {
+        corners.list[from].is_on_rim = true
+        rim.push(RimEdge { from, to, middle, grain })
+      }
+    }
+  }
+
+  Mosaic { grains, corners: corners.list, seams, rim }
+}
+
+// Returns the grains, and which one each hexagon is part of. A hexagon weighs a tenth of a gram.
+fn lay_grains(outline: Outline, nuts: [Nut]) -> (List<Grain>, Map<Spot, Size>) {
+  var grains = nuts.map(nut => Grain { center: nut.center, weight: 0, nut: nut.kind })
+  var grain_at = Map<Spot, Size>()
+  for hexagon in hexagons_in(outline) {
+    center = hexagon.point()
+
+    // The margin keeps every seam off the nut itself.
+    if nuts.find_where(nut => nut.covers(center, margin: seam_length)) is some(index) {
+      grain_at[hexagon] = index
+      grains[index].weight += 1
+    } else {
+      grain_at[hexagon] = grains.size
+      grains.push(Grain { center, weight: 1 })
+    }
+  }
+
+  (grains, grain_at)
+}
+
+fn hexagons_in(outline: Outline) -> List<Spot> {
+  count = (max_radius / half_width).to_int_clamped(0, 999)
+  var found = List<Spot>()
+  for row in -count..=count {
+    for x in -count..=count {
+      hexagon = Spot { x, y: 3 * row }
+      if (x + row) % 2 == 0 and outline.covers(hexagon.point()) { found.push(hexagon) }
+    }
+  }
+
+  found
+}
+
+// Numbers the corners as they're met, since three hexagons share each one.
+data Corners { list: List<Corner> = [], numbers: Map<Spot, Size> = Map() }
+
+fn Corners.number(edit self, spot: Spot) -> Size {
+  if @numbers.get(spot) is some(known) { return known }
+  number = @list.size
+  @numbers[spot] = number
+  @list.push(Corner { at: spot.point() })
+  number
+}

@@ -1,0 +1,52 @@
+fn busy_slab(seed: Int, shape: Shape) -> Slab {
+  Recipe { seed, shape, peanuts: 6, almonds: 3, pistachios: 4, bubbles: 5, trails: 1 }.pour()
+}
+
+test "a recipe always pours the same slab, and another seed doesn't" {
+  expect busy_slab(1, :egg) == busy_slab(1, :egg)
+  expect busy_slab(1, :egg).nuts != busy_slab(2, :egg).nuts
+}
+
+test "a slab has what its recipe lists, and each nut is one grain" {
+  slab = busy_slab(3, :round)
+  expect NutKind.all.map(kind => slab.nuts.count(nut => nut.kind == kind)) == [6, 3, 4]
+  expect slab.bubbles.size == 10
+  expect slab.mosaic.grains.filter_map(grain => grain.nut) == slab.nuts.map(nut => nut.kind)
+}
+
+test "a slab is one piece with no holes, and no seam crosses a nut" {
+  for shape in Shape.all {
+    for seed in 0..4 {
+      slab = busy_slab(seed, shape)
+      mosaic = slab.mosaic
+
+      // This is Euler's formula for a map of one region.
+      expect mosaic.corners.size + mosaic.grains.size == mosaic.seams.size + mosaic.rim.size + 1
+      expect mosaic.rim.all(edge => mosaic.grains[edge.grain].nut is none)
+      expect not mosaic.seams.any(seam => slab.nuts.any(nut => nut.covers(seam.middle)))
+    }
+  }
+}
+
+test "every bubble weakens some seams" {
+  slab = busy_slab(5, :pear)
+  for bubble in slab.bubbles {
+    inside =
+      slab.mosaic.seams.filter(seam => (seam.middle - bubble.center).length() < bubble.radius)
+    expect inside.size >= 4 and inside.all(seam => seam.is_in_bubble)
+  }
+}
+
+test "a slab weighs what its area says" {
+  slab = busy_slab(8, :tray)
+  var area = 0.0
+  for degree in 0..360 {
+    radius = slab.outline.radius_at(F64(degree) * tau / 360.0)
+    expect 55.0 < radius <= max_radius
+    area += radius * radius * tau / 720.0
+  }
+
+  // A hexagon with sides of 2.2 mm covers 12.575 square millimeters.
+  weight = slab.mosaic.grains.sum(grain => grain.weight)
+  expect (F64(weight) - area / 12.575).abs() < 15.0
+}

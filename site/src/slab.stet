@@ -1,0 +1,75 @@
+// A slab of brittle is a mosaic of grains. It can only break along the seams between them.
+// Its points are measured from the pivot, which always rests on the table's edge.
+import ./vector { Vector }
+
+// A nut's length and width are measured from its center.
+pub table NutKind | plural: Str  | length: F64 | width: F64 {
+  peanut          | "peanuts"    | 9.5         | 6.0
+  almond          | "almonds"    | 11.0        | 6.2
+  pistachio       | "pistachios" | 7.6         | 5.6
+}
+
+pub data Nut { kind: NutKind, center: Vector, tilt: F64 }
+pub data Bubble { center: Vector, radius: F64 }
+
+// Weights are in tenths of a gram, so that they add up exactly.
+pub type Weight = Int
+
+// A whole nut is one large grain. It has no seams inside it, so no crack can go through it.
+pub data Grain { center: Vector, weight: Weight, nut: NutKind? = none }
+
+pub data Corner { at: Vector, is_on_rim: Bool = false }
+
+// A seam joins two corners. Going from one to the other, it has a grain on each side.
+pub data Seam { from: Size, to: Size, middle: Vector, right: Size, left: Size, is_in_bubble: Bool }
+
+// A short stretch of the rim, which goes clockwise with its grain on the right.
+pub data RimEdge { from: Size, to: Size, middle: Vector, grain: Size }
+
+pub data Mosaic {
+  grains: List<Grain>,
+  corners: List<Corner>,
+  seams: List<Seam>,
+  rim: List<RimEdge>,
+}
+  where seams.all(seam => max(seam.from, seam.to) < corners.size)
+    and seams.all(seam => max(seam.left, seam.right) < grains.size)
+
+// The outline is a circle with waves in it.
+pub data Wave { per_turn: Int, height: F64, phase: F64 = 0.0 }
+pub data Outline { radius: F64, waves: List<Wave> }
+
+pub data Slab { outline: Outline, nuts: List<Nut>, bubbles: List<Bubble>, mosaic: Mosaic }
+
+// No part of a slab is further from its pivot than this.
+pub const max_radius = 100.0
+
+pub fn Outline.radius_at(self, angle: F64) -> F64 {
+  var scale = 1.0
+  for wave in @waves {
+    scale += wave.height * (F64(wave.per_turn) * angle + wave.phase).cos()
+  }
+
+  @radius * scale
+}
+
+pub fn Outline.point_at(self, angle: F64) -> Vector { Vector.polar(@radius_at(angle), angle) }
+
+// Whether a point is at least `margin` in from the rim.
+pub fn Outline.covers(self, point: Vector, margin: F64 = 0.0) -> Bool {
+  point.length() + margin <= @radius_at(point.angle())
+}
+
+// Whether a point is on the nut, or within about `margin` of it.
+pub fn Nut.covers(self, point: Vector, margin: F64 = 0.0) -> Bool {
+  if not point.is_within(@kind.length + margin, @center) { return false }
+  local = (point - @center).turned(-@tilt)
+  Vector { x: local.x / (@kind.length + margin), y: local.y / (@kind.width + margin) }.length()
+    <= 1.0
+}
+
+pub fn Bubble.covers(self, point: Vector) -> Bool { point.is_within(@radius, @center) }
+
+pub fn grams(weight: Weight) -> Text { "{weight / 10}.{weight % 10} g" }
+
+expect grams(1204) == "120.4 g" and grams(7) == "0.7 g"
