@@ -1,0 +1,39 @@
+import ./samples { at, disc, nut }
+
+test "a scratch is as long as the drag, and weakens only what's under it" {
+  scratch = traced([at(0.0, 0.0), at(21.0, 0.0)], 60, disc())
+  expect scratch.length() == 20 and scratch.length_left() == 40
+  expect scratch.weakens(at(11.0, 2.0)) and not scratch.weakens(at(11.0, 2.5))
+  expect not scratch.weakens(at(23.0, 0.0))
+}
+
+test "a scratch stops where the allowance runs out" {
+  scratch = traced([at(-70.0, 0.0), at(70.0, 0.0)], 31, disc())
+  expect scratch.length() == 30 and scratch.is_used_up()
+  expect scratch.nicks.last()?.at == some(at(-40.0, 0.0))
+}
+
+test "nuts and thin air cost nothing" {
+  expect traced([at(71.0, 0.0), at(120.0, 0.0)], 60, disc()).length() == 8
+
+  // The peanut covers nine of the twenty nicks.
+  slab = disc(nuts: [nut(:peanut, 0.0, 0.0)])
+  expect traced([at(-20.0, 0.0), at(21.0, 0.0)], 60, slab).length() == 22
+}
+
+test "a tap leaves no mark" {
+  expect traced([at(5.0, 5.0), at(6.0, 5.0)], 60, disc()).nicks.is_empty()
+  expect traced([], 60, disc()).nicks.is_empty()
+}
+
+test "undo takes back one stroke at a time" {
+  slab = disc()
+  var scratch = traced([at(0.0, 0.0), at(11.0, 0.0)], 60, slab)
+  var pin = scratch.put_pin(at(0.0, 30.0))
+  scratch.drag(edit pin, at(7.0, 30.0), slab)
+  expect scratch.length() == 16
+  for length in [10, 0, 0] {
+    scratch.undo()
+    expect scratch.length() == length
+  }
+}
