@@ -27,26 +27,43 @@ fn Spot.neighbor(self, index: Int) -> Spot { @corner(index).corner(index + 1) }
 
 pub fn mosaic(outline: Outline, nuts: [Nut], bubbles: [Bubble]) -> Mosaic {
   (grains, grain_at) = lay_grains(outline, nuts)
-  var corners = Corners {}, seams = List<Seam>(), rim = List<RimEdge>()
-  for hexagon, grain in grain_at {
-    for side in 0..6 {
-      beyond = grain_at.get(hexagon.neighbor(side))
+  var corners = Corners {}
+  rim = trim_rim(outline, grain_at, edit corners)
 
+  var seams = List<Seam>()
+  for hexagon, right in grain_at {
+    for side in 0..6 {
       // Each seam is met from both sides, and only the first grain adds it.
-      if beyond is some(other) and other <= grain { continue }
-      (from, to) = (corners.number(hexagon.corner(side)), corners.number(hexagon.corner(side + 1)))
-      middle = (corners.list[from].at + corners.list[to].at) / 2.0
-      if beyond is some(left) {
-        is_in_bubble = bubbles.any(bubble => bubble.covers(middle))
-        seams.push(Seam { from, to, middle, right: grain, left, is_in_bubble })
-      } else {
-        corners.list[from].is_on_rim = true
-        rim.push(RimEdge { from, to, middle, grain })
-      }
+      left = grain_at.get(hexagon.neighbor(side)) else continue
+      if left <= right { continue }
+
+      (from, to) = corners.ends(hexagon, side)
+      (start, end) = (corners.list[from].at, corners.list[to].at)
+      middle = (start + end) / 2.0
+      length = ((end - start).length() * 10.0).round().to_int_clamped(1, 999)
+      is_in_bubble = bubbles.any(bubble => bubble.covers(middle))
+      seams.push(Seam { from, to, middle, length, right, left, is_in_bubble })
     }
   }
 
   Mosaic { grains, corners: corners.list, seams, rim }
+}
+
+// Moves the outermost corners onto the outline. Otherwise the rim would have dents, which would
+// pull a crack aside for no reason that a player could see.
+fn trim_rim(outline: Outline, grain_at: Map<Spot, Size>, edit corners: Corners) -> List<RimEdge> {
+  var rim = List<RimEdge>()
+  for hexagon, grain in grain_at {
+    for side in 0..6 {
+      if grain_at.has(hexagon.neighbor(side)) { continue }
+      (from, to) = corners.ends(hexagon, side)
+      at = outline.point_at(corners.list[from].at.angle())
+      corners.list[from] = Corner { at, is_on_rim: true }
+      rim.push(RimEdge { from, to, grain })
+    }
+  }
+
+  rim
 }
 
 // Returns the grains, and which one each hexagon is part of. A hexagon weighs a tenth of a gram.
@@ -84,6 +101,10 @@ fn hexagons_in(outline: Outline) -> List<Spot> {
 
 // Numbers the corners as they're met, since three hexagons share each one.
 data Corners { list: List<Corner> = [], numbers: Map<Spot, Size> = Map() }
+
+fn Corners.ends(edit self, hexagon: Spot, side: Int) -> (Size, Size) {
+  (@number(hexagon.corner(side)), @number(hexagon.corner(side + 1)))
+}
 
 fn Corners.number(edit self, spot: Spot) -> Size {
   if @numbers.get(spot) is some(known) { return known }

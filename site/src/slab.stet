@@ -20,11 +20,22 @@ pub data Grain { center: Vector, weight: Weight, nut: NutKind? = none }
 
 pub data Corner { at: Vector, is_on_rim: Bool = false }
 
+// In tenths of a millimeter.
+pub type Length = Int where it >= 1
+
 // A seam joins two corners. Going from one to the other, it has a grain on each side.
-pub data Seam { from: Size, to: Size, middle: Vector, right: Size, left: Size, is_in_bubble: Bool }
+pub data Seam {
+  from: Size,
+  to: Size,
+  middle: Vector,
+  length: Length,
+  right: Size,
+  left: Size,
+  is_in_bubble: Bool,
+}
 
 // A short stretch of the rim, which goes clockwise with its grain on the right.
-pub data RimEdge { from: Size, to: Size, middle: Vector, grain: Size }
+pub data RimEdge { from: Size, to: Size, grain: Size }
 
 pub data Mosaic {
   grains: List<Grain>,

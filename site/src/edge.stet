@@ -1,0 +1,38 @@
+// The table's edge runs from the top of the screen to the bottom, with the table on its left.
+import math { tau }
+import ./vector { Vector }
+
+pub const degrees_per_notch = 5
+pub const notch_count = 360 / degrees_per_notch
+
+// How many notches the slab has been turned clockwise.
+pub type Turn = Int where 0 <= it < notch_count
+
+pub fn wrap(notches: Int) -> Turn { notches.floor_mod(notch_count) }
+pub fn radians(notches: Int) -> F64 { F64(notches) * tau / F64(notch_count) }
+
+pub type Side = on_table | overhang
+
+// The edge as the slab sees it. `outward` points away from the table, and `forward` down the edge.
+pub data Edge { outward: Vector, forward: Vector }
+
+pub fn Edge.new(turn: Turn) -> Edge {
+  outward = Vector.polar(1.0, -radians(turn))
+  Edge { outward, forward: Vector { x: -outward.y, y: outward.x } }
+}
+
+// How far a point overhangs the edge, in tenths of a millimeter. It's negative over the table.
+pub fn Edge.overhang(self, point: Vector) -> Int { tenths(point.dot(@outward)) }
+
+// How far a point is down the edge from the pivot, in tenths of a millimeter.
+pub fn Edge.along(self, point: Vector) -> Int { tenths(point.dot(@forward)) }
+
+fn tenths(millimeters: F64) -> Int { (millimeters * 10.0).round().to_int_clamped(-99_999, 99_999) }
+
+test "a quarter turn brings the top of the slab out over the edge" {
+  top = Vector { y: -30.0 }
+  expect (Edge(0).overhang(top), Edge(0).along(top)) == (0, -300)
+  expect (Edge(18).overhang(top), Edge(18).along(top)) == (300, 0)
+}
+
+expect wrap(-1) == 71 and wrap(72) == 0
