@@ -13,6 +13,10 @@ pub fn radians(notches: Int) -> F64 { F64(notches) * tau / F64(notch_count) }
 
 pub type Side = on_table | overhang
 
+pub fn Side.other(self) -> Side {
+  if self == :on_table { :overhang } else { :on_table }
+}
+
 // The edge as the slab sees it. `outward` points away from the table, and `forward` down the edge.
 pub data Edge { outward: Vector, forward: Vector }
 
