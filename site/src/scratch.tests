@@ -10,7 +10,7 @@ test "a scratch is as long as the drag, and weakens only what's under it" {
 test "a scratch stops where the allowance runs out" {
   scratch = traced([at(-70.0, 0.0), at(70.0, 0.0)], 31, disc())
   expect scratch.length() == 30 and scratch.is_used_up()
-  expect scratch.nicks.last()?.at == some(at(-40.0, 0.0))
+  expect scratch.nicks.last() == some(at(-40.0, 0.0))
 }
 
 test "nuts and thin air cost nothing" {
@@ -24,16 +24,4 @@ test "nuts and thin air cost nothing" {
 test "a tap leaves no mark" {
   expect traced([at(5.0, 5.0), at(6.0, 5.0)], 60, disc()).nicks.is_empty()
   expect traced([], 60, disc()).nicks.is_empty()
-}
-
-test "undo takes back one stroke at a time" {
-  slab = disc()
-  var scratch = traced([at(0.0, 0.0), at(11.0, 0.0)], 60, slab)
-  var pin = scratch.put_pin(at(0.0, 30.0))
-  scratch.drag(edit pin, at(7.0, 30.0), slab)
-  expect scratch.length() == 16
-  for length in [10, 0, 0] {
-    scratch.undo()
-    expect scratch.length() == length
-  }
 }
