@@ -1,0 +1,28 @@
+expect plans.size == feud_count and Neighbor.all.size == feud_count + 1
+
+test "every feud's answer makes peace, and the slab as it arrives doesn't" {
+  for number in 1..=feud_count {
+    made = open(number).puzzle
+    expect puzzle.makes_peace(made.slab, made.wishes, made.answer)
+    untouched = Answer { scratch: made.blank_scratch(), turn: 0 }
+    expect not puzzle.makes_peace(made.slab, made.wishes, untouched)
+  }
+}
+
+test "only the first feud can be settled without a scratch" {
+  for number in 1..=feud_count {
+    made = open(number).puzzle
+    expect puzzle.is_solved_by_turning(made.slab, made.wishes) == (number == 1)
+  }
+}
+
+test "every answer forgives a hand that's a millimeter and a half out" {
+  for index, plan in plans {
+    made = open(index + 1).puzzle
+    for (dx, dy) in [(1.5, 0.0), (-1.5, 0.0), (0.0, 1.5), (0.0, -1.5)] {
+      stroke = plan.stroke.map(((x, y)) => Vector { x: F64(x) + dx, y: F64(y) + dy })
+      shaky = Answer { scratch: scratch.traced(stroke, plan.allowance, made.slab), turn: plan.turn }
+      expect puzzle.makes_peace(made.slab, made.wishes, shaky)
+    }
+  }
+}
