@@ -11,6 +11,13 @@ pub type Turn = Int where 0 <= it < notch_count
 pub fn wrap(notches: Int) -> Turn { notches.floor_mod(notch_count) }
 pub fn radians(notches: Int) -> F64 { F64(notches) * tau / F64(notch_count) }
 
+pub fn nearest(angle: F64) -> Turn {
+  wrap((shortest(angle) / radians(1)).round().to_int_clamped(-notch_count, notch_count))
+}
+
+// The same angle, as no more than half a turn either way.
+pub fn shortest(angle: F64) -> F64 { angle - tau * (angle / tau).round() }
+
 pub type Side = on_table | overhang
 
 pub fn Side.other(self) -> Side {
@@ -40,3 +47,4 @@ test "a quarter turn brings the top of the slab out over the edge" {
 }
 
 expect wrap(-1) == 71 and wrap(72) == 0
+expect [0.04, 0.05, -0.09, 3.0 * tau + 0.18].map(angle => nearest(angle)) == [0, 1, 71, 2]

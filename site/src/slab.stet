@@ -1,5 +1,6 @@
 // A slab of brittle is a mosaic of grains. It can only break along the seams between them.
 // Its points are measured from the pivot, which always rests on the table's edge.
+import math { tau }
 import ./vector { Vector }
 
 // A nut's length and width are measured from its center.
@@ -65,6 +66,11 @@ pub fn Outline.radius_at(self, angle: F64) -> F64 {
 }
 
 pub fn Outline.point_at(self, angle: F64) -> Vector { Vector.polar(@radius_at(angle), angle) }
+
+// These go clockwise around the whole rim.
+pub fn Outline.points(self) -> List<Vector> {
+  List.filled_by(180, step => @point_at(F64(step) * tau / 180.0))
+}
 
 // Whether a point is at least `margin` in from the rim.
 pub fn Outline.covers(self, point: Vector, margin: F64 = 0.0) -> Bool {

@@ -1,0 +1,70 @@
+// Paints a slab, or a piece of one, in the slab's own millimeters.
+import browser
+import ./nuts
+import ./tools { Pen, apart, fill, glow, stroke, trace_circle, trace_line }
+import ../slab { Bubble, Slab }
+import ../vector { Vector }
+
+// Paints as much of the slab as is inside `border`. The pen has already been turned by `angle`.
+pub fn paint(pen: Pen, slab: Slab, border: [Vector], angle: F64) {
+  // This points to the top left of the screen, however the slab is turned.
+  light = Vector { x: -0.6, y: -0.8 }.turned(-angle)
+  paint_underside(pen, border, light)
+  apart(pen, () => {
+    trace_border(pen, border)
+    pen.clip()
+    paint_sugar(pen, slab, border, light)
+    for bubble in slab.bubbles { paint_bubble(pen, bubble, light) }
+    for nut in slab.nuts { nuts.paint(pen, nut, angle) }
+  })
+}
+
+fn trace_border(pen: Pen, border: [Vector]) {
+  trace_line(pen, border)
+  pen.close_path()
+}
+
+fn paint_underside(pen: Pen, border: [Vector], light: Vector) {
+  apart(pen, () => {
+    pen.translate(-1.8 * light.x, -1.8 * light.y)
+    pen.shadow_color = "#0d0500a0"
+    pen.shadow_blur = 34
+    pen.shadow_offset_x = 9
+    pen.shadow_offset_y = 14
+    trace_border(pen, border)
+    fill(pen, "#8a3d06")
+  })
+}
+
+fn paint_sugar(pen: Pen, slab: Slab, border: [Vector], light: Vector) {
+  glow(pen, light * 32.0, 150.0, [(0.0, "#f9c24e"), (0.45, "#eb9f28"), (1.0, "#c56a10")])
+
+  // The pour left faint rings as it spread.
+  for size in [0.3, 0.52, 0.7, 0.85] {
+    trace_border(pen, slab.outline.points().map(point => point * size))
+    stroke(pen, "#fff0b80d", 6.0)
+    stroke(pen, "#fff0b80d", 2.5)
+  }
+
+  // The sugar is darker where it thins out, and its edge shines on the side toward the light.
+  trace_border(pen, border)
+  for width in [15.0, 10.0, 6.0, 3.0] { stroke(pen, "#a8480018", width) }
+  shine =
+    pen.create_linear_gradient(light.x * 95.0, light.y * 95.0, -light.x * 30.0, -light.y * 30.0)
+  shine.add_color_stop(0, "#fff6d8e0")
+  shine.add_color_stop(1, "#ffe9a830")
+  pen.stroke_style = shine
+  pen.line_width = 2.0
+  pen.stroke()
+}
+
+fn paint_bubble(pen: Pen, bubble: Bubble, light: Vector) {
+  (center, radius) = (bubble.center, bubble.radius)
+  trace_circle(pen, center, radius)
+  glow(pen, center + light * (radius * 0.3), radius * 1.3, [
+    (0.0, "#b85e0c55"), (0.6, "#ffe08a77"), (1.0, "#fff8dcee"),
+  ])
+  stroke(pen, "#9a4a08aa", 0.45)
+  trace_circle(pen, center + light * (radius * 0.5), radius * 0.2)
+  fill(pen, "#ffffffe0")
+}

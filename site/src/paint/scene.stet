@@ -1,0 +1,29 @@
+// Paints the board. Its origin is the pivot, in the middle, and its unit is the millimeter.
+import browser
+import ./brittle
+import ./guides
+import ./tools { Pen, apart }
+import ../round { Round }
+
+pub const width = 260.0
+pub const height = 240.0
+pub const pixels_per_mm = 5.0
+
+// `angle` is the one that the slab is drawn at, which takes a moment to catch up with the round's.
+pub fn paint(pen: Pen, round: Round, angle: F64) {
+  pen.reset_transform()
+  pen.clear_rect(0, 0, width * pixels_per_mm, height * pixels_per_mm)
+  pen.scale(pixels_per_mm, pixels_per_mm)
+  pen.translate(width / 2.0, height / 2.0)
+  pen.line_cap = :round
+  pen.line_join = :round
+
+  border = round.puzzle.slab.outline.points()
+  guides.paint_ring(pen, angle)
+  apart(pen, () => {
+    pen.rotate(angle)
+    brittle.paint(pen, round.puzzle.slab, border, angle)
+  })
+
+  guides.paint_edge(pen, border, angle)
+}
