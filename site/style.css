@@ -49,6 +49,10 @@
 .stage > .kitchen { position: absolute; inset: 0; width: 100%; height: 100%; object-fit: cover }
 .board { grid-area: board; display: grid; place-items: center; container-type: size }
 .board canvas { width: min(100cqw, 100cqh * 260 / 240); touch-action: none; border-radius: 1rem }
+.board .turning { cursor: grab }
+.board .turning:active { cursor: grabbing }
+.board .scratching { cursor: crosshair }
+.board .scratching.used-up { cursor: not-allowed }
 
 .controls {
   display: flex;
@@ -64,3 +68,7 @@
 .gauge > span { display: flex; justify-content: space-between }
 .gauge b { font-variant-numeric: tabular-nums }
 .gauge input { margin: 0; height: 1.2rem; min-height: 0 }
+.meter { height: 0.5rem; margin-block: 0.35rem; border-radius: 1rem; background: var(--paper-shade) }
+.meter > div { height: 100%; border-radius: inherit; background: var(--caramel) }
+.gauge.used-up b { color: var(--bad) }
+.controls button.icon { background: var(--paper-shade) }

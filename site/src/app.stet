@@ -1,4 +1,5 @@
 // Snap the Peace Brittle: break a slab so that two feuding neighbors both get what they want.
+import widgets/tooltips { Tooltips }
 import ./board { Board, Kitchen }
 import ./controls { Controls }
 
@@ -10,5 +11,6 @@ view Page() {
       <Board/>
     </main>
     <Controls/>
+    <Tooltips/>
   </div>
 }

@@ -4,6 +4,7 @@ import ./game
 import ./paint/kitchen
 import ./paint/tools { Pen }
 import ./paint/scene
+import ./vector { Vector }
 
 pub view Kitchen() {
   <canvas
@@ -15,11 +16,37 @@ pub view Kitchen() {
   ></canvas>
 }
 
+fn board_point(event: PointerEvent) -> Vector {
+  from_center = Vector { x: event.x - event.width / 2.0, y: event.y - event.height / 2.0 }
+  from_center * (scene.width / event.width)
+}
+
 pub view Board() {
   var pen: Pen? = none
+  var is_over_slab = false
+
+  // Only the pointer that took hold counts, so a stray finger can't spoil a scratch.
+  var pointer: Int? = none
+
+  fn pointer_down(event: PointerEvent) {
+    if event.button != 0 or @pointer is some(other) and other != event.id { return }
+    @pointer = event.id
+    game.take_hold(board_point(event))
+  }
+
+  fn pointer_move(event: PointerEvent) {
+    if @pointer == some(event.id) { game.drag_to(board_point(event)) }
+    if @pointer is none { @is_over_slab = game.is_for_scratching(board_point(event)) }
+  }
+
+  fn pointer_up(event: PointerEvent) {
+    if @pointer != some(event.id) { return }
+    @pointer = none
+    game.let_go()
+  }
 
   task repaint {
-    restart on @pen is none, game.angle
+    restart on @pen is none, game.angle, game.round.scratch
 
     if @pen is some(pen) { scene.paint(pen, game.round, game.angle) }
   }
@@ -31,6 +58,13 @@ pub view Board() {
       height={scene.height * scene.pixels_per_mm}
       role="img"
       aria-label="The slab"
+      class.turning={game.round.is_whole() and not @is_over_slab}
+      class.scratching={game.round.is_whole() and @is_over_slab}
+      class.used-up={game.round.scratch.is_used_up()}
+      on.pointerdown={pointer_down(event)}
+      on.pointermove={pointer_move(event)}
+      on.pointerup={pointer_up(event)}
+      on.pointercancel={pointer_up(event)}
       on.mount={@pen = element.get_context("2d")}
     ></canvas>
   </div>

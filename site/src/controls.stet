@@ -5,8 +5,40 @@ import ./game
 
 pub view Controls() {
   <footer class="controls">
+    <Scratcher/>
     <Turner/>
   </footer>
+}
+
+view Scratcher() {
+  live scratch = game.round.scratch
+
+  <div class="tool">
+    <div class="gauge" class.used-up={@scratch.is_used_up()}>
+      <span>"Scratch left " <b id="scratch-left">"{@scratch.length_left()} mm"</b></span>
+      <div class="meter">
+        <div style.width="{100 * @scratch.length_left() / @scratch.allowance}%"></div>
+      </div>
+    </div>
+    <button
+      class="icon"
+      aria-label="Undo"
+      data-tip="Undo"
+      disabled={not game.can_undo}
+      on.click={game.undo_scratch()}
+    >
+      <Icon name={icons.undo_2}/>
+    </button>
+    <button
+      class="icon"
+      aria-label="Wipe the scratch"
+      data-tip="Wipe the scratch"
+      disabled={@scratch.length() == 0 or not game.round.is_whole()}
+      on.click={game.wipe()}
+    >
+      <Icon name={icons.eraser}/>
+    </button>
+  </div>
 }
 
 view Turner() {

@@ -1,7 +1,10 @@
 // The state of play, and everything that a player can do to it.
+import extra/undo { History }
 import ./edge { Turn }
 import ./lane
 import ./round { Round }
+import ./scratch { Scratch }
+import ./vector { Vector }
 
 pub var round = Round(lane.open(2).puzzle)
 
@@ -22,5 +25,69 @@ task glide {
   @angle = target
 }
 
-pub fn turn_to(turn: Turn) { @round.turn_to(turn) }
+var history = History<Scratch>.new()
+pub live can_undo = @round.is_whole() and @history.can_undo()
+
+// What the player's hand is doing. Points on the board are as they're seen on the screen, while the
+// pin's place turns with the slab. Every other move lets go first, so a gesture never outlives the
+// slab or the angle that it began with.
+type Grip = pin(at: Vector, before: Scratch) | ring(offset: F64)
+
+var grip: Grip? = none
+
+fn on_slab(point: Vector) -> Vector { point.turned(-edge.radians(@round.turn)) }
+
+// A scratch may start a little outside the rim, and anything further out is for turning.
+pub fn is_for_scratching(point: Vector) -> Bool {
+  point.length() < 104.0 and @round.puzzle.slab.outline.covers(on_slab(point), margin: -8.0)
+}
+
+pub fn take_hold(point: Vector) {
+  let_go()
+  if not @round.is_whole() { return }
+  if is_for_scratching(point) {
+    @grip = :pin(on_slab(point), @round.scratch)
+  } else {
+    @grip = :ring(edge.radians(@round.turn) - point.angle())
+  }
+}
+
+pub fn drag_to(point: Vector) {
+  held = @grip else return
+  match held {
+    :ring(offset) => @round.turn_to(edge.nearest(point.angle() + offset))
+    :pin(at, before) => {
+      var pin = at
+      @round.drag_pin(edit pin, on_slab(point))
+      @grip = :pin(pin, before)
+    }
+  }
+}
+
+pub fn let_go() {
+  if @grip.take() is some(:pin(_, before)) { remember(before) }
+}
+
+fn remember(before: Scratch) {
+  if before != @round.scratch { @history.record(before) }
+}
+
+pub fn turn_to(turn: Turn) {
+  let_go()
+  @round.turn_to(turn)
+}
+
 pub fn turn_by(notches: Int) { turn_to(edge.wrap(@round.turn + notches)) }
+
+pub fn wipe() {
+  let_go()
+  before = copy @round.scratch
+  @round.wipe()
+  remember(before)
+}
+
+pub fn undo_scratch() {
+  let_go()
+  var scratch = @round.scratch
+  if @round.is_whole() and @history.undo(edit scratch) { @round.restore(scratch) }
+}

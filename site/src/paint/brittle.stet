@@ -2,11 +2,12 @@
 import browser
 import ./nuts
 import ./tools { Pen, apart, fill, glow, stroke, trace_circle, trace_line }
+import ../scratch { Scratch, groove_radius, nick_length }
 import ../slab { Bubble, Slab }
 import ../vector { Vector }
 
 // Paints as much of the slab as is inside `border`. The pen has already been turned by `angle`.
-pub fn paint(pen: Pen, slab: Slab, border: [Vector], angle: F64) {
+pub fn paint(pen: Pen, slab: Slab, scratch: Scratch, border: [Vector], angle: F64) {
   // This points to the top left of the screen, however the slab is turned.
   light = Vector { x: -0.6, y: -0.8 }.turned(-angle)
   paint_underside(pen, border, light)
@@ -14,6 +15,7 @@ pub fn paint(pen: Pen, slab: Slab, border: [Vector], angle: F64) {
     trace_border(pen, border)
     pen.clip()
     paint_sugar(pen, slab, border, light)
+    paint_scratch(pen, scratch, light)
     for bubble in slab.bubbles { paint_bubble(pen, bubble, light) }
     for nut in slab.nuts { nuts.paint(pen, nut, angle) }
   })
@@ -56,6 +58,28 @@ fn paint_sugar(pen: Pen, slab: Slab, border: [Vector], light: Vector) {
   pen.stroke_style = shine
   pen.line_width = 2.0
   pen.stroke()
+}
+
+// The pale band is all the sugar that the scratch has weakened.
+fn paint_scratch(pen: Pen, scratch: Scratch, light: Vector) {
+  trace_nicks(pen, scratch.nicks, Vector {})
+  stroke(pen, "#fff3cf99", 2.0 * groove_radius)
+  trace_nicks(pen, scratch.nicks, light * 0.6)
+  stroke(pen, "#8a3d06cc", 1.3)
+  trace_nicks(pen, scratch.nicks, Vector {})
+  stroke(pen, "#ffffff", 1.3)
+}
+
+fn trace_nicks(pen: Pen, nicks: [Vector], shift: Vector) {
+  pen.begin_path()
+  for index, nick in nicks {
+    point = nick + shift
+    is_joined = index > 0 and nick.is_within(F64(nick_length) + 0.1, nicks[index - 1])
+
+    // A line of no length isn't drawn, so a nick by itself starts a hair to one side.
+    if not is_joined { pen.move_to(point.x + 0.01, point.y) }
+    pen.line_to(point.x, point.y)
+  }
 }
 
 fn paint_bubble(pen: Pen, bubble: Bubble, light: Vector) {

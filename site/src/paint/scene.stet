@@ -22,7 +22,7 @@ pub fn paint(pen: Pen, round: Round, angle: F64) {
   guides.paint_ring(pen, angle)
   apart(pen, () => {
     pen.rotate(angle)
-    brittle.paint(pen, round.puzzle.slab, border, angle)
+    brittle.paint(pen, round.puzzle.slab, round.scratch, border, angle)
   })
 
   guides.paint_edge(pen, border, angle)

@@ -1,0 +1,67 @@
+import test_tabs { BrowserTab, open_tab, wait }
+import ./playing { board, drag, looks_scratched, move_to, pixel, text }
+
+with test_tabs
+
+fn open_bagpipes() -> BrowserTab { open_tab("/") }
+
+test "a drag on the slab leaves a scratch there, which turns with the slab" {
+  tab = open_bagpipes()
+  expect not looks_scratched(tab, (10, -60))
+  drag(tab, [(10, -70), (10, -49)])
+  expect text(tab, "#scratch-left") == "80 mm" and text(tab, "#angle") == "0°"
+  expect looks_scratched(tab, (10, -60))
+
+  tab.type("Angle", "90")
+  wait(1s)
+  expect looks_scratched(tab, (60, 10)) and not looks_scratched(tab, (10, -60))
+
+  drag(tab, [(10, -70), (10, -49)])
+  expect looks_scratched(tab, (10, -60))
+}
+
+test "a drag on the ring turns the slab, and doesn't scratch it" {
+  tab = open_bagpipes()
+  drag(tab, [(0, -110), (40, -40), (110, 0)])
+  expect text(tab, "#angle") == "90°" and text(tab, "#scratch-left") == "100 mm"
+  drag(tab, [(-110, 0), (-78, 78)])
+  expect text(tab, "#angle") == "45°"
+}
+
+test "the scratch runs out, and Undo takes back a stroke or a wipe" {
+  tab = open_bagpipes()
+  drag(tab, [(5, 5), (5, 5)])
+  expect tab.is_disabled("Undo") and tab.is_disabled("Wipe the scratch")
+
+  drag(tab, [(10, -70), (10, -49)])
+  drag(tab, [(0, -80), (0, 80), (30, -80)])
+  expect text(tab, "#scratch-left") == "0 mm"
+  tab.click("Wipe the scratch")
+  expect text(tab, "#scratch-left") == "100 mm" and not looks_scratched(tab, (10, -60))
+
+  for left in ["0 mm", "80 mm", "100 mm"] {
+    tab.click("Undo")
+    expect text(tab, "#scratch-left") == left
+  }
+
+  expect tab.is_disabled("Undo")
+}
+
+test "moving the pointer after letting go doesn't scratch" {
+  tab = open_bagpipes()
+  drag(tab, [(10, -70), (10, -49)])
+  move_to(tab, (10, 0))
+  expect text(tab, "#scratch-left") == "80 mm"
+}
+
+test "a second finger doesn't disturb the first one's scratch" {
+  tab = open_bagpipes()
+  (start, end, stray) = (pixel(tab, (10, -70)), pixel(tab, (10, -49)), pixel(tab, (110, 0)))
+  tab.finger_down(board(), start.0, start.1)
+  tab.finger_down(board(), stray.0, stray.1, finger: 2)
+  tab.finger_move(board(), stray.0, stray.1 + 80.0, finger: 2)
+  tab.finger_up(finger: 2)
+  tab.finger_move(board(), end.0, end.1)
+  tab.finger_up()
+  expect text(tab, "#scratch-left") == "80 mm" and text(tab, "#angle") == "0°"
+}

@@ -1,0 +1,32 @@
+// Steps for page tests. Points are in millimeters from the pivot, as they're seen on the screen.
+import test_tabs { BrowserTab, TestColor, css }
+
+pub fn board() -> Text { css("#slab") }
+
+pub fn pixel(tab: BrowserTab, point: (Int, Int)) -> (F64, F64) {
+  box = tab.bounding_box(board())
+  scale = box.width / 260.0
+  (box.width / 2.0 + F64(point.0) * scale, box.height / 2.0 + F64(point.1) * scale)
+}
+
+pub fn move_to(tab: BrowserTab, point: (Int, Int)) {
+  (x, y) = pixel(tab, point)
+  tab.point_at(board(), x, y)
+}
+
+pub fn drag(tab: BrowserTab, points: [(Int, Int)]) {
+  move_to(tab, points[0])
+  tab.pointer_down()
+  for point in points[1..] { move_to(tab, point) }
+  tab.pointer_up()
+}
+
+pub fn color(tab: BrowserTab, point: (Int, Int)) -> TestColor {
+  (x, y) = pixel(tab, point)
+  tab.color_at(board(), x, y)
+}
+
+// The sugar has little blue in it, and a scratch is nearly white.
+pub fn looks_scratched(tab: BrowserTab, point: (Int, Int)) -> Bool { color(tab, point).b > 160 }
+
+pub fn text(tab: BrowserTab, selector: Str) -> Text { tab.texts(css(selector)).join(" | ") }
