@@ -72,3 +72,4 @@
 .meter > div { height: 100%; border-radius: inherit; background: var(--caramel) }
 .gauge.used-up b { color: var(--bad) }
 .controls button.icon { background: var(--paper-shade) }
+.main-button { min-width: 9.5rem; min-height: 2.9rem; font-size: 1.1rem; font-weight: 700 }

@@ -46,9 +46,9 @@ pub view Board() {
   }
 
   task repaint {
-    restart on @pen is none, game.angle, game.round.scratch
+    restart on @pen is none, game.angle, game.seconds, game.round.scratch, game.round.is_whole()
 
-    if @pen is some(pen) { scene.paint(pen, game.round, game.angle) }
+    if @pen is some(pen) { scene.paint(pen, game.round, game.angle, game.seconds) }
   }
 
   <div class="board">

@@ -1,9 +1,13 @@
 import test_tabs { BrowserTab, open_tab, wait }
-import ./playing { board, drag, looks_scratched, move_to, pixel, text }
+import ./playing { board, color, drag, looks_scratched, move_to, pixel, text }
 
 with test_tabs
 
-fn open_bagpipes() -> BrowserTab { open_tab("/") }
+fn open_bagpipes() -> BrowserTab {
+  tab = open_tab("/")
+  tab.set_frame_rate(5)
+  tab
+}
 
 test "a drag on the slab leaves a scratch there, which turns with the slab" {
   tab = open_bagpipes()
@@ -64,4 +68,26 @@ test "a second finger doesn't disturb the first one's scratch" {
   tab.finger_move(board(), end.0, end.1)
   tab.finger_up()
   expect text(tab, "#scratch-left") == "80 mm" and text(tab, "#angle") == "0°"
+}
+
+test "a press puts the pieces on the scales, and trying again brings the slab back as it was" {
+  tab = open_bagpipes()
+  drag(tab, [(10, -70), (10, -49)])
+  tab.click("Press")
+  wait(3.5s)
+  expect color(tab, (0, -80)).a < 60 and color(tab, (-64, -81)).b > 220
+
+  drag(tab, [(-60, -40), (-60, 0)])
+  expect tab.is_disabled("Angle") and tab.is_disabled("Undo")
+  tab.click("Try again")
+  expect text(tab, "#scratch-left") == "80 mm" and color(tab, (0, -80)).a == 255
+}
+
+test "pressing twice doesn't cut the show short, but touching the board does" {
+  tab = open_bagpipes()
+  tab.double_click("Press")
+  wait(1s)
+  expect not tab.is_visible("Try again") and tab.is_disabled("Angle")
+  tab.click(board())
+  expect tab.is_visible("Try again")
 }

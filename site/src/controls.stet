@@ -7,6 +7,7 @@ pub view Controls() {
   <footer class="controls">
     <Scratcher/>
     <Turner/>
+    <MainButton/>
   </footer>
 }
 
@@ -45,7 +46,12 @@ view Turner() {
   live degrees = game.round.turn * edge.degrees_per_notch
 
   <div class="tool">
-    <button class="icon" aria-label="Turn left" on.click={game.turn_by(-1)}>
+    <button
+      class="icon"
+      aria-label="Turn left"
+      disabled={not game.round.is_whole()}
+      on.click={game.turn_by(-1)}
+    >
       <Icon name={icons.rotate_ccw}/>
     </button>
     <label class="gauge">
@@ -53,6 +59,7 @@ view Turner() {
       <input
         type="range"
         aria-label="Angle"
+        disabled={not game.round.is_whole()}
         min="0"
         max={360 - edge.degrees_per_notch}
         step={edge.degrees_per_notch}
@@ -60,8 +67,26 @@ view Turner() {
         on.input={game.turn_to(edge.wrap(value / edge.degrees_per_notch))}
       />
     </label>
-    <button class="icon" aria-label="Turn right" on.click={game.turn_by(1)}>
+    <button
+      class="icon"
+      aria-label="Turn right"
+      disabled={not game.round.is_whole()}
+      on.click={game.turn_by(1)}
+    >
       <Icon name={icons.rotate_cw}/>
     </button>
   </div>
+}
+
+// This is one button throughout, so that it keeps the keyboard's focus from one try to the next.
+view MainButton() {
+  live is_waiting = not game.round.is_whole() and not game.is_judged
+
+  <button
+    class="primary main-button"
+    aria-disabled={@is_waiting}
+    on.click={if game.is_judged { game.try_again() } else { game.press() }}
+  >
+    if game.is_judged { "Try again" } else { "Press" }
+  </button>
 }

@@ -4,6 +4,7 @@ import ./edge { Turn }
 import ./lane
 import ./round { Round }
 import ./scratch { Scratch }
+import ./show
 import ./vector { Vector }
 
 pub var round = Round(lane.open(2).puzzle)
@@ -44,8 +45,10 @@ pub fn is_for_scratching(point: Vector) -> Bool {
 
 pub fn take_hold(point: Vector) {
   let_go()
-  if not @round.is_whole() { return }
-  if is_for_scratching(point) {
+  if not @round.is_whole() {
+    // A touch skips the rest of the show.
+    @seconds = max(@seconds, show.Act.reacting.start)
+  } else if is_for_scratching(point) {
     @grip = :pin(on_slab(point), @round.scratch)
   } else {
     @grip = :ring(edge.radians(@round.turn) - point.angle())
@@ -91,3 +94,31 @@ pub fn undo_scratch() {
   var scratch = @round.scratch
   if @round.is_whole() and @history.undo(edit scratch) { @round.restore(scratch) }
 }
+
+// The time since the press, which stops when the show is over.
+pub var seconds = 0.0
+pub live is_judged = not @round.is_whole() and @seconds >= show.Act.reacting.start
+
+task run_show {
+  run while not @round.is_whole()
+
+  var last_frame = await Window.next_frame()
+  while @seconds < show.length {
+    now = await Window.next_frame()
+    @seconds = min(@seconds + (now - last_frame) / 1000.0, show.length)
+    last_frame = now
+  }
+}
+
+pub fn press() {
+  let_go()
+  if not @round.is_whole() { return }
+  @round.press()
+  @seconds = if Window.matches_media("(prefers-reduced-motion: reduce)") {
+    show.length
+  } else {
+    0.0
+  }
+}
+
+pub fn try_again() { @round.mend() }

@@ -1,7 +1,7 @@
 // Paints a slab, or a piece of one, in the slab's own millimeters.
 import browser
 import ./nuts
-import ./tools { Pen, apart, fill, glow, stroke, trace_circle, trace_line }
+import ./tools { Pen, apart, fill, glow, shadow, stroke, trace_circle, trace_line }
 import ../scratch { Scratch, groove_radius, nick_length }
 import ../slab { Bubble, Slab }
 import ../vector { Vector }
@@ -28,11 +28,10 @@ fn trace_border(pen: Pen, border: [Vector]) {
 
 fn paint_underside(pen: Pen, border: [Vector], light: Vector) {
   apart(pen, () => {
-    pen.translate(-1.8 * light.x, -1.8 * light.y)
-    pen.shadow_color = "#0d0500a0"
-    pen.shadow_blur = 34
-    pen.shadow_offset_x = 9
-    pen.shadow_offset_y = 14
+    pen.translate(-4.0 * light.x, -4.0 * light.y)
+    trace_border(pen, border)
+    shadow(pen)
+    pen.translate(2.2 * light.x, 2.2 * light.y)
     trace_border(pen, border)
     fill(pen, "#8a3d06")
   })

@@ -65,3 +65,8 @@ pub fn paint_edge(pen: Pen, border: [Vector], angle: F64) {
 fn trace_upright(pen: Pen, x: F64) {
   trace_line(pen, [Vector { x, y: -ring_radius }, Vector { x, y: ring_radius }])
 }
+
+pub fn paint_old_crack(pen: Pen, line: [Vector]) {
+  trace_line(pen, line)
+  stroke(pen, "#c0261899", 0.9)
+}

@@ -2,7 +2,9 @@
 import browser
 import ./brittle
 import ./guides
+import ./snapping
 import ./tools { Pen, apart }
+import ../borders
 import ../round { Round }
 
 pub const width = 260.0
@@ -10,7 +12,8 @@ pub const height = 240.0
 pub const pixels_per_mm = 5.0
 
 // `angle` is the one that the slab is drawn at, which takes a moment to catch up with the round's.
-pub fn paint(pen: Pen, round: Round, angle: F64) {
+// `seconds` is the time since the press, if the slab is broken.
+pub fn paint(pen: Pen, round: Round, angle: F64, seconds: F64) {
   pen.reset_transform()
   pen.clear_rect(0, 0, width * pixels_per_mm, height * pixels_per_mm)
   pen.scale(pixels_per_mm, pixels_per_mm)
@@ -18,11 +21,22 @@ pub fn paint(pen: Pen, round: Round, angle: F64) {
   pen.line_cap = :round
   pen.line_join = :round
 
+  if round.broken is some(broken) {
+    snapping.paint(pen, round, broken, seconds)
+  } else {
+    paint_whole(pen, round, angle)
+  }
+}
+
+fn paint_whole(pen: Pen, round: Round, angle: F64) {
   border = round.puzzle.slab.outline.points()
   guides.paint_ring(pen, angle)
   apart(pen, () => {
     pen.rotate(angle)
     brittle.paint(pen, round.puzzle.slab, round.scratch, border, angle)
+    if round.previous is some(previous) {
+      guides.paint_old_crack(pen, borders.crack_line(round.puzzle.slab, previous))
+    }
   })
 
   guides.paint_edge(pen, border, angle)

@@ -48,6 +48,12 @@ pub fn shade(pen: Pen, left: F64, right: F64, top: F64, bottom: F64, stops: [(F6
   pen.fill_rect(left, top, right - left, bottom - top)
 }
 
+// Casts a soft shadow from the path. A canvas's own blur is too slow to use on every frame.
+pub fn shadow(pen: Pen) {
+  for width in [7.0, 4.6, 2.6, 1.0] { stroke(pen, "#0d05001c", width) }
+  fill(pen, "#0d050066")
+}
+
 // Draws something, and then puts the pen back as it was.
 pub fn apart(pen: Pen, draw: fn()) {
   pen.save()
