@@ -1,6 +1,6 @@
 // Divides a slab into grains. They're all the same hexagon, so that the sugar is equally strong
 // everywhere, and only what a player can see will steer a crack.
-import ./slab { Bubble, Corner, Grain, Mosaic, Nut, Outline, RimEdge, Seam, max_radius }
+import ./slab { Bubble, Corner, Grain, Mosaic, Nut, Outline, Seam, max_radius }
 import ./vector { Vector }
 
 const seam_length = 2.2
@@ -28,7 +28,7 @@ fn Spot.neighbor(self, index: Int) -> Spot { @corner(index).corner(index + 1) }
 pub fn mosaic(outline: Outline, nuts: [Nut], bubbles: [Bubble]) -> Mosaic {
   (grains, grain_at) = lay_grains(outline, nuts)
   var corners = Corners {}
-  rim = trim_rim(outline, grain_at, edit corners)
+  trim_rim(outline, grain_at, edit corners)
 
   var seams = List<Seam>()
   for hexagon, right in grain_at {
@@ -46,24 +46,20 @@ pub fn mosaic(outline: Outline, nuts: [Nut], bubbles: [Bubble]) -> Mosaic {
     }
   }
 
-  Mosaic { grains, corners: corners.list, seams, rim }
+  Mosaic { grains, corners: corners.list, seams }
 }
 
 // Moves the outermost corners onto the outline. Otherwise the rim would have dents, which would
 // pull a crack aside for no reason that a player could see.
-fn trim_rim(outline: Outline, grain_at: Map<Spot, Size>, edit corners: Corners) -> List<RimEdge> {
-  var rim = List<RimEdge>()
-  for hexagon, grain in grain_at {
+fn trim_rim(outline: Outline, grain_at: Map<Spot, Size>, edit corners: Corners) {
+  for hexagon, _ in grain_at {
     for side in 0..6 {
       if grain_at.has(hexagon.neighbor(side)) { continue }
-      (from, to) = corners.ends(hexagon, side)
+      from = corners.number(hexagon.corner(side))
       at = outline.point_at(corners.list[from].at.angle())
       corners.list[from] = Corner { at, is_on_rim: true }
-      rim.push(RimEdge { from, to, grain })
     }
   }
-
-  rim
 }
 
 // Returns the grains, and which one each hexagon is part of. A hexagon weighs a tenth of a gram.

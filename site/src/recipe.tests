@@ -19,10 +19,18 @@ test "a slab is one piece with no holes, and no seam crosses a nut" {
     for seed in 0..4 {
       slab = busy_slab(seed, shape)
       mosaic = slab.mosaic
+      rim = mosaic.corners.filter(corner => corner.is_on_rim)
 
       // This is Euler's formula for a map of one region.
-      expect mosaic.corners.size + mosaic.grains.size == mosaic.seams.size + mosaic.rim.size + 1
-      expect mosaic.rim.all(edge => mosaic.grains[edge.grain].nut is none)
+      expect mosaic.corners.size + mosaic.grains.size == mosaic.seams.size + rim.size + 1
+      for seam in mosaic.seams {
+        if not (mosaic.corners[seam.from].is_on_rim or mosaic.corners[seam.to].is_on_rim) {
+          continue
+        }
+
+        expect mosaic.grains[seam.left].nut is none and mosaic.grains[seam.right].nut is none
+      }
+
       expect not mosaic.seams.any(seam => slab.nuts.any(nut => nut.covers(seam.middle)))
     }
   }

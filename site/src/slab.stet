@@ -35,15 +35,7 @@ pub data Seam {
   is_in_bubble: Bool,
 }
 
-// A short stretch of the rim, which goes clockwise with its grain on the right.
-pub data RimEdge { from: Size, to: Size, grain: Size }
-
-pub data Mosaic {
-  grains: List<Grain>,
-  corners: List<Corner>,
-  seams: List<Seam>,
-  rim: List<RimEdge>,
-}
+pub data Mosaic { grains: List<Grain>, corners: List<Corner>, seams: List<Seam> }
   where seams.all(seam => max(seam.from, seam.to) < corners.size)
     and seams.all(seam => max(seam.left, seam.right) < grains.size)
 
