@@ -73,3 +73,54 @@
 .gauge.used-up b { color: var(--bad) }
 .controls button.icon { background: var(--paper-shade) }
 .main-button { min-width: 9.5rem; min-height: 2.9rem; font-size: 1.1rem; font-weight: 700 }
+
+.neighbor {
+  align-self: center;
+  display: grid;
+  gap: 0.7rem;
+  padding: 1rem;
+  border-radius: 1.1rem;
+  background: var(--paper);
+  box-shadow: 0 10px 26px #0d050080;
+}
+
+.neighbor.on_table { grid-area: left }
+.neighbor.overhang { grid-area: right }
+.neighbor :is(h2, p, ul) { margin: 0; padding: 0 }
+.neighbor header { display: grid; justify-items: center; gap: 0.4rem; text-align: center }
+.neighbor h2 { font: 700 1.3rem / 1.15 var(--font-heading) }
+.neighbor q { min-height: 2.7em; font: italic 1.02rem / 1.35 var(--font-heading); text-align: center }
+.neighbor ul { display: grid; gap: 0.4rem; list-style: none }
+
+.portrait { width: clamp(70px, 19vh, 170px); border-radius: 50%; background: #f3cdb4; transition: background 0.6s }
+.overhang .portrait { scale: -1 1 }
+.delighted .portrait { background: #cde8b5 }
+.mood { color: var(--bad); font-size: 0.85rem; font-weight: 600 }
+.delighted .mood { color: var(--good) }
+.reading { color: var(--faint-ink); font-size: 0.85rem; text-align: center }
+
+.neighbor li {
+  display: grid;
+  grid-template-columns: 1.7rem 1fr;
+  place-content: center;
+  align-items: center;
+  gap: 0 0.5rem;
+  min-height: 3.2rem;
+  margin: 0;
+  padding: 0.3rem 0.7rem;
+  border-radius: 0.7rem;
+  background: var(--paper-shade);
+  line-height: 1.25;
+}
+
+.neighbor li > :first-child { place-self: center }
+.neighbor li:has(small) > :first-child { grid-row: span 2 }
+.neighbor li svg { width: 1.4rem; height: 1.4rem }
+.neighbor li:has(.met) { background: #dcefc9 }
+.neighbor li .met { color: var(--good) }
+.neighbor li .missed { color: var(--bad) }
+
+.nut { width: 1.7rem; height: 1.7rem; background: center / contain no-repeat }
+.nut.peanut { background-image: url(./pictures/peanut.svg) }
+.nut.almond { background-image: url(./pictures/almond.svg) }
+.nut.pistachio { background-image: url(./pictures/pistachio.svg) }

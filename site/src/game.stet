@@ -2,12 +2,15 @@
 import extra/undo { History }
 import ./edge { Turn }
 import ./lane
+import ./pieces
 import ./round { Round }
 import ./scratch { Scratch }
 import ./show
 import ./vector { Vector }
 
+pub var story = lane.open(2).story
 pub var round = Round(lane.open(2).puzzle)
+pub live straight_cut = pieces.straight_cut(@round.puzzle.slab, @round.turn)
 
 // The angle that the slab is drawn at, in radians. It glides after the round's.
 pub var angle = 0.0
@@ -98,6 +101,14 @@ pub fn undo_scratch() {
 // The time since the press, which stops when the show is over.
 pub var seconds = 0.0
 pub live is_judged = not @round.is_whole() and @seconds >= show.Act.reacting.start
+pub live is_at_peace = @is_judged and @round.is_won()
+
+// The latest shares that the neighbors have seen.
+pub live judged_shares = if @is_judged {
+  @round.broken?.shares()
+} else {
+  @round.previous?.shares()
+}
 
 task run_show {
   run while not @round.is_whole()

@@ -4,7 +4,7 @@ import ./edge { Edge, Turn }
 import ./routes { Link }
 import ./scratch { Scratch }
 import ./share { Both, Share }
-import ./slab { Grain, Mosaic, NutKind, Seam, Slab }
+import ./slab { Grain, Mosaic, NutKind, Seam, Slab, Weight }
 
 // A piece has the numbers of its grains, and what they add up to.
 pub data Piece { grains: List<Size> = [], share: Share = Share {} }
@@ -133,4 +133,15 @@ fn gather(grains: [Grain], is_held: [Bool]) -> Both<Piece> {
 fn Piece.add(edit self, number: Size, grain: Grain) {
   @grains.push(number)
   @share.add(grain)
+}
+
+// What lies on each side of the edge itself, before any crack has wandered from it.
+pub fn straight_cut(slab: Slab, turn: Turn) -> Both<Weight> {
+  (grains, edge) = (slab.mosaic.grains, Edge(turn))
+  total = grains.sum(grain => grain.weight)
+
+  // A grain that's right on the edge tips neither way, and so it's shared.
+  tilt = grains.sum(grain => grain.weight * edge.overhang(grain.center).clamp(-1, 1))
+  overhang = (total + tilt) / 2
+  Both { on_table: total - overhang, overhang }
 }

@@ -1,6 +1,8 @@
+import ./honeycomb
 import ./recipe { Recipe, Shape }
 import ./samples { at, disc, nut }
 import ./scratch { traced }
+import ./slab { Outline, Wave }
 import ./vector { Vector }
 
 fn shares(slab: Slab, turn: Turn, points: [Vector] = []) -> Both<Share> {
@@ -70,4 +72,14 @@ test "any slab breaks into two whole pieces, one on each side of the crack" (
     overhang = Edge(turn).overhang(grain.center)
     if overhang.abs() > 450 { expect held.has(number) == (overhang < 0) }
   }
+}
+
+test "a straight cut of an egg is heavier on the side of its long end" {
+  outline = Outline { radius: 70.0, waves: [Wave { per_turn: 1, height: 0.2 }] }
+  egg = Slab { outline, nuts: [], bubbles: [], mosaic: honeycomb.mosaic(outline, [], []) }
+
+  // By integration, the right half covers 9,811 square millimeters, and the left 5,891.
+  cut = straight_cut(egg, 0)
+  expect (cut.overhang - 780).abs() < 10 and (cut.on_table - 468).abs() < 10
+  expect (straight_cut(egg, 36).on_table - 780).abs() < 10
 }

@@ -1,0 +1,91 @@
+// Each neighbor's card has their face, their wishes, and how the latest break measured up.
+import icons { Icon }
+import ./edge { Side }
+import ./game
+import ./portrait { Portrait }
+import ./share { Both, Share }
+import ./show { Act }
+import ./slab { NutKind, grams }
+import ./wishes { Mood, Wish }
+
+table mood_word(mood: Mood) -> Str {
+  0       => "Scowling"
+  1..=29  => "Still fuming"
+  30..=44 => "Grumbling"
+  45..=99 => "Softening"
+  else    => "Delighted"
+}
+
+fn mood_for(shares: Both<Share>?, side: Side) -> Mood {
+  given = shares else return 0
+  wishes.mood(wishes.grievance(game.round.puzzle.wishes, given, side))
+}
+
+// A face changes gradually, from how the try before left it.
+fn drawn_mood(side: Side) -> F64 {
+  before = F64(mood_for(game.round.previous?.shares(), side))
+  after = F64(mood_for(game.judged_shares, side))
+  (before + (after - before) * Act.reacting.eased(game.seconds)) / 100.0
+}
+
+pub view Card(side: Side) {
+  live party = game.story.parties.on(side)
+  live mood = mood_for(game.judged_shares, side)
+
+  <section
+    class="neighbor {side.name}"
+    class.delighted={@mood == wishes.delighted}
+    aria-label={@party.neighbor.title}
+  >
+    <header>
+      <Portrait who={@party.neighbor} mood={drawn_mood(side)}/>
+      <div>
+        <h2>{@party.neighbor.title}</h2>
+        <p class="mood">{mood_word(@mood)}</p>
+      </div>
+    </header>
+    <q>
+      if game.is_at_peace { {@party.apology} } else { {@party.complaint} }
+    </q>
+    <ul aria-label="Wishes">
+      for index, wish in game.round.puzzle.wishes.on(side) key index {
+        <WishRow wish={wish} side={side}/>
+      }
+    </ul>
+    <Reading side={side}/>
+  </section>
+}
+
+view WishRow(wish: Wish, side: Side) {
+  <li>
+    if wish.nut() is some(kind) {
+      <span class="nut {kind.name}"></span>
+    } else {
+      <Icon name={icons.weight}/>
+    }
+    <strong>{wish.wording()}</strong>
+    if game.judged_shares is some(shares) {
+      <small class={if wish.excess(shares, side) == 0 { "met" } else { "missed" }}>
+        if not game.is_judged { "Last try: " }
+        {wish.verdict(shares, side)}
+      </small>
+    }
+  </li>
+}
+
+// Before a press, this helps a player who can't guess a weight by eye.
+view Reading(side: Side) {
+  <p class="reading">
+    if game.is_judged and game.judged_shares is some(shares) {
+      "Got {listing(shares.on(side))}"
+    } else {
+      "{if side == :on_table { "Left" } else { "Right" }} of the edge now: {grams(game.straight_cut.on(side))}"
+    }
+  </p>
+}
+
+fn listing(share: Share) -> Text {
+  kinds = NutKind.all.filter(kind => share.count(kind) > 0)
+  nuts = kinds.map(kind => share.count(kind).with_noun(kind.name, kind.plural))
+  "{grams(share.weight)} with {if nuts.is_empty() { "no nuts" } else { nuts.join(", ") }}"
+}

@@ -1,0 +1,49 @@
+import test_tabs { BrowserTab, css, open_tab, wait }
+import ./playing { drag, text }
+
+with test_tabs
+
+fn open_bagpipes() -> BrowserTab {
+  tab = open_tab("/")
+  tab.set_frame_rate(5)
+  tab
+}
+
+fn mouth(tab: BrowserTab, side: Str) -> Text { tab.attribute(css(".{side} .mouth"), "d") else "" }
+
+// As it arrives, this slab has two peanuts on the left, and two peanuts and three pistachios on
+// the right.
+test "the cards give each neighbor's wishes, and then what they got" {
+  tab = open_bagpipes()
+  expect text(tab, ".neighbor h2") == "Mr. Bellweather | Ms. Castellano"
+  expect text(tab, ".neighbor li strong") == "All the pistachios | All the peanuts"
+  expect text(tab, ".mood") == "Scowling | Scowling"
+  expect mouth(tab, "on_table") == "M52 81 Q61 71 70 81"
+
+  tab.click("Press")
+  wait(2s)
+  expect text(tab, ".mood") == "Scowling | Scowling" and tab.count(css(".missed")) == 0
+  wait(2s)
+  expect text(tab, ".reading")
+    == "Got 114.0 g with 2 peanuts | Got 117.5 g with 2 peanuts, 3 pistachios"
+  expect text(tab, ".missed") == "3 too few | 2 too few"
+  expect text(tab, ".mood") == "Still fuming | Grumbling"
+
+  // Their moods are 24 and 30, out of 100.
+  expect mouth(tab, "on_table").starts_with("M52 79.56 ")
+    and mouth(tab, "overhang").starts_with("M52 79.2 ")
+
+  tab.click("Try again")
+  expect text(tab, ".missed") == "Last try: 3 too few | Last try: 2 too few"
+}
+
+test "a scratch around the stray nut makes peace" {
+  tab = open_bagpipes()
+  tab.type("Angle", "155")
+  drag(tab, [(-18, -35), (-26, -4), (-27, 21), (-1, 50)])
+  tab.click("Press")
+  wait(4s)
+  expect text(tab, ".met") == "Just right | Just right"
+    and text(tab, ".mood") == "Delighted | Delighted"
+  expect tab.is_visible("I could practice after breakfast.")
+}
