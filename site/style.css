@@ -124,3 +124,37 @@
 .nut.peanut { background-image: url(./pictures/peanut.svg) }
 .nut.almond { background-image: url(./pictures/almond.svg) }
 .nut.pistachio { background-image: url(./pictures/pistachio.svg) }
+
+.street { display: flex; gap: 0.3rem }
+.house { display: grid; justify-items: center; gap: 1px; width: 2.4rem; padding: 0.2rem; border-radius: 0.5rem }
+.house > svg { width: 100%; height: auto }
+.house .walls { fill: #e2d3b8 }
+.house .roof { fill: #9c8a76 }
+.house text { fill: var(--ink); font-size: 12px; font-weight: 700; text-anchor: middle }
+.house.settled .walls { fill: #ffd36b }
+.house.settled .roof { fill: #c2492e }
+.house[aria-current="step"] { background: #fff; box-shadow: 0 0 0 2px var(--caramel) }
+
+.stars { display: inline-flex }
+.stars svg { width: 1em; height: 1em; fill: #dccbaa; stroke: none }
+.stars .earned { fill: #e08a00 }
+.house .stars { font-size: 0.6rem }
+
+.note {
+  grid-area: story;
+  justify-self: center;
+  display: grid;
+  align-content: center;
+  width: min(100%, 46rem);
+  min-height: 3.7rem;
+  padding: 0.3rem 1rem;
+  border-radius: 0.9rem;
+  background: var(--paper);
+  box-shadow: 0 6px 18px #0d050066;
+  text-align: center;
+}
+
+.note h2 { display: flex; align-items: center; justify-content: center; gap: 0.5rem; margin: 0; font: 700 1.25rem / 1.25 var(--font-heading) }
+.note p { margin: 0; font-size: 0.92rem; line-height: 1.3 }
+.note.peace { background: #e6f5d2 }
+.side-button { min-width: 6.2rem; min-height: 2.9rem; background: var(--paper-shade) }

@@ -46,7 +46,13 @@ pub view Board() {
   }
 
   task repaint {
-    restart on @pen is none, game.angle, game.seconds, game.round.scratch, game.round.is_whole()
+    restart on @pen is none,
+      game.number,
+      game.round.presses,
+      game.angle,
+      game.seconds,
+      game.round.scratch,
+      game.round.is_whole()
 
     if @pen is some(pen) { scene.paint(pen, game.round, game.angle, game.seconds) }
   }

@@ -1,16 +1,10 @@
-import test_tabs { BrowserTab, open_tab, wait }
-import ./playing { board, color, drag, looks_scratched, move_to, pixel, text }
+import test_tabs { BrowserTab, wait }
+import ./playing { open_feud, board, color, drag, looks_scratched, move_to, pixel, text }
 
 with test_tabs
 
-fn open_bagpipes() -> BrowserTab {
-  tab = open_tab("/")
-  tab.set_frame_rate(5)
-  tab
-}
-
 test "a drag on the slab leaves a scratch there, which turns with the slab" {
-  tab = open_bagpipes()
+  tab = open_feud(2)
   expect not looks_scratched(tab, (10, -60))
   drag(tab, [(10, -70), (10, -49)])
   expect text(tab, "#scratch-left") == "80 mm" and text(tab, "#angle") == "0°"
@@ -25,7 +19,7 @@ test "a drag on the slab leaves a scratch there, which turns with the slab" {
 }
 
 test "a drag on the ring turns the slab, and doesn't scratch it" {
-  tab = open_bagpipes()
+  tab = open_feud(2)
   drag(tab, [(0, -110), (40, -40), (110, 0)])
   expect text(tab, "#angle") == "90°" and text(tab, "#scratch-left") == "100 mm"
   drag(tab, [(-110, 0), (-78, 78)])
@@ -33,7 +27,7 @@ test "a drag on the ring turns the slab, and doesn't scratch it" {
 }
 
 test "the scratch runs out, and Undo takes back a stroke or a wipe" {
-  tab = open_bagpipes()
+  tab = open_feud(2)
   drag(tab, [(5, 5), (5, 5)])
   expect tab.is_disabled("Undo") and tab.is_disabled("Wipe the scratch")
 
@@ -52,14 +46,14 @@ test "the scratch runs out, and Undo takes back a stroke or a wipe" {
 }
 
 test "moving the pointer after letting go doesn't scratch" {
-  tab = open_bagpipes()
+  tab = open_feud(2)
   drag(tab, [(10, -70), (10, -49)])
   move_to(tab, (10, 0))
   expect text(tab, "#scratch-left") == "80 mm"
 }
 
 test "a second finger doesn't disturb the first one's scratch" {
-  tab = open_bagpipes()
+  tab = open_feud(2)
   (start, end, stray) = (pixel(tab, (10, -70)), pixel(tab, (10, -49)), pixel(tab, (110, 0)))
   tab.finger_down(board(), start.0, start.1)
   tab.finger_down(board(), stray.0, stray.1, finger: 2)
@@ -71,7 +65,7 @@ test "a second finger doesn't disturb the first one's scratch" {
 }
 
 test "a press puts the pieces on the scales, and trying again brings the slab back as it was" {
-  tab = open_bagpipes()
+  tab = open_feud(2)
   drag(tab, [(10, -70), (10, -49)])
   tab.click("Press")
   wait(3.5s)
@@ -84,7 +78,7 @@ test "a press puts the pieces on the scales, and trying again brings the slab ba
 }
 
 test "pressing twice doesn't cut the show short, but touching the board does" {
-  tab = open_bagpipes()
+  tab = open_feud(2)
   tab.double_click("Press")
   wait(1s)
   expect not tab.is_visible("Try again") and tab.is_disabled("Angle")

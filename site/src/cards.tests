@@ -1,20 +1,14 @@
-import test_tabs { BrowserTab, css, open_tab, wait }
-import ./playing { drag, text }
+import test_tabs { BrowserTab, css, wait }
+import ./playing { open_feud, drag, text }
 
 with test_tabs
-
-fn open_bagpipes() -> BrowserTab {
-  tab = open_tab("/")
-  tab.set_frame_rate(5)
-  tab
-}
 
 fn mouth(tab: BrowserTab, side: Str) -> Text { tab.attribute(css(".{side} .mouth"), "d") else "" }
 
 // As it arrives, this slab has two peanuts on the left, and two peanuts and three pistachios on
 // the right.
 test "the cards give each neighbor's wishes, and then what they got" {
-  tab = open_bagpipes()
+  tab = open_feud(2)
   expect text(tab, ".neighbor h2") == "Mr. Bellweather | Ms. Castellano"
   expect text(tab, ".neighbor li strong") == "All the pistachios | All the peanuts"
   expect text(tab, ".mood") == "Scowling | Scowling"
@@ -38,7 +32,7 @@ test "the cards give each neighbor's wishes, and then what they got" {
 }
 
 test "a scratch around the stray nut makes peace" {
-  tab = open_bagpipes()
+  tab = open_feud(2)
   tab.type("Angle", "155")
   drag(tab, [(-18, -35), (-26, -4), (-27, 21), (-1, 50)])
   tab.click("Press")

@@ -1,5 +1,6 @@
 // The bar of controls under the table.
 import icons { Icon }
+import widgets/dialog
 import ./edge
 import ./game
 
@@ -7,7 +8,16 @@ pub view Controls() {
   <footer class="controls">
     <Scratcher/>
     <Turner/>
-    <MainButton/>
+    <div class="tool">
+      if game.is_at_peace {
+        <button class="side-button" on.click={game.open(game.number)}>
+          <Icon name={icons.refresh_cw}/>"Replay"
+        </button>
+      } else {
+        <HintButton/>
+      }
+      <MainButton/>
+    </div>
   </footer>
 }
 
@@ -78,15 +88,39 @@ view Turner() {
   </div>
 }
 
-// This is one button throughout, so that it keeps the keyboard's focus from one try to the next.
-view MainButton() {
-  live is_waiting = not game.round.is_whole() and not game.is_judged
+view HintButton() {
+  // A hint costs a star, so a slip of the finger shouldn't buy one.
+  fn ask() {
+    is_wanted = match game.round.help {
+      :unaided => await dialog.confirm(
+        "Show the angle?",
+        detail: "You can then earn two stars at most.",
+        accept: "Show the angle",
+      )
+      :shown_angle => await dialog.confirm(
+        "Show the scratch too?",
+        detail: "You can then earn one star.",
+        accept: "Show the scratch",
+      )
+      :shown_scratch => true
+    }
 
+    if is_wanted { game.hint() }
+  }
+
+  <button class="side-button" disabled={not game.round.is_whole()} on.click={await ask()}>
+    <Icon name={icons.lightbulb}/>"Hint"
+  </button>
+}
+
+// This is one button throughout, so that it keeps the keyboard's focus from one try to the next.
+// It ignores the second half of a double click, which would otherwise spend a press.
+view MainButton() {
   <button
     class="primary main-button"
-    aria-disabled={@is_waiting}
-    on.click={if game.is_judged { game.try_again() } else { game.press() }}
+    aria-disabled={game.is_in_suspense}
+    on.click={if event.click_count < 2 { game.go_on() }}
   >
-    if game.is_judged { "Try again" } else { "Press" }
+    if game.is_at_peace { "Next feud" } else if game.is_judged { "Try again" } else { "Press" }
   </button>
 }

@@ -1,15 +1,25 @@
 // The state of play, and everything that a player can do to it.
+import storage
 import extra/undo { History }
 import ./edge { Turn }
-import ./lane
+import ./lane { LaneNumber }
 import ./pieces
+import ./progress { Progress }
 import ./round { Round }
 import ./scratch { Scratch }
 import ./show
 import ./vector { Vector }
 
-pub var story = lane.open(2).story
-pub var round = Round(lane.open(2).puzzle)
+live saved = storage.slot("progress", Progress {})
+
+// A win is saved at once, but it isn't given away until the pieces have been weighed.
+var progress_before_press = Progress {}
+pub live progress = if @is_in_suspense { @progress_before_press } else { @saved.value }
+
+pub var number = @saved.value.current
+var first_feud = lane.open(@number)
+pub var story = @first_feud.story
+pub var round = Round(@first_feud.puzzle)
 pub live straight_cut = pieces.straight_cut(@round.puzzle.slab, @round.turn)
 
 // The angle that the slab is drawn at, in radians. It glides after the round's.
@@ -101,6 +111,7 @@ pub fn undo_scratch() {
 // The time since the press, which stops when the show is over.
 pub var seconds = 0.0
 pub live is_judged = not @round.is_whole() and @seconds >= show.Act.reacting.start
+pub live is_in_suspense = not @round.is_whole() and not @is_judged
 pub live is_at_peace = @is_judged and @round.is_won()
 
 // The latest shares that the neighbors have seen.
@@ -121,10 +132,13 @@ task run_show {
   }
 }
 
-pub fn press() {
+fn press() {
   let_go()
   if not @round.is_whole() { return }
   @round.press()
+  @progress_before_press = @saved.value
+  (played, stars) = (@number, @round.stars())
+  if stars > 0 { @saved.change(it => it.record(played, stars)) }
   @seconds = if Window.matches_media("(prefers-reduced-motion: reduce)") {
     show.length
   } else {
@@ -132,4 +146,27 @@ pub fn press() {
   }
 }
 
-pub fn try_again() { @round.mend() }
+// Takes whichever step comes next.
+pub fn go_on() {
+  if @is_at_peace { open_next() } else if @is_judged { @round.mend() } else { press() }
+}
+
+pub fn hint() {
+  let_go()
+  before = copy @round.scratch
+  @round.hint()
+  remember(before)
+}
+
+pub fn open(chosen: LaneNumber) {
+  let_go()
+  feud = lane.open(chosen)
+  @number = chosen
+  @story = feud.story
+  @round = Round(feud.puzzle)
+  @angle = 0.0
+  @history.clear()
+  @saved.change(it => it.current = chosen)
+}
+
+fn open_next() { open(@progress.next_unsettled(@number) else 1) }

@@ -1,5 +1,26 @@
 // Steps for page tests. Points are in millimeters from the pivot, as they're seen on the screen.
-import test_tabs { BrowserTab, TestColor, css }
+import test_tabs { BrowserTab, TestColor, css, open_tab, wait }
+
+pub fn house(number: Int) -> Text { css(".house:nth-child({number})") }
+
+pub fn open_feud(number: Int) -> BrowserTab {
+  tab = open_tab("/")
+  tab.set_frame_rate(5)
+  tab.click(house(number))
+  tab
+}
+
+pub fn press_and_watch(tab: BrowserTab) {
+  tab.click("Press")
+  wait(4s)
+}
+
+pub fn take_both_hints(tab: BrowserTab) {
+  for choice in ["Show the angle", "Show the scratch"] {
+    tab.click("Hint")
+    tab.click(choice)
+  }
+}
 
 pub fn board() -> Text { css("#slab") }
 

@@ -1,0 +1,42 @@
+// What's kept between visits.
+import json { Json }
+import ./lane { LaneNumber }
+import ./round { Stars }
+
+pub data Progress { current: LaneNumber = 1, best: Map<Int, Stars> = Map() }
+pub Progress is Json
+
+pub fn Progress.stars(self, number: Int) -> Stars { @best.get(number) else 0 }
+
+pub fn Progress.record(edit self, number: Int, stars: Stars) {
+  // Playing a feud again never loses a star, there or anywhere else.
+  claim @stars(number) == max(stars, (old self).stars(number))
+  claim every other: Int { other == number or @stars(other) == (old self).stars(other) }
+
+  if stars > @stars(number) { @best[number] = stars }
+}
+
+pub fn Progress.lane_stars(self) -> Int {
+  var total = 0
+  for number in 1..=lane.feud_count { total += @stars(number) }
+  total
+}
+
+// The first feud on the lane that's still going, looking onward from this one and then from the
+// start.
+pub fn Progress.next_unsettled(self, after: Int) -> LaneNumber? {
+  for step in 0..lane.feud_count {
+    number = (after + step).floor_mod(lane.feud_count) + 1
+    if @stars(number) == 0 { return number }
+  }
+
+  none
+}
+
+test "the next feud skips those that are settled, and goes back for any that were missed" {
+  var progress = Progress {}
+  for number in [1, 3, 4, 12] { progress.record(number, 2) }
+  expect [2, 11].map(number => progress.next_unsettled(number)) == [some(5), some(2)]
+  for number in 1..=12 { progress.record(number, 1) }
+  expect progress.next_unsettled(7) is none and progress.lane_stars() == 16
+}

@@ -1,0 +1,84 @@
+// The row of houses that picks a feud, and the note that says how it's going.
+import icons { Icon }
+import ./edge { Side }
+import ./game
+import ./lane
+import ./round { Stars }
+import ./wishes
+
+pub view Street() {
+  <nav class="street" aria-label="Brittle Lane">
+    for number in 1..=lane.feud_count { <House number={number}/> }
+  </nav>
+}
+
+view House(number: lane.LaneNumber) {
+  live stars = game.progress.stars(number)
+
+  <button
+    class="plain house"
+    class.settled={@stars > 0}
+    aria-current={if number == game.number { "step" } else { "false" }}
+    aria-label="No. {number}, {lane.title(number)}{if @stars > 0 { ", {@stars.with_noun("star", "stars")}" } else { "" }}"
+    data-tip={lane.title(number)}
+    on.click={if number != game.number { game.open(number) }}
+  >
+    <svg viewBox="0 0 32 30" aria-hidden="true">
+      <path class="walls" d="M5 12 h22 v17 h-22 Z"/>
+      <path class="roof" d="M1 13 L16 1 l6 4.8 V2 h4 v7 l5 4 Z"/>
+      <text x="16" y="25.5">"{number}"</text>
+    </svg>
+    <StarRow stars={@stars}/>
+  </button>
+}
+
+view StarRow(stars: Stars) {
+  <span class="stars" aria-hidden="true">
+    for index in 0..3 { <Icon name={icons.star} class.earned={index < stars}/> }
+  </span>
+}
+
+pub view Note() {
+  <div class="note" class.peace={game.is_at_peace} role="status">
+    if game.is_at_peace {
+      <h2>"Peace at last!" <StarRow stars={game.round.stars()}/></h2>
+      <p>{praise()}</p>
+    } else {
+      <h2>{game.story.title}</h2>
+      <p>{advice()}</p>
+    }
+  </div>
+}
+
+fn praise() -> Text {
+  help = match game.round.help {
+    :unaided => ""
+    :shown_angle => " and one hint"
+    :shown_scratch => " and both hints"
+  }
+
+  "{game.round.stars().with_noun("star", "stars")}, for {game.round.presses.with_noun("press", "presses")}{help}."
+}
+
+fn advice() -> Text {
+  if game.is_judged { return bad_news() }
+  match game.round.help {
+    :shown_scratch => "The answer is the scratch from the hint, at {answer_degrees()}°."
+    :shown_angle => "The answer is at {answer_degrees()}°. Does it need a scratch, and where?"
+    :unaided if game.round.previous is not none =>
+      "The red line is your last crack. {game.story.tip}"
+    :unaided => game.story.tip
+  }
+}
+
+fn answer_degrees() -> Int { game.round.puzzle.answer.turn * edge.degrees_per_notch }
+
+fn bad_news() -> Text {
+  shares = game.judged_shares else return ""
+  pleased =
+    Side.all.first_where(side => wishes.grievance(game.round.puzzle.wishes, shares, side) == 0)
+  side = pleased
+    else return "Neither of them is satisfied yet. Luckily, brittle can be melted back together."
+  (happy, sore) = (game.story.parties.on(side), game.story.parties.on(side.other()))
+  "{happy.neighbor.title} is delighted, but {sore.neighbor.title} isn’t satisfied yet."
+}

@@ -1,0 +1,84 @@
+import test_tabs { BrowserTab, css, open_tab, wait }
+import ./playing {
+  board, drag, house, looks_scratched, move_to, open_feud, press_and_watch, take_both_hints, text,
+}
+
+with test_tabs
+
+fn house_label(tab: BrowserTab, number: Int) -> Text {
+  tab.attribute(house(number), "aria-label") else ""
+}
+
+test "settling a feud earns stars, which last, and leads to the next one" {
+  tab = open_feud(1)
+  tab.type("Angle", "115")
+  tab.click("Press")
+  wait(1s)
+  expect house_label(tab, 1) == "No. 1, The Hedge"
+  wait(3s)
+  expect text(tab, ".note p") == "3 stars, for 1 press." and tab.count(css(".note .earned")) == 3
+  expect house_label(tab, 1) == "No. 1, The Hedge, 3 stars"
+
+  tab.double_click("Next feud")
+  expect text(tab, ".note h2") == "The Bagpipes" and text(tab, "#angle") == "0°"
+  expect not tab.is_disabled("Angle")
+  tab.reload()
+  expect text(tab, ".note h2") == "The Bagpipes" and tab.count(css(".street .earned")) == 3
+}
+
+test "a win is kept even if the player leaves before it's shown, and a worse replay doesn't undo it" {
+  tab = open_feud(1)
+  tab.type("Angle", "115")
+  tab.click("Press")
+  tab.click(house(3))
+  wait(1s)
+  expect house_label(tab, 1) == "No. 1, The Hedge, 3 stars"
+    and text(tab, ".mood") == "Scowling | Scowling"
+
+  tab.click(house(1))
+  take_both_hints(tab)
+  press_and_watch(tab)
+  expect text(tab, ".note p") == "1 star, for 1 press and both hints."
+  expect house_label(tab, 1) == "No. 1, The Hedge, 3 stars"
+  tab.click("Replay")
+  expect text(tab, "#angle") == "0°" and text(tab, ".mood") == "Scowling | Scowling"
+}
+
+test "a hint is only given if it's confirmed, and Undo brings back the player's own scratch" {
+  tab = open_feud(2)
+  drag(tab, [(10, -70), (10, -49)])
+  tab.click("Hint")
+  tab.click("Cancel")
+  expect text(tab, "#angle") == "0°"
+
+  // The answer's stroke is 95 mm long, which makes 47 nicks.
+  take_both_hints(tab)
+  expect text(tab, "#angle") == "155°" and text(tab, "#scratch-left") == "6 mm"
+  tab.click("Undo")
+  expect text(tab, "#scratch-left") == "80 mm"
+}
+
+test "the note says who is still unhappy" {
+  tab = open_feud(3)
+  tab.type("Angle", "335")
+  press_and_watch(tab)
+  expect text(tab, ".note p")
+    == "Colonel Dunmore is delighted, but Ms. Castellano isn’t satisfied yet."
+}
+
+test "another feud starts with a clean slab, and picking the same one changes nothing" {
+  tab = open_feud(2)
+  drag(tab, [(10, -70), (10, -49)])
+  tab.click(house(2))
+  expect text(tab, "#scratch-left") == "80 mm"
+  tab.click(house(3))
+  expect text(tab, "#scratch-left") == "130 mm" and tab.is_disabled("Undo")
+  expect not looks_scratched(tab, (10, -60))
+}
+
+test "saved progress that makes no sense is ignored" {
+  tab = open_feud(2)
+  tab.store(:local, "progress", `{"current":-4,"best":{"1":9}}`)
+  tab.reload()
+  expect text(tab, ".note h2") == "The Hedge" and tab.count(css(".earned")) == 0
+}
