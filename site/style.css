@@ -158,3 +158,21 @@
 .note p { margin: 0; font-size: 0.92rem; line-height: 1.3 }
 .note.peace { background: #e6f5d2 }
 .side-button { min-width: 6.2rem; min-height: 2.9rem; background: var(--paper-shade) }
+
+.house > svg:only-child { align-self: center; width: 1.6rem }
+
+.game dialog { background: var(--paper); color: var(--ink) }
+.game dialog h2 { font-family: var(--font-heading) }
+.game dialog footer { display: flex; flex-wrap: wrap; justify-content: center; gap: 0.6rem }
+.party { width: min(44rem, 94vw); max-width: none; text-align: center }
+.game .party h2 { font-size: 2rem }
+.guests { display: flex; flex-wrap: wrap; justify-content: center; gap: 0.4rem; margin-block: 1rem }
+.guests .portrait { width: min(5.3rem, 15vw) }
+.guests .portrait:nth-child(even) { scale: -1 1; animation-delay: -0.4s }
+
+@media (prefers-reduced-motion: no-preference) {
+  .guests .portrait { animation: bob 0.8s ease-in-out infinite }
+  .neighbor.delighted .portrait { animation: bob 0.45s ease-in-out 0.5s 3 }
+}
+
+@keyframes bob { 50% { translate: 0 -6px } }

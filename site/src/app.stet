@@ -4,6 +4,8 @@ import widgets/tooltips { Tooltips }
 import ./board { Board, Kitchen }
 import ./cards { Card }
 import ./controls { Controls }
+import ./game
+import ./party { Party }
 import ./street { Note, Street }
 
 view Page() {
@@ -20,6 +22,7 @@ view Page() {
       <Card side={:overhang}/>
     </main>
     <Controls/>
+    if game.is_party { <Party/> }
     <ConfirmDialog/>
     <Tooltips/>
   </div>

@@ -1,10 +1,12 @@
 // The state of play, and everything that a player can do to it.
 import storage
 import extra/undo { History }
+import ./batches
 import ./edge { Turn }
+import ./feud { Feud }
 import ./lane { LaneNumber }
 import ./pieces
-import ./progress { Progress }
+import ./progress { FeudNumber, Progress }
 import ./round { Round }
 import ./scratch { Scratch }
 import ./show
@@ -17,7 +19,7 @@ var progress_before_press = Progress {}
 pub live progress = if @is_in_suspense { @progress_before_press } else { @saved.value }
 
 pub var number = @saved.value.current
-var first_feud = lane.open(@number)
+var first_feud = feud_at(@number)
 pub var story = @first_feud.story
 pub var round = Round(@first_feud.puzzle)
 pub live straight_cut = pieces.straight_cut(@round.puzzle.slab, @round.turn)
@@ -158,15 +160,33 @@ pub fn hint() {
   remember(before)
 }
 
-pub fn open(chosen: LaneNumber) {
+fn feud_at(place: FeudNumber) -> Feud {
+  if LaneNumber.of(place) is some(on_lane) {
+    lane.open(on_lane)
+  } else {
+    batches.open(place - lane.feud_count)
+  }
+}
+
+pub fn open(chosen: FeudNumber) {
   let_go()
-  feud = lane.open(chosen)
+  opened = feud_at(chosen)
   @number = chosen
-  @story = feud.story
-  @round = Round(feud.puzzle)
+  @story = opened.story
+  @round = Round(opened.puzzle)
   @angle = 0.0
   @history.clear()
   @saved.change(it => it.current = chosen)
 }
 
-fn open_next() { open(@progress.next_unsettled(@number) else 1) }
+pub live is_on_lane = @number <= lane.feud_count
+
+// There's a party when no feud is left on the lane.
+pub var is_party = false
+
+fn open_next() {
+  if not @is_on_lane { return open(@progress.next_batch()) }
+  if @progress.next_on_lane(@number) is some(next) { open(next) } else { @is_party = true }
+}
+
+pub fn end_party() { @is_party = false }

@@ -1,9 +1,12 @@
 // What's kept between visits.
 import json { Json }
-import ./lane { LaneNumber }
+import ./lane
 import ./round { Stars }
 
-pub data Progress { current: LaneNumber = 1, best: Map<Int, Stars> = Map() }
+// The lane's feuds come first, and the fresh batches are numbered on from there.
+pub type FeudNumber = Int where it >= 1
+
+pub data Progress { current: FeudNumber = 1, best: Map<Int, Stars> = Map() }
 pub Progress is Json
 
 pub fn Progress.stars(self, number: Int) -> Stars { @best.get(number) else 0 }
@@ -24,7 +27,7 @@ pub fn Progress.lane_stars(self) -> Int {
 
 // The first feud on the lane that's still going, looking onward from this one and then from the
 // start.
-pub fn Progress.next_unsettled(self, after: Int) -> LaneNumber? {
+pub fn Progress.next_on_lane(self, after: Int) -> FeudNumber? {
   for step in 0..lane.feud_count {
     number = (after + step).floor_mod(lane.feud_count) + 1
     if @stars(number) == 0 { return number }
@@ -33,10 +36,23 @@ pub fn Progress.next_unsettled(self, after: Int) -> LaneNumber? {
   none
 }
 
+pub fn Progress.next_batch(self) -> FeudNumber {
+  var number = lane.feud_count + 1
+  while @stars(number) > 0 { number += 1 }
+  number
+}
+
 test "the next feud skips those that are settled, and goes back for any that were missed" {
   var progress = Progress {}
   for number in [1, 3, 4, 12] { progress.record(number, 2) }
-  expect [2, 11].map(number => progress.next_unsettled(number)) == [some(5), some(2)]
+  expect [2, 11].map(number => progress.next_on_lane(number)) == [some(5), some(2)]
   for number in 1..=12 { progress.record(number, 1) }
-  expect progress.next_unsettled(7) is none and progress.lane_stars() == 16
+  expect progress.next_on_lane(7) is none and progress.lane_stars() == 16
+}
+
+test "the next batch is the first that isn't settled" {
+  var progress = Progress {}
+  expect progress.next_batch() == 13
+  for number in [13, 14] { progress.record(number, 3) }
+  expect progress.next_batch() == 15 and progress.lane_stars() == 0
 }

@@ -9,6 +9,15 @@ import ./wishes
 pub view Street() {
   <nav class="street" aria-label="Brittle Lane">
     for number in 1..=lane.feud_count { <House number={number}/> }
+    <button
+      class="plain house"
+      aria-current={if game.is_on_lane { "false" } else { "step" }}
+      aria-label="Fresh batches"
+      data-tip="Fresh batches, without end"
+      on.click={if game.is_on_lane { game.open(game.progress.next_batch()) }}
+    >
+      <Icon name={icons.infinity}/>
+    </button>
   </nav>
 }
 
