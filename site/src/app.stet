@@ -1,18 +1,33 @@
 // Snap the Peace Brittle: break a slab so that two feuding neighbors both get what they want.
+import icons { Icon }
 import widgets/dialog { ConfirmDialog }
 import widgets/tooltips { Tooltips }
 import ./board { Board, Kitchen }
 import ./cards { Card }
 import ./controls { Controls }
 import ./game
+import ./help { Help }
+import ./keys
 import ./party { Party }
 import ./street { Note, Street }
 
 view Page() {
-  <div class="game light">
+  var is_helping = false
+
+  <div class="game light" on.keydown={keys.press(event)}>
     <header class="masthead">
       <h1>"Snap the Peace Brittle"</h1>
       <Street/>
+      <div class="tool">
+        <button
+          class="icon ghost"
+          aria-label="How to play"
+          data-tip="How to play"
+          on.click={@is_helping = true}
+        >
+          <Icon name={icons.circle_question_mark}/>
+        </button>
+      </div>
     </header>
     <main class="stage">
       <Kitchen/>
@@ -23,6 +38,7 @@ view Page() {
     </main>
     <Controls/>
     if game.is_party { <Party/> }
+    if @is_helping { <Help on.close={@is_helping = false}/> }
     <ConfirmDialog/>
     <Tooltips/>
   </div>

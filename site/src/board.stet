@@ -1,6 +1,7 @@
 // The canvases, and what the pointer does on them.
 import browser
 import ./game
+import ./paint/guides
 import ./paint/kitchen
 import ./paint/tools { Pen }
 import ./paint/scene
@@ -19,6 +20,22 @@ pub view Kitchen() {
 fn board_point(event: PointerEvent) -> Vector {
   from_center = Vector { x: event.x - event.width / 2.0, y: event.y - event.height / 2.0 }
   from_center * (scene.width / event.width)
+}
+
+fn press_key(event: KeyEvent) {
+  if event.ctrl or event.alt or event.meta { return }
+  step = if event.shift { 1.0 } else { 5.0 }
+  match event.key {
+    "ArrowLeft" => game.move_aim(Vector { x: -step })
+    "ArrowRight" => game.move_aim(Vector { x: step })
+    "ArrowUp" => game.move_aim(Vector { y: -step })
+    "ArrowDown" => game.move_aim(Vector { y: step })
+    " " => if not event.repeat { game.mark_or_scratch() }
+    "Escape" => game.put_aim_away()
+    else => return
+  }
+
+  event.prevent_default()
 }
 
 pub view Board() {
@@ -49,12 +66,16 @@ pub view Board() {
     restart on @pen is none,
       game.number,
       game.round.presses,
+      game.aim,
+      game.mark,
       game.angle,
       game.seconds,
       game.round.scratch,
       game.round.is_whole()
 
-    if @pen is some(pen) { scene.paint(pen, game.round, game.angle, game.seconds) }
+    brush = @pen else return
+    scene.paint(brush, game.round, game.angle, game.seconds)
+    if game.round.is_whole() and game.aim is some(aim) { guides.paint_aim(brush, aim, game.mark) }
   }
 
   <div class="board">
@@ -62,8 +83,11 @@ pub view Board() {
       id="slab"
       width={scene.width * scene.pixels_per_mm}
       height={scene.height * scene.pixels_per_mm}
-      role="img"
-      aria-label="The slab"
+      role="application"
+      aria-label="The slab. The arrow keys aim, and Space starts and ends a scratch."
+      tabindex="0"
+      on.keydown={press_key(event)}
+      on.blur={game.put_aim_away()}
       class.turning={game.round.is_whole() and not @is_over_slab}
       class.scratching={game.round.is_whole() and @is_over_slab}
       class.used-up={game.round.scratch.is_used_up()}

@@ -10,6 +10,7 @@ import ./progress { FeudNumber, Progress }
 import ./round { Round }
 import ./scratch { Scratch }
 import ./show
+import ./slab { max_radius }
 import ./vector { Vector }
 
 live saved = storage.slot("progress", Progress {})
@@ -60,6 +61,7 @@ pub fn is_for_scratching(point: Vector) -> Bool {
 
 pub fn take_hold(point: Vector) {
   let_go()
+  put_aim_away()
   if not @round.is_whole() {
     // A touch skips the rest of the show.
     @seconds = max(@seconds, show.Act.reacting.start)
@@ -82,7 +84,40 @@ pub fn drag_to(point: Vector) {
   }
 }
 
+// With a keyboard, a player moves an aim about, and scratches straight lines from a mark to it.
+pub var aim: Vector? = none
+pub var mark: Vector? = none
+
+pub fn move_aim(step: Vector) {
+  if not @round.is_whole() { return }
+  moved = (@aim else Vector {}) + step
+  @aim = Vector {
+    x: moved.x.clamp(-max_radius, max_radius),
+    y: moved.y.clamp(-max_radius, max_radius),
+  }
+}
+
+pub fn mark_or_scratch() {
+  if not @round.is_whole() { return }
+  (from, to) = (copy @mark, @aim else Vector {})
+  let_go()
+  @aim = to
+  if from is some(start) {
+    @grip = :pin(on_slab(start), @round.scratch)
+    drag_to(to)
+    let_go()
+  } else {
+    @mark = to
+  }
+}
+
+pub fn put_aim_away() {
+  @aim = none
+  @mark = none
+}
+
 pub fn let_go() {
+  @mark = none
   if @grip.take() is some(:pin(_, before)) { remember(before) }
 }
 

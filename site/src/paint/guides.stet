@@ -70,3 +70,15 @@ pub fn paint_old_crack(pen: Pen, line: [Vector]) {
   trace_line(pen, line)
   stroke(pen, "#c0261899", 0.9)
 }
+
+// The keyboard's crosshair, and the line that Space would scratch.
+pub fn paint_aim(pen: Pen, aim: Vector, mark: Vector?) {
+  if mark is some(start) {
+    trace_line(pen, [start, aim])
+    dash(pen, "#14457a", 1.0, 1.6, 2.0)
+  }
+
+  trace_circle(pen, aim, 3.0)
+  stroke(pen, "#ffffff", 2.0)
+  stroke(pen, "#14457a", 1.0)
+}

@@ -1,0 +1,30 @@
+import widgets/dialog { Dialog }
+import widgets/shortcuts
+import ./keys
+
+pub view Help(on.close) {
+  <Dialog class="help" aria-label="How to play" on.close={on.close()}>
+    <h2>"How to play"</h2>
+    <p>
+      "Two neighbors will make up if the brittle breaks the way they both want. Each gets the piece on their own side."
+    </p>
+    <ol>
+      <li><b>"Turn"</b> " the slab over the table’s edge by dragging the ring."</li>
+      <li><b>"Scratch"</b> " it by dragging on the sugar. You only have so much scratch."</li>
+      <li><b>"Press."</b> " If it goes wrong, try again from where you were."</li>
+    </ol>
+    <h3>"How it cracks"</h3>
+    <p>
+      "There’s no luck in it. The crack takes the cheapest way from rim to rim, between the dotted lines. "
+      "A scratch costs a fifth as much as plain sugar, and a bubble a tenth. "
+      "Everything costs more further from the edge, and nuts never break."
+    </p>
+    <p>"Make peace in two presses for three stars, or in five for two. Every slab can be done."</p>
+    <h3>"Keys"</h3>
+    <shortcuts.Sheet commands={keys.commands}/>
+    <p>
+      "To scratch, Tab to the slab. The arrows aim, finely with Shift, and Space marks each end of a line."
+    </p>
+    <footer><button class="primary" on.click={on.close()}>"Got it"</button></footer>
+  </Dialog>
+}

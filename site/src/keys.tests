@@ -1,0 +1,58 @@
+import test_tabs { wait }
+import ./playing { board, looks_scratched, move_to, open_feud, text }
+
+with test_tabs
+
+test "a feud can be settled with the keyboard alone" {
+  set_time_limit(2m)
+  tab = open_feud(2)
+  tab.set_frame_rate(2)
+  tab.type("Angle", "150")
+  for key in ["d", "d", "a"] { tab.press(key) }
+  tab.focus(board())
+
+  // This marks (-20, -20), and scratches to (-25, 20) and on to (0, 50).
+  presses = [
+    ("left", 4), ("up", 4), ("space", 1), ("left", 1), ("down", 8), ("space", 2), ("right", 5),
+    ("down", 6), ("space", 1),
+  ]
+  for (key, count) in presses {
+    for _ in 0..count { tab.press(key) }
+  }
+
+  expect text(tab, "#scratch-left") == "22 mm"
+  tab.press("p")
+  wait(4s)
+  expect text(tab, ".mood") == "Delighted | Delighted"
+}
+
+test "a mark is forgotten if the slab turns, or on Escape" {
+  tab = open_feud(2)
+  tab.focus(board())
+  for key in ["space", "down", "down", "d", "space", "escape", "up", "space"] { tab.press(key) }
+  expect text(tab, "#scratch-left") == "100 mm"
+}
+
+test "a key that's pressed in the middle of a drag ends the stroke" {
+  for (key, left) in [("d", "80 mm"), ("control+z", "100 mm"), ("p", "80 mm")] {
+    tab = open_feud(2)
+    move_to(tab, (10, -70))
+    tab.pointer_down()
+    move_to(tab, (10, -49))
+    tab.press(key)
+    move_to(tab, (10, 0))
+    tab.pointer_up()
+    expect text(tab, "#scratch-left") == left
+    tab.close()
+  }
+}
+
+test "the shortcuts rest while the help is open" {
+  tab = open_feud(2)
+  tab.click("How to play")
+  tab.press("d")
+  tab.click("Got it")
+  expect text(tab, "#angle") == "0°"
+  tab.press("d")
+  expect text(tab, "#angle") == "5°"
+}
