@@ -9,6 +9,7 @@ import ./game
 import ./help { Help }
 import ./keys
 import ./party { Party }
+import ./sounds
 import ./street { Note, Street }
 
 view Page() {
@@ -19,6 +20,15 @@ view Page() {
       <h1>"Snap the Peace Brittle"</h1>
       <Street/>
       <div class="tool">
+        <button
+          class="icon ghost"
+          aria-label="Mute"
+          data-tip={if sounds.is_muted { "Sound is off" } else { "Sound is on" }}
+          aria-pressed={sounds.is_muted}
+          on.click={sounds.toggle()}
+        >
+          <Icon name={if sounds.is_muted { icons.volume_x } else { icons.volume_2 }}/>
+        </button>
         <button
           class="icon ghost"
           aria-label="How to play"

@@ -12,3 +12,11 @@ test "the buttons and the slider turn the slab, all the way around" {
   tab.type("Angle", "115")
   expect tab.texts(css("#angle")) == ["115°"]
 }
+
+test "muting is remembered" {
+  tab = open_tab("/")
+  expect tab.attribute("Mute", "aria-pressed") == some("false")
+  tab.click("Mute")
+  tab.reload()
+  expect tab.attribute("Mute", "aria-pressed") == some("true")
+}

@@ -11,6 +11,7 @@ import ./round { Round }
 import ./scratch { Scratch }
 import ./show
 import ./slab { max_radius }
+import ./sounds
 import ./vector { Vector }
 
 live saved = storage.slot("progress", Progress {})
@@ -75,10 +76,12 @@ pub fn take_hold(point: Vector) {
 pub fn drag_to(point: Vector) {
   held = @grip else return
   match held {
-    :ring(offset) => @round.turn_to(edge.nearest(point.angle() + offset))
+    :ring(offset) => click_into(edge.nearest(point.angle() + offset))
     :pin(at, before) => {
       var pin = at
+      length = @round.scratch.length()
       @round.drag_pin(edit pin, on_slab(point))
+      if @round.scratch.length() > length { sounds.scrape() }
       @grip = :pin(pin, before)
     }
   }
@@ -127,6 +130,11 @@ fn remember(before: Scratch) {
 
 pub fn turn_to(turn: Turn) {
   let_go()
+  click_into(turn)
+}
+
+fn click_into(turn: Turn) {
+  if @round.is_whole() and turn != @round.turn { sounds.notch() }
   @round.turn_to(turn)
 }
 
@@ -167,6 +175,20 @@ task run_show {
     @seconds = min(@seconds + (now - last_frame) / 1000.0, show.length)
     last_frame = now
   }
+}
+
+task sound_crack {
+  run while not @round.is_whole() and @seconds >= show.Act.cracking.start
+
+  if @is_in_suspense {
+    sounds.crack(show.Act.cracking.end - show.Act.cracking.start)
+  }
+}
+
+task sound_verdict {
+  run while @is_judged
+
+  if @is_at_peace { sounds.cheer() } else { sounds.grumble() }
 }
 
 fn press() {
