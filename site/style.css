@@ -38,17 +38,18 @@
   position: relative;
   display: grid;
   grid-template:
-    "story story story" auto
+    "left story right" auto
     "left board right" minmax(0, 1fr)
     / clamp(190px, 22vw, 310px) minmax(0, 900px) clamp(190px, 22vw, 310px);
   justify-content: center;
+  gap: 0.3rem 1rem;
   padding: 0.6rem 1.25rem;
 }
 
 .stage > * { position: relative }
-.stage > .kitchen { position: absolute; inset: 0; width: 100%; height: 100%; object-fit: cover }
+.stage > .kitchen { position: absolute; inset: 0; width: 100%; height: 100%; object-fit: cover; will-change: transform }
 .board { grid-area: board; display: grid; place-items: center; container-type: size }
-.board canvas { width: min(100cqw, 100cqh * 260 / 240); touch-action: none; border-radius: 1rem }
+.board canvas { width: min(100cqw, 100cqh * 260 / 240); aspect-ratio: 260 / 240; touch-action: none; border-radius: 1rem }
 .board .turning { cursor: grab }
 .board .turning:active { cursor: grabbing }
 .board .scratching { cursor: crosshair }
@@ -89,10 +90,10 @@
 .neighbor :is(h2, p, ul) { margin: 0; padding: 0 }
 .neighbor header { display: grid; justify-items: center; gap: 0.4rem; text-align: center }
 .neighbor h2 { font: 700 1.3rem / 1.15 var(--font-heading) }
-.neighbor q { min-height: 2.7em; font: italic 1.02rem / 1.35 var(--font-heading); text-align: center }
+.neighbor q { min-height: 2.7em; font: italic 1.02rem / 1.35 var(--font-heading); text-align: center; text-wrap: balance }
 .neighbor ul { display: grid; gap: 0.4rem; list-style: none }
 
-.portrait { width: clamp(70px, 19vh, 170px); border-radius: 50%; background: #f3cdb4; transition: background 0.6s }
+.portrait { width: clamp(70px, 45vh - 190px, 170px); border-radius: 50%; background: #f3cdb4; transition: background 0.6s }
 .overhang .portrait { scale: -1 1 }
 .delighted .portrait { background: #cde8b5 }
 .mood { color: var(--bad); font-size: 0.85rem; font-weight: 600 }
@@ -125,8 +126,8 @@
 .nut.almond { background-image: url(./pictures/almond.svg) }
 .nut.pistachio { background-image: url(./pictures/pistachio.svg) }
 
-.street { display: flex; gap: 0.3rem }
-.house { display: grid; justify-items: center; gap: 1px; width: 2.4rem; padding: 0.2rem; border-radius: 0.5rem }
+.street { display: flex; gap: 0.2rem; min-width: 0 }
+.house { display: grid; justify-items: center; gap: 1px; width: 2.4rem; min-width: 0; flex-shrink: 1; padding: 0.2rem; border-radius: 0.5rem }
 .house > svg { width: 100%; height: auto }
 .house .walls { fill: #e2d3b8 }
 .house .roof { fill: #9c8a76 }
@@ -155,7 +156,7 @@
 }
 
 .note h2 { display: flex; align-items: center; justify-content: center; gap: 0.5rem; margin: 0; font: 700 1.25rem / 1.25 var(--font-heading) }
-.note p { margin: 0; font-size: 0.92rem; line-height: 1.3 }
+.note p { margin: 0; font-size: 0.92rem; line-height: 1.3; text-wrap: balance }
 .note.peace { background: #e6f5d2 }
 .side-button { min-width: 6.2rem; min-height: 2.9rem; background: var(--paper-shade) }
 
@@ -180,3 +181,51 @@
 .help { width: min(36rem, 94vw); max-width: none }
 .game .help :is(h2, h3, p, ol, dl) { margin-block: 0 0.6rem }
 .help footer { margin-top: 0.8rem }
+
+@media (max-width: 1100px) {
+  .controls { column-gap: 1.2rem }
+  .gauge { width: 8.6rem }
+  .note { min-height: 4.9rem }
+}
+
+/* On a narrow screen the neighbors go under the slab, and the controls stay in reach. */
+@media (max-width: 860px) {
+  .game { grid-template-rows: auto 1fr auto; height: auto; min-height: 100dvh }
+  .masthead { flex-wrap: wrap; gap: 0; padding: 0.15rem 0.5rem 0.3rem }
+  .masthead h1 { font-size: 1.2rem }
+  .masthead .tool { gap: 0 }
+  .street { order: 1; justify-content: center; gap: 0; width: 100% }
+  .house { flex: 0 1 2.6rem; min-width: 0; min-height: 0; padding: 2px }
+  .house .stars { font-size: 0.48rem }
+  .house > svg:only-child { width: 80% }
+
+  .stage {
+    grid-template: "story story" auto "board board" minmax(min(78vw, 26rem), 1fr) "left right" auto / 1fr 1fr;
+    gap: 0.2rem 0.4rem;
+    padding: 0.4rem;
+  }
+
+  .note { min-height: 3.9rem; padding: 0.2rem 0.6rem }
+  .note h2 { font-size: 1.05rem }
+  .note p { font-size: 0.8rem; line-height: 1.2 }
+
+  .neighbor { align-self: stretch; align-content: start; gap: 0.25rem; padding: 0.4rem; border-radius: 0.8rem }
+  .neighbor header { grid-template-columns: auto 1fr; place-items: center start; text-align: start }
+  .neighbor h2 { font-size: 0.92rem }
+  .neighbor .portrait { width: clamp(2.9rem, 12vw, 5rem) }
+  .neighbor q { min-height: 2.3em; font-size: 0.8rem; line-height: 1.15 }
+  .neighbor ul { gap: 0.2rem }
+  .neighbor li { grid-template-columns: 1.3rem 1fr; gap: 0 0.3rem; min-height: 2.1rem; padding: 0 0.3rem; font-size: 0.8rem; line-height: 1.15 }
+  .neighbor li small, .mood, .reading { font-size: 0.72rem; line-height: 1.15 }
+  .reading { min-height: 2.3em }
+  .neighbor li svg, .nut { width: 1.2rem; height: 1.2rem }
+
+  .controls { position: sticky; bottom: 0; gap: 0.4rem 0.7rem; padding: 0.4rem 0.5rem; background: var(--paper) }
+  .controls .tool { flex: 1 1 40%; gap: 0.25rem }
+  .controls .tool:last-child { flex-basis: 100% }
+  .controls button.icon { width: 2.1rem; min-width: 0; height: 2.3rem; min-height: 0 }
+  .gauge { flex: 1; width: 0; font-size: 0.72rem; white-space: nowrap }
+  .gauge input { width: 100%; min-width: 0 }
+  .main-button { flex: 1 }
+  .main-button, .side-button { min-height: 2.6rem }
+}

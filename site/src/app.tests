@@ -1,4 +1,5 @@
 import test_tabs { css, open_tab }
+import ./playing { board, color, open_feud }
 
 with test_tabs
 
@@ -19,4 +20,21 @@ test "muting is remembered" {
   tab.click("Mute")
   tab.reload()
   expect tab.attribute("Mute", "aria-pressed") == some("true")
+}
+
+test "everything fits a phone, a tablet and a small laptop, with the slab over the table's edge" {
+  tab = open_feud(12)
+  for (width, height) in [(360, 740), (768, 1024), (900, 640), (1280, 620)] {
+    tab.resize(width, height)
+    expect not tab.overflows_horizontally(css("html"))
+    (slab, room) = (tab.bounding_box(board()), tab.bounding_box(css(".kitchen")))
+    expect slab.width > 290.0 and (slab.x + slab.width / 2.0 - room.width / 2.0).abs() < 1.0
+    for part in [".on_table", ".overhang", ".note"] {
+      expect not slab.overlaps(tab.bounding_box(css(part)))
+    }
+
+    button = tab.bounding_box("Press")
+    expect button.y + button.height <= F64(height)
+    expect color(tab, (0, -80)).a == 255
+  }
 }

@@ -40,10 +40,23 @@ fn press_key(event: KeyEvent) {
 
 pub view Board() {
   var pen: Pen? = none
+  var pixel_width = 0
   var is_over_slab = false
 
   // Only the pointer that took hold counts, so a stray finger can't spoil a scratch.
   var pointer: Int? = none
+
+  // The canvas has a pixel for each of the screen's, however large it's shown.
+  fn attach(canvas: HTMLCanvasElement) {
+    @pen = canvas.get_context("2d")
+    ResizeObserver(_ => {
+      pixels = (F64(canvas.client_width) * window.device_pixel_ratio).to_int_clamped(1, 2400)
+      if pixels == @pixel_width { return }
+      canvas.width = pixels
+      canvas.height = (F64(pixels) * scene.height / scene.width).round()
+      @pixel_width = pixels
+    }).observe(canvas)
+  }
 
   fn pointer_down(event: PointerEvent) {
     if event.button != 0 or @pointer is some(other) and other != event.id { return }
@@ -63,7 +76,7 @@ pub view Board() {
   }
 
   task repaint {
-    restart on @pen is none,
+    restart on @pixel_width,
       game.number,
       game.round.presses,
       game.aim,
@@ -81,8 +94,6 @@ pub view Board() {
   <div class="board">
     <canvas
       id="slab"
-      width={scene.width * scene.pixels_per_mm}
-      height={scene.height * scene.pixels_per_mm}
       role="application"
       aria-label="The slab. The arrow keys aim, and Space starts and ends a scratch."
       tabindex="0"
@@ -95,7 +106,7 @@ pub view Board() {
       on.pointermove={pointer_move(event)}
       on.pointerup={pointer_up(event)}
       on.pointercancel={pointer_up(event)}
-      on.mount={@pen = element.get_context("2d")}
+      on.mount={attach(element)}
     ></canvas>
   </div>
 }

@@ -9,13 +9,13 @@ import ../round { Round }
 
 pub const width = 260.0
 pub const height = 240.0
-pub const pixels_per_mm = 5.0
 
 // `angle` is the one that the slab is drawn at, which takes a moment to catch up with the round's.
 // `seconds` is the time since the press, if the slab is broken.
 pub fn paint(pen: Pen, round: Round, angle: F64, seconds: F64) {
+  pixels_per_mm = F64(pen.canvas.width) / width
   pen.reset_transform()
-  pen.clear_rect(0, 0, width * pixels_per_mm, height * pixels_per_mm)
+  pen.clear_rect(0, 0, pen.canvas.width, pen.canvas.height)
   pen.scale(pixels_per_mm, pixels_per_mm)
   pen.translate(width / 2.0, height / 2.0)
   pen.line_cap = :round
