@@ -106,6 +106,7 @@ pub view Board() {
       on.pointermove={pointer_move(event)}
       on.pointerup={pointer_up(event)}
       on.pointercancel={pointer_up(event)}
+      on.lostpointercapture={pointer_up(event)}
       on.mount={attach(element)}
     ></canvas>
   </div>

@@ -85,3 +85,14 @@ test "pressing twice doesn't cut the show short, but touching the board does" {
   tab.click(board())
   expect tab.is_visible("Try again")
 }
+
+test "the slab keeps moving while it's turned on every frame" {
+  tab = open_feud(2)
+  drag(tab, [(10, -70), (10, -49)])
+  for _ in 0..3 {
+    tab.click("Turn right")
+    wait(200ms)
+  }
+
+  expect not looks_scratched(tab, (10, -60))
+}

@@ -29,18 +29,17 @@ pub live straight_cut = pieces.straight_cut(@round.puzzle.slab, @round.turn)
 // The angle that the slab is drawn at, in radians. It glides after the round's.
 pub var angle = 0.0
 
-task glide {
-  restart on @round.turn
+live angle_to_go = edge.shortest(edge.radians(@round.turn) - @angle)
 
-  target = edge.radians(@round.turn)
+task glide {
+  run while @angle_to_go.abs() > 0.0005
+
   var last_frame = await Window.next_frame()
-  while edge.shortest(target - @angle).abs() > 0.002 {
+  loop {
     now = await Window.next_frame()
-    @angle += edge.shortest(target - @angle) * (1.0 - ((last_frame - now) / 45.0).exp())
+    @angle += @angle_to_go * (1.0 - ((last_frame - now) / 45.0).exp())
     last_frame = now
   }
-
-  @angle = target
 }
 
 var history = History<Scratch>.new()
