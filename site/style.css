@@ -122,9 +122,9 @@
 .neighbor li .missed { color: var(--bad) }
 
 .nut { width: 1.7rem; height: 1.7rem; background: center / contain no-repeat }
-.nut.peanut { background-image: url(./pictures/peanut.svg) }
-.nut.almond { background-image: url(./pictures/almond.svg) }
-.nut.pistachio { background-image: url(./pictures/pistachio.svg) }
+.nut.peanut { background-image: url(/peanut.svg) }
+.nut.almond { background-image: url(/almond.svg) }
+.nut.pistachio { background-image: url(/pistachio.svg) }
 
 .street { display: flex; gap: 0.2rem; min-width: 0 }
 .house { display: grid; justify-items: center; gap: 1px; width: 2.4rem; min-width: 0; flex-shrink: 1; padding: 0.2rem; border-radius: 0.5rem }
@@ -165,7 +165,7 @@
 .game dialog { background: var(--paper); color: var(--ink) }
 .game dialog h2 { font-family: var(--font-heading) }
 .game dialog footer { display: flex; flex-wrap: wrap; justify-content: center; gap: 0.6rem }
-.party { width: min(44rem, 94vw); max-width: none; text-align: center }
+.party { width: min(44rem, 94vw); max-width: none; text-align: center; text-wrap: balance }
 .game .party h2 { font-size: 2rem }
 .guests { display: flex; flex-wrap: wrap; justify-content: center; gap: 0.4rem; margin-block: 1rem }
 .guests .portrait { width: min(5.3rem, 15vw) }
@@ -174,6 +174,22 @@
 @media (prefers-reduced-motion: no-preference) {
   .guests .portrait { animation: bob 0.8s ease-in-out infinite }
   .neighbor.delighted .portrait { animation: bob 0.45s ease-in-out 0.5s 3 }
+}
+
+.hearts { position: absolute; inset: 0 0 auto; display: flex; justify-content: space-evenly; pointer-events: none }
+.hearts svg { width: 2rem; height: 2rem; fill: #f0525e; stroke: #fff6e4; opacity: 0 }
+
+@media (prefers-reduced-motion: no-preference) {
+  .hearts svg { animation: rise 2s ease-out 2 }
+  .hearts svg:nth-child(2) { animation-delay: 0.7s }
+  .hearts svg:nth-child(3) { animation-delay: 0.25s }
+  .hearts svg:nth-child(4) { animation-delay: 1s }
+}
+
+@keyframes rise {
+  from { translate: 0 1.5rem; scale: 0.3 }
+  25%, 60% { opacity: 1 }
+  to { translate: 0 -5.5rem; scale: 1.2 }
 }
 
 @keyframes bob { 50% { translate: 0 -6px } }
@@ -222,6 +238,7 @@
 
   .controls { position: sticky; bottom: 0; gap: 0.4rem 0.7rem; padding: 0.4rem 0.5rem; background: var(--paper) }
   .controls .tool { flex: 1 1 40%; gap: 0.25rem }
+  .controls .tool:first-child { flex-basis: 47% }
   .controls .tool:last-child { flex-basis: 100% }
   .controls button.icon { width: 2.1rem; min-width: 0; height: 2.3rem; min-height: 0 }
   .gauge { flex: 1; width: 0; font-size: 0.72rem; white-space: nowrap }

@@ -47,7 +47,7 @@ fn tell_story(batch: Int, edit rng: Rng) -> Story {
     [0, 1].map(i => Party { neighbor: people[i], complaint: lines[i].0, apology: lines[i].1 })
   Story {
     title: "Fresh Batch No. {batch}",
-    tip: "There’s always another quarrel. This one needs both a turn and a scratch.",
+    tip: "There’s always another quarrel. No angle will settle this one without a scratch.",
     parties: Both { on_table: parties[0], overhang: parties[1] },
   }
 }

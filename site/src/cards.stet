@@ -44,6 +44,11 @@ pub view Card(side: Side) {
         <p class="mood">{mood_word(@mood)}</p>
       </div>
     </header>
+    if game.is_at_peace {
+      <div class="hearts" aria-hidden="true">
+        for _ in 0..4 { <Icon name={icons.heart}/> }
+      </div>
+    }
     <q>
       if game.is_at_peace { {@party.apology} } else { {@party.complaint} }
     </q>
@@ -79,7 +84,7 @@ view Reading(side: Side) {
     if game.is_judged and game.judged_shares is some(shares) {
       "Got {listing(shares.on(side))}"
     } else {
-      "{if side == :on_table { "Left" } else { "Right" }} of the edge now: {grams(game.straight_cut.on(side))}"
+      "On this side of the edge: {grams(game.straight_cut.on(side))}"
     }
   </p>
 }

@@ -16,8 +16,8 @@ pub view Help(on.close) {
     <h3>"How it cracks"</h3>
     <p>
       "There’s no luck in it. The crack takes the cheapest way from rim to rim, between the dotted lines. "
-      "A scratch costs a fifth as much as plain sugar, and a bubble a tenth. "
-      "Everything costs more further from the edge, and nuts never break."
+      "A scratch is five times as easy to crack as plain sugar, and a bubble ten. "
+      "Everything is harder further from the edge, and nuts never break."
     </p>
     <p>"Make peace in two presses for three stars, or in five for two. Every slab can be done."</p>
     <h3>"Keys"</h3>

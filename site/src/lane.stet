@@ -51,7 +51,7 @@ data Plan {
 const plans: List<Plan> = [
   Plan {
     title: "The Hedge",
-    tip: "Drag the ring to turn the slab until each neighbor’s nuts are on their side. Then press.",
+    tip: "They’ll make up if each gets the piece they want. Drag the ring to turn the slab, then press.",
     left: Case {
       wishes: [:all_of(:almond)],
       complaint: "He clipped my half of the hedge into a duck.",
@@ -69,7 +69,7 @@ const plans: List<Plan> = [
   },
   Plan {
     title: "The Bagpipes",
-    tip: "No angle is quite enough. Drag on the slab to scratch a detour around the stray nut.",
+    tip: "No angle will do. Get close, then drag on the slab to scratch around the stray nut.",
     left: Case {
       wishes: [:all_of(:pistachio)],
       complaint: "She hid my bagpipes in the compost.",

@@ -72,6 +72,8 @@ fn praise() -> Text {
 fn advice() -> Text {
   if game.is_judged { return bad_news() }
   match game.round.help {
+    :shown_scratch if game.round.puzzle.answer.scratch.length() == 0 =>
+      "The answer is at {answer_degrees()}°, with no scratch at all."
     :shown_scratch => "The answer is the scratch from the hint, at {answer_degrees()}°."
     :shown_angle => "The answer is at {answer_degrees()}°. Does it need a scratch, and where?"
     :unaided if game.round.previous is not none =>

@@ -37,6 +37,7 @@ test "a win is kept even if the player leaves before it's shown, and a worse rep
 
   tab.click(house(1))
   take_both_hints(tab)
+  expect text(tab, ".note p") == "The answer is at 115°, with no scratch at all."
   press_and_watch(tab)
   expect text(tab, ".note p") == "1 star, for 1 press and both hints."
   expect house_label(tab, 1) == "No. 1, The Hedge, 3 stars"
