@@ -38,3 +38,17 @@ test "everything fits a phone, a tablet and a small laptop, with the slab over t
     expect color(tab, (0, -80)).a == 255
   }
 }
+
+test "clicking and typing at random breaks nothing" {
+  set_time_limit(3m)
+  tab = open_feud(2)
+  tab.set_frame_rate(2)
+  tab.run_random_steps(60)
+}
+
+test "with reduced motion, a press goes straight to the result" {
+  tab = open_feud(2)
+  tab.set_reduced_motion(true)
+  tab.click("Press")
+  expect tab.is_visible("Try again")
+}

@@ -1,5 +1,7 @@
 import test_tabs { BrowserTab, wait }
-import ./playing { open_feud, board, color, drag, looks_scratched, move_to, pixel, text }
+import ./playing {
+  open_feud, board, color, drag, looks_scratched, move_to, pixel, press_and_watch, text,
+}
 
 with test_tabs
 
@@ -95,4 +97,37 @@ test "the slab keeps moving while it's turned on every frame" {
   }
 
   expect not looks_scratched(tab, (10, -60))
+}
+
+fn is_green(tab: BrowserTab, point: (Int, Int)) -> Bool {
+  color(tab, point).g > color(tab, point).r + 10
+}
+
+// One pistachio lies 46 mm to the right of the pivot, and so it goes with the overhang.
+test "a nut is drawn where it lies, and then on the plate of the neighbor who gets it" {
+  tab = open_feud(2)
+  expect is_green(tab, (47, 2)) and not is_green(tab, (-47, -2))
+  press_and_watch(tab)
+  expect is_green(tab, (75, -24))
+
+  tab.click("Try again")
+  tab.type("Angle", "180")
+  press_and_watch(tab)
+  expect is_green(tab, (-75, -28)) and not is_green(tab, (75, -24))
+}
+
+// The sugar has plenty of green in it, and the red line has little.
+fn has_old_crack(tab: BrowserTab, points: [(Int, Int)]) -> Bool {
+  points.any(point => color(tab, point).g < 135)
+}
+
+test "the last crack is drawn where it ran, and turns with the slab" {
+  tab = open_feud(2)
+  tab.resize(1600, 1100)
+  press_and_watch(tab)
+  tab.click("Try again")
+  tab.type("Angle", "90")
+  wait(1s)
+  expect has_old_crack(tab, [(30, -2), (30, -1), (30, 0), (30, 1), (30, 2)])
+  expect not has_old_crack(tab, [(30, -12), (30, -11), (30, -10), (30, -9), (30, -8)])
 }

@@ -41,3 +41,27 @@ test "a scratch around the stray nut makes peace" {
     and text(tab, ".mood") == "Delighted | Delighted"
   expect tab.is_visible("I could practice after breakfast.")
 }
+
+// This slab is an egg that weighs 157.3 g.
+test "the weight on each side of the edge follows the angle, and foretells a plain break" {
+  tab = open_feud(5)
+  tab.type("Angle", "245")
+  before = tab.texts(css(".reading")).map(weight_in)
+
+  // The sides differ by over twice the error that is allowed below, so a swap would be noticed.
+  expect before[0] + before[1] == 1573 and before[0] < before[1] - 160
+
+  tab.click("Press")
+  wait(4s)
+  after = tab.texts(css(".reading")).map(weight_in)
+  expect after[0] + after[1] == 1573 and (after[0] - before[0]).abs() < 80
+}
+
+// The first number in a reading, in tenths of a gram.
+fn weight_in(reading: Text) -> Int {
+  for word in reading.words() {
+    if word.replace(".", "").to_int() is some(tenths) { return tenths }
+  }
+
+  panic("the reading has no weight")
+}

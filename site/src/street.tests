@@ -77,9 +77,25 @@ test "another feud starts with a clean slab, and picking the same one changes no
   expect not looks_scratched(tab, (10, -60))
 }
 
-test "saved progress that makes no sense is ignored" {
+test "saved progress is read back, unless it makes no sense" {
   tab = open_feud(2)
-  tab.store(:local, "progress", `{"current":-4,"best":{"1":9}}`)
-  tab.reload()
-  expect text(tab, ".note h2") == "The Hedge" and tab.count(css(".earned")) == 0
+  for (saved, title, stars) in [
+    (`{"current":5,"best":[[1,2]]}`, "The Rooster", 2),
+    (`{"current":-4,"best":[[1,2]]}`, "The Hedge", 0),
+    (`{"current":5,"best":[[1,9]]}`, "The Hedge", 0),
+  ] {
+    tab.store(:local, "progress", saved)
+    tab.reload()
+    expect text(tab, ".note h2") == title and tab.count(css(".earned")) == stars
+  }
+}
+
+test "two tabs that win at once both keep their stars" {
+  (first, second) = (open_feud(1), open_feud(2))
+  first.type("Angle", "115")
+  take_both_hints(second)
+  first.click("Press")
+  press_and_watch(second)
+  expect text(first, ".note p") == "3 stars, for 1 press."
+  for tab in [first, second] { expect tab.count(css(".street .earned")) == 4 }
 }
