@@ -1,6 +1,7 @@
 // The canvases, and what the pointer does on them.
 import browser
 import ./game
+import ./hand
 import ./paint/guides
 import ./paint/kitchen
 import ./paint/tools { Pen }
@@ -26,12 +27,12 @@ fn press_key(event: KeyEvent) {
   if event.ctrl or event.alt or event.meta { return }
   step = if event.shift { 1.0 } else { 5.0 }
   match event.key {
-    "ArrowLeft" => game.move_aim(Vector { x: -step })
-    "ArrowRight" => game.move_aim(Vector { x: step })
-    "ArrowUp" => game.move_aim(Vector { y: -step })
-    "ArrowDown" => game.move_aim(Vector { y: step })
-    " " => if not event.repeat { game.mark_or_scratch() }
-    "Escape" => game.put_aim_away()
+    "ArrowLeft" => hand.move_aim(Vector { x: -step })
+    "ArrowRight" => hand.move_aim(Vector { x: step })
+    "ArrowUp" => hand.move_aim(Vector { y: -step })
+    "ArrowDown" => hand.move_aim(Vector { y: step })
+    " " => if not event.repeat { hand.mark_or_scratch() }
+    "Escape" => hand.put_aim_away()
     else => return
   }
 
@@ -61,26 +62,26 @@ pub view Board() {
   fn pointer_down(event: PointerEvent) {
     if event.button != 0 or @pointer is some(other) and other != event.id { return }
     @pointer = event.id
-    game.take_hold(board_point(event))
+    hand.take_hold(board_point(event))
   }
 
   fn pointer_move(event: PointerEvent) {
-    if @pointer == some(event.id) { game.drag_to(board_point(event)) }
-    if @pointer is none { @is_over_slab = game.is_for_scratching(board_point(event)) }
+    if @pointer == some(event.id) { hand.drag_to(board_point(event)) }
+    if @pointer is none { @is_over_slab = hand.is_for_scratching(board_point(event)) }
   }
 
   fn pointer_up(event: PointerEvent) {
     if @pointer != some(event.id) { return }
     @pointer = none
-    game.let_go()
+    hand.let_go()
   }
 
   task repaint {
     restart on @pixel_width,
       game.number,
       game.round.presses,
-      game.aim,
-      game.mark,
+      hand.aim,
+      hand.mark,
       game.angle,
       game.seconds,
       game.round.scratch,
@@ -88,7 +89,7 @@ pub view Board() {
 
     brush = @pen else return
     scene.paint(brush, game.round, game.angle, game.seconds)
-    if game.round.is_whole() and game.aim is some(aim) { guides.paint_aim(brush, aim, game.mark) }
+    if game.round.is_whole() and hand.aim is some(aim) { guides.paint_aim(brush, aim, hand.mark) }
   }
 
   <div class="board">
@@ -98,7 +99,7 @@ pub view Board() {
       aria-label="The slab. The arrow keys aim, and Space starts and ends a scratch."
       tabindex="0"
       on.keydown={press_key(event)}
-      on.blur={game.put_aim_away()}
+      on.blur={hand.put_aim_away()}
       class.turning={game.round.is_whole() and not @is_over_slab}
       class.scratching={game.round.is_whole() and @is_over_slab}
       class.used-up={game.round.scratch.is_used_up()}

@@ -1,16 +1,17 @@
-// The state of play, and everything that a player can do to it.
+// The state of play, and the moves that change it. Each move lets go of the slab first, so that a
+// gesture never outlives the slab or the angle that it began with.
 import storage
 import extra/undo { History }
 import ./batches
 import ./edge { Turn }
 import ./feud { Feud }
+import ./hand
 import ./lane { LaneNumber }
 import ./pieces
 import ./progress { FeudNumber, Progress }
 import ./round { Round }
 import ./scratch { Scratch }
 import ./show
-import ./slab { max_radius }
 import ./sounds
 import ./vector { Vector }
 
@@ -45,94 +46,24 @@ task glide {
 var history = History<Scratch>.new()
 pub live can_undo = @round.is_whole() and @history.can_undo()
 
-// What the player's hand is doing. Points on the board are as they're seen on the screen, while the
-// pin's place turns with the slab. Every other move lets go first, so a gesture never outlives the
-// slab or the angle that it began with.
-type Grip = pin(at: Vector, before: Scratch) | ring(offset: F64)
-
-var grip: Grip? = none
-
-fn on_slab(point: Vector) -> Vector { point.turned(-edge.radians(@round.turn)) }
-
-// A scratch may start a little outside the rim, and anything further out is for turning.
-pub fn is_for_scratching(point: Vector) -> Bool {
-  point.length() < 104.0 and @round.puzzle.slab.outline.covers(on_slab(point), margin: -8.0)
+pub fn drag_pin(edit pin: Vector, toward: Vector) {
+  length = @round.scratch.length()
+  @round.drag_pin(edit pin, toward)
+  if @round.scratch.length() > length { sounds.scrape() }
 }
 
-pub fn take_hold(point: Vector) {
-  let_go()
-  put_aim_away()
-  if not @round.is_whole() {
-    // A touch skips the rest of the show.
-    @seconds = max(@seconds, show.Act.reacting.start)
-  } else if is_for_scratching(point) {
-    @grip = :pin(on_slab(point), @round.scratch)
-  } else {
-    @grip = :ring(edge.radians(@round.turn) - point.angle())
-  }
-}
-
-pub fn drag_to(point: Vector) {
-  held = @grip else return
-  match held {
-    :ring(offset) => click_into(edge.nearest(point.angle() + offset))
-    :pin(at, before) => {
-      var pin = at
-      length = @round.scratch.length()
-      @round.drag_pin(edit pin, on_slab(point))
-      if @round.scratch.length() > length { sounds.scrape() }
-      @grip = :pin(pin, before)
-    }
-  }
-}
-
-// With a keyboard, a player moves an aim about, and scratches straight lines from a mark to it.
-pub var aim: Vector? = none
-pub var mark: Vector? = none
-
-pub fn move_aim(step: Vector) {
-  if not @round.is_whole() { return }
-  moved = (@aim else Vector {}) + step
-  @aim = Vector {
-    x: moved.x.clamp(-max_radius, max_radius),
-    y: moved.y.clamp(-max_radius, max_radius),
-  }
-}
-
-pub fn mark_or_scratch() {
-  if not @round.is_whole() { return }
-  (from, to) = (copy @mark, @aim else Vector {})
-  let_go()
-  @aim = to
-  if from is some(start) {
-    @grip = :pin(on_slab(start), @round.scratch)
-    drag_to(to)
-    let_go()
-  } else {
-    @mark = to
-  }
-}
-
-pub fn put_aim_away() {
-  @aim = none
-  @mark = none
-}
-
-pub fn let_go() {
-  @mark = none
-  if @grip.take() is some(:pin(_, before)) { remember(before) }
-}
-
-fn remember(before: Scratch) {
+// Makes one step for Undo, out of all that has changed since the scratch was like this.
+pub fn remember(before: Scratch) {
   if before != @round.scratch { @history.record(before) }
 }
 
 pub fn turn_to(turn: Turn) {
-  let_go()
+  hand.let_go()
   click_into(turn)
 }
 
-fn click_into(turn: Turn) {
+// Turns the slab without letting go of it.
+pub fn click_into(turn: Turn) {
   if @round.is_whole() and turn != @round.turn { sounds.notch() }
   @round.turn_to(turn)
 }
@@ -140,14 +71,14 @@ fn click_into(turn: Turn) {
 pub fn turn_by(notches: Int) { turn_to(edge.wrap(@round.turn + notches)) }
 
 pub fn wipe() {
-  let_go()
+  hand.let_go()
   before = copy @round.scratch
   @round.wipe()
   remember(before)
 }
 
 pub fn undo_scratch() {
-  let_go()
+  hand.let_go()
   var scratch = @round.scratch
   if @round.is_whole() and @history.undo(edit scratch) { @round.restore(scratch) }
 }
@@ -176,6 +107,8 @@ task run_show {
   }
 }
 
+pub fn skip_to_verdict() { @seconds = max(@seconds, show.Act.reacting.start) }
+
 task sound_crack {
   run while not @round.is_whole() and @seconds >= show.Act.cracking.start
 
@@ -191,7 +124,7 @@ task sound_verdict {
 }
 
 fn press() {
-  let_go()
+  hand.let_go()
   if not @round.is_whole() { return }
   @round.press()
   @progress_before_press = @saved.value
@@ -210,7 +143,7 @@ pub fn go_on() {
 }
 
 pub fn hint() {
-  let_go()
+  hand.let_go()
   before = copy @round.scratch
   @round.hint()
   remember(before)
@@ -225,7 +158,7 @@ fn feud_at(place: FeudNumber) -> Feud {
 }
 
 pub fn open(chosen: FeudNumber) {
-  let_go()
+  hand.let_go()
   opened = feud_at(chosen)
   @number = chosen
   @story = opened.story

@@ -1,0 +1,80 @@
+// What the player's hand is doing to the slab. The points that come in are as they're seen on the
+// screen, in millimeters from the pivot.
+import ./edge
+import ./game
+import ./scratch { Scratch }
+import ./slab { max_radius }
+import ./vector { Vector }
+
+// The pin's place is in the slab's own terms. The offset is from the hand's angle to the slab's.
+type Grip = pin(at: Vector, before: Scratch) | ring(offset: F64)
+
+var grip: Grip? = none
+
+fn on_slab(point: Vector) -> Vector { point.turned(-edge.radians(game.round.turn)) }
+
+// A scratch may start a little outside the rim, and anything further out is for turning.
+pub fn is_for_scratching(point: Vector) -> Bool {
+  point.length() < 104.0 and game.round.puzzle.slab.outline.covers(on_slab(point), margin: -8.0)
+}
+
+pub fn take_hold(point: Vector) {
+  let_go()
+  put_aim_away()
+  if not game.round.is_whole() {
+    game.skip_to_verdict()
+  } else if is_for_scratching(point) {
+    @grip = :pin(on_slab(point), game.round.scratch)
+  } else {
+    @grip = :ring(edge.radians(game.round.turn) - point.angle())
+  }
+}
+
+pub fn drag_to(point: Vector) {
+  held = @grip else return
+  match held {
+    :ring(offset) => game.click_into(edge.nearest(point.angle() + offset))
+    :pin(at, before) => {
+      var pin = at
+      game.drag_pin(edit pin, on_slab(point))
+      @grip = :pin(pin, before)
+    }
+  }
+}
+
+// With a keyboard, a player moves an aim about, and scratches straight lines from a mark to it.
+pub var aim: Vector? = none
+pub var mark: Vector? = none
+
+pub fn move_aim(step: Vector) {
+  if not game.round.is_whole() { return }
+  moved = (@aim else Vector {}) + step
+  @aim = Vector {
+    x: moved.x.clamp(-max_radius, max_radius),
+    y: moved.y.clamp(-max_radius, max_radius),
+  }
+}
+
+pub fn mark_or_scratch() {
+  if not game.round.is_whole() { return }
+  (from, to) = (copy @mark, @aim else Vector {})
+  let_go()
+  @aim = to
+  if from is some(start) {
+    @grip = :pin(on_slab(start), game.round.scratch)
+    drag_to(to)
+    let_go()
+  } else {
+    @mark = to
+  }
+}
+
+pub fn put_aim_away() {
+  @aim = none
+  @mark = none
+}
+
+pub fn let_go() {
+  @mark = none
+  if @grip.take() is some(:pin(_, before)) { game.remember(before) }
+}
