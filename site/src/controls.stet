@@ -108,7 +108,7 @@ view HintButton() {
     if is_wanted { game.hint() }
   }
 
-  <button class="side-button" disabled={not game.round.is_whole()} on.click={await ask()}>
+  <button class="side-button" disabled={game.is_in_suspense} on.click={await ask()}>
     <Icon name={icons.lightbulb}/>"Hint"
   </button>
 }

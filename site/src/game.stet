@@ -142,8 +142,10 @@ pub fn go_on() {
   if @is_at_peace { open_next() } else if @is_judged { @round.mend() } else { press() }
 }
 
+// A hint is most wanted just after a miss, so it puts the pieces back together first.
 pub fn hint() {
   hand.let_go()
+  @round.mend()
   before = copy @round.scratch
   @round.hint()
   remember(before)

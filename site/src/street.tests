@@ -99,3 +99,12 @@ test "two tabs that win at once both keep their stars" {
   expect text(first, ".note p") == "3 stars, for 1 press."
   for tab in [first, second] { expect tab.count(css(".street .earned")) == 4 }
 }
+
+test "a hint can be taken straight after a miss, and the miss still counts" {
+  tab = open_feud(1)
+  press_and_watch(tab)
+  tab.click("Hint")
+  tab.click("Show the angle")
+  press_and_watch(tab)
+  expect text(tab, ".note p") == "2 stars, for 2 presses and one hint."
+}
