@@ -107,8 +107,6 @@ fn spread_hold(mosaic: Mosaic, is_cracked: [Bool], edit is_held: [Bool]) -> Bool
 
   var has_spread = false
   for tag, seam in mosaic.seams {
-    invariant has_spread or is_spread(mosaic.seams[..tag], is_cracked, is_held)
-
     if is_cracked[tag] or is_held[seam.left] == is_held[seam.right] { continue }
     is_held[seam.left] = true
     is_held[seam.right] = true

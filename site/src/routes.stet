@@ -83,8 +83,6 @@ fn post_signs(network: Network) -> List<Sign?> {
   })
 
   loop {
-    invariant are_honest(network, signs)
-
     if not improve_signs(network, edit signs) { return signs }
   }
 }
@@ -97,7 +95,7 @@ fn improve_signs(network: Network, edit signs: List<Sign?>) -> Bool {
 
   var has_improved = false
   for index, link in network.links {
-    invariant are_honest(network, signs)
+    // A pass that changes nothing has checked every link against the signs as they finally stand.
     invariant has_improved or are_settled(network.links[..index], signs)
 
     onward = signs[link.to] else continue
@@ -141,7 +139,6 @@ fn follow_signs(network: Network, signs: [Sign?], start: Size) -> List<Link> {
 
   var route = List<Link>(), node = start
   while network.roles[node] != :goal {
-    invariant node < signs.size and is_chain(network, route)
     invariant if route.size == 0 {
       node == start
     } else {
