@@ -1,5 +1,5 @@
 // A slab and two neighbors' wishes. There's no way to make one without an answer that works.
-import ./edge { Turn }
+import ./edge { Side, Turn }
 import ./pieces
 import ./scratch { Scratch }
 import ./slab { Slab }
@@ -27,6 +27,10 @@ pub fn Puzzle.blank_scratch(self) -> Scratch {
 }
 
 pub fn makes_peace(slab: Slab, wanted: Wishes, answer: Answer) -> Bool {
+  claim result
+    == (pieces.snap(slab, answer.scratch, answer.turn) is some(outcome)
+      and every side: Side { wishes.is_content(wanted, outcome.shares(), side) })
+
   broken = pieces.snap(slab, answer.scratch, answer.turn) else return false
   wishes.is_peace(wanted, broken.shares())
 }
