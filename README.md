@@ -6,7 +6,7 @@ A puzzle game on a canvas. Two feuding neighbors will make up if a slab of nut b
 2. **Scratch** it, by dragging on the sugar. You only have a short length.
 3. **Press.** The pieces are weighed, their nuts are counted, and each scowl softens to suit.
 
-After a miss, the slab goes back together with your scratch still on it. Peace within two presses earns three stars, and within five earns two. One hint shows the angle and limits you to two stars, and a second shows the scratch and limits you to one. Stars are kept in the browser, but a try that's under way isn't. The **?** button lists the keys, which can do everything.
+After a miss, the slab goes back together with your scratch still on it. Peace within two presses earns three stars, and within five earns two. One hint shows the angle and limits you to two stars, and a second shows the scratch and limits you to one. Stars are kept in the browser, but a try that's under way isn't. It can be played by keyboard too, and the **?** button says how.
 
 It's written in Stet, whose pages are experimental. It has only been tried in Chromium.
 
@@ -23,11 +23,11 @@ A slab is a honeycomb of grains about 4 mm across, and each nut is one large gra
 
 **The crack takes a least-cost path, with no luck.**
 - Proved: no other way across, along seams within reach of the edge, costs less. The search finds a crack whenever there is one. A scratch or a bubble always makes a seam cheaper than plain sugar. The pieces in play are always those that the current scratch and angle make.
-- Only tested: the costs themselves, and the geometry that says which seams are scratched, in a bubble or in reach. It is also only tested that the search ends, that every poured slab has a way across, and that the honeycomb never pulls a crack through plain sugar more than a grain off the edge.
+- Only tested: the costs themselves, and the geometry that says which seams are scratched, in a bubble or in reach. It is also only tested that the search ends, that every poured slab has a way across, and that the honeycomb doesn't pull a crack through a plain disc more than a grain off the edge.
 
 **Every grain and every nut ends up in exactly one piece.**
 - Proved: just that, and that each piece's weight and nut counts are those of its grains, and add up to the whole slab's. Two grains only part where the crack runs between them.
-- Only tested: that each piece is all in one, that the two lie on opposite sides of the crack, and that each goes to the right neighbor. The drawn crack smooths the seams a little, and a test checks, for the lane's answers, that each grain is drawn in the piece that it's weighed with.
+- Only tested: that each piece holds together, that the two lie on opposite sides of the crack, and that each goes to the right neighbor. The drawn crack smooths the seams a little, and a test checks, for the lane's answers, that each grain is drawn in the piece that it's weighed with.
 
 **Each slab comes with a tested scratch and angle that satisfy both neighbors.**
 - Checked on every call: a puzzle is only made by snapping its slab with its answer. It's proved that there's no other way to make one, that the player's allowance is the answer's and can't be exceeded, and that the second hint sets up a winning press.
@@ -37,7 +37,7 @@ A slab is a honeycomb of grains about 4 mm across, and each nut is one large gra
 - Proved: a neighbor's grievance is zero just when all their wishes are granted, and only then is their mood a full smile. Any piece softens a scowl a little, and a smaller grievance never gives a worse mood. A replay never loses a star.
 - Only tested: how large each grievance is, and what the cards and faces show.
 
-No claim covers drawing or input. Page tests drive the pointer, fingers and keys, and read back the cards and parts of the canvas. The figures on the scales were checked by eye, and a test only compares their widths. The sounds play in the tests, but nobody has listened to them.
+No claim covers drawing or input. Page tests drive the pointer, fingers and keys, and read back the cards and parts of the canvas. The figures on the scales were checked by eye, and a test only compares their widths. Nobody has listened to the sounds.
 
 ## The code
 

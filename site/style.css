@@ -47,14 +47,31 @@
 }
 
 .stage > * { position: relative }
-.stage > .kitchen { position: absolute; inset: 0; width: 100%; height: 100%; object-fit: cover; will-change: transform }
+
+.stage > .kitchen {
+  position: absolute;
+  inset: 0;
+  width: 100%;
+  height: 100%;
+  object-fit: cover;
+  will-change: transform;
+}
+
 .board { grid-area: board; display: grid; place-items: center; container-type: size }
-.board canvas { width: min(100cqw, 100cqh * 260 / 240); aspect-ratio: 260 / 240; touch-action: none; border-radius: 1rem }
+
+.board canvas {
+  width: min(100cqw, 100cqh * 260 / 240);
+  aspect-ratio: 260 / 240;
+  touch-action: none;
+  border-radius: 1rem;
+}
+
 .board .turning { cursor: grab }
 .board .turning:active { cursor: grabbing }
 .board .scratching { cursor: crosshair }
 .board .scratching.used-up { cursor: not-allowed }
 
+/* The controls */
 .controls {
   display: flex;
   flex-wrap: wrap;
@@ -69,12 +86,21 @@
 .gauge > span { display: flex; justify-content: space-between }
 .gauge b { font-variant-numeric: tabular-nums }
 .gauge input { margin: 0; height: 1.2rem; min-height: 0 }
-.meter { height: 0.5rem; margin-block: 0.35rem; border-radius: 1rem; background: var(--paper-shade) }
+
+.meter {
+  height: 0.5rem;
+  margin-block: 0.35rem;
+  border-radius: 1rem;
+  background: var(--paper-shade);
+}
+
 .meter > div { height: 100%; border-radius: inherit; background: var(--caramel) }
 .gauge.used-up b { color: var(--bad) }
 .controls button.icon { background: var(--paper-shade) }
+.side-button { min-width: 6.2rem; min-height: 2.9rem; background: var(--paper-shade) }
 .main-button { min-width: 9.5rem; min-height: 2.9rem; font-size: 1.1rem; font-weight: 700 }
 
+/* The neighbors */
 .neighbor {
   align-self: center;
   display: grid;
@@ -90,10 +116,23 @@
 .neighbor :is(h2, p, ul) { margin: 0; padding: 0 }
 .neighbor header { display: grid; justify-items: center; gap: 0.4rem; text-align: center }
 .neighbor h2 { font: 700 1.3rem / 1.15 var(--font-heading) }
-.neighbor q { min-height: 2.7em; font: italic 1.02rem / 1.35 var(--font-heading); text-align: center; text-wrap: balance }
+
+.neighbor q {
+  min-height: 2.7em;
+  font: italic 1.02rem / 1.35 var(--font-heading);
+  text-align: center;
+  text-wrap: balance;
+}
+
 .neighbor ul { display: grid; gap: 0.4rem; list-style: none }
 
-.portrait { width: clamp(70px, 45vh - 190px, 170px); border-radius: 50%; background: #f3cdb4; transition: background 0.6s }
+.portrait {
+  width: clamp(70px, 45vh - 190px, 170px);
+  border-radius: 50%;
+  background: #f3cdb4;
+  transition: background 0.6s;
+}
+
 .overhang .portrait { scale: -1 1 }
 .delighted .portrait { background: #cde8b5 }
 .mood { color: var(--bad); font-size: 0.85rem; font-weight: 600 }
@@ -126,9 +165,22 @@
 .nut.almond { background-image: url(/almond.svg) }
 .nut.pistachio { background-image: url(/pistachio.svg) }
 
+/* The houses, and the note over the slab */
 .street { display: flex; gap: 0.2rem; min-width: 0 }
-.house { display: grid; justify-items: center; gap: 1px; width: 2.4rem; min-width: 0; flex-shrink: 1; padding: 0.2rem; border-radius: 0.5rem }
+
+.house {
+  display: grid;
+  justify-items: center;
+  gap: 1px;
+  width: 2.4rem;
+  min-width: 0;
+  flex-shrink: 1;
+  padding: 0.2rem;
+  border-radius: 0.5rem;
+}
+
 .house > svg { width: 100%; height: auto }
+.house > svg:only-child { align-self: center; width: 1.6rem }
 .house .walls { fill: #e2d3b8 }
 .house .roof { fill: #9c8a76 }
 .house text { fill: var(--ink); font-size: 12px; font-weight: 700; text-anchor: middle }
@@ -155,13 +207,19 @@
   text-align: center;
 }
 
-.note h2 { display: flex; align-items: center; justify-content: center; gap: 0.5rem; margin: 0; font: 700 1.25rem / 1.25 var(--font-heading) }
+.note h2 {
+  display: flex;
+  align-items: center;
+  justify-content: center;
+  gap: 0.5rem;
+  margin: 0;
+  font: 700 1.25rem / 1.25 var(--font-heading);
+}
+
 .note p { margin: 0; font-size: 0.92rem; line-height: 1.3; text-wrap: balance }
 .note.peace { background: #e6f5d2 }
-.side-button { min-width: 6.2rem; min-height: 2.9rem; background: var(--paper-shade) }
 
-.house > svg:only-child { align-self: center; width: 1.6rem }
-
+/* The dialogs and the celebrations */
 .game dialog { background: var(--paper); color: var(--ink) }
 .game dialog h2 { font-family: var(--font-heading) }
 .game dialog footer { display: flex; flex-wrap: wrap; justify-content: center; gap: 0.6rem }
@@ -176,7 +234,14 @@
   .neighbor.delighted .portrait { animation: bob 0.45s ease-in-out 0.5s 3 }
 }
 
-.hearts { position: absolute; inset: 0 0 auto; display: flex; justify-content: space-evenly; pointer-events: none }
+.hearts {
+  position: absolute;
+  inset: 0 0 auto;
+  display: flex;
+  justify-content: space-evenly;
+  pointer-events: none;
+}
+
 .hearts svg { width: 2rem; height: 2rem; fill: #f0525e; stroke: #fff6e4; opacity: 0 }
 
 @media (prefers-reduced-motion: no-preference) {
@@ -216,7 +281,11 @@
   .house > svg:only-child { width: 80% }
 
   .stage {
-    grid-template: "story story" auto "board board" minmax(min(78vw, 26rem), 1fr) "left right" auto / 1fr 1fr;
+    grid-template:
+      "story story" auto
+      "board board" minmax(min(78vw, 26rem), 1fr)
+      "left right" auto
+      / 1fr 1fr;
     gap: 0.2rem 0.4rem;
     padding: 0.4rem;
   }
@@ -225,18 +294,41 @@
   .note h2 { font-size: 1.05rem }
   .note p { font-size: 0.8rem; line-height: 1.2 }
 
-  .neighbor { align-self: stretch; align-content: start; gap: 0.25rem; padding: 0.4rem; border-radius: 0.8rem }
+  .neighbor {
+    align-self: stretch;
+    align-content: start;
+    gap: 0.25rem;
+    padding: 0.4rem;
+    border-radius: 0.8rem;
+  }
+
   .neighbor header { grid-template-columns: auto 1fr; place-items: center start; text-align: start }
   .neighbor h2 { font-size: 0.92rem }
   .neighbor .portrait { width: clamp(2.9rem, 12vw, 5rem) }
   .neighbor q { min-height: 2.3em; font-size: 0.8rem; line-height: 1.15 }
   .neighbor ul { gap: 0.2rem }
-  .neighbor li { grid-template-columns: 1.3rem 1fr; gap: 0 0.3rem; min-height: 2.1rem; padding: 0 0.3rem; font-size: 0.8rem; line-height: 1.15 }
+
+  .neighbor li {
+    grid-template-columns: 1.3rem 1fr;
+    gap: 0 0.3rem;
+    min-height: 2.1rem;
+    padding: 0 0.3rem;
+    font-size: 0.8rem;
+    line-height: 1.15;
+  }
+
   .neighbor li small, .mood, .reading { font-size: 0.72rem; line-height: 1.15 }
   .reading { min-height: 2.3em }
   .neighbor li svg, .nut { width: 1.2rem; height: 1.2rem }
 
-  .controls { position: sticky; bottom: 0; gap: 0.4rem 0.7rem; padding: 0.4rem 0.5rem; background: var(--paper) }
+  .controls {
+    position: sticky;
+    bottom: 0;
+    gap: 0.4rem 0.7rem;
+    padding: 0.4rem 0.5rem;
+    background: var(--paper);
+  }
+
   .controls .tool { flex: 1 1 40%; gap: 0.25rem }
   .controls .tool:first-child { flex-basis: 47% }
   .controls .tool:last-child { flex-basis: 100% }

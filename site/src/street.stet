@@ -23,12 +23,13 @@ pub view Street() {
 
 view House(number: lane.LaneNumber) {
   live stars = game.progress.stars(number)
+  live score = if @stars > 0 { ", {@stars.with_noun("star", "stars")}" } else { "" }
 
   <button
     class="plain house"
     class.settled={@stars > 0}
     aria-current={if number == game.number { "step" } else { "false" }}
-    aria-label="No. {number}, {lane.title(number)}{if @stars > 0 { ", {@stars.with_noun("star", "stars")}" } else { "" }}"
+    aria-label="No. {number}, {lane.title(number)}{@score}"
     data-tip={lane.title(number)}
     on.click={if number != game.number { game.open(number) }}
   >
@@ -66,7 +67,8 @@ fn praise() -> Text {
     :shown_scratch => " and both hints"
   }
 
-  "{game.round.stars().with_noun("star", "stars")}, for {game.round.presses.with_noun("press", "presses")}{help}."
+  stars = game.round.stars().with_noun("star", "stars")
+  "{stars}, for {game.round.presses.with_noun("press", "presses")}{help}."
 }
 
 fn advice() -> Text {
