@@ -19,6 +19,8 @@ It's written in Stet, whose pages are experimental. It has only been tried in Ch
 
 A slab is a honeycomb of grains about 4 mm across, and each nut is one large grain. A crack runs along the seams between grains, from the rim above the pivot to the rim below it, within 42 mm of the table's edge. A seam costs its length, times 10 for sugar, 2 for a scratch or 1 for a bubble, times a factor that grows steadily with its distance from the edge and has doubled at 25 mm. The slab turns about a fixed pivot in steps of 5°, and doesn't slide.
 
+Two cracks often cost the same. Follow both from the top to the first seam where they differ, and the one whose seam is further over the table is taken. If those seams are level, it's the one that's further down. So a nut that lies evenly across the edge goes to the neighbor on the right.
+
 ## The rules, and how they're kept
 
 **The crack takes a least-cost path, with no luck.**

@@ -1,5 +1,5 @@
 // Works out where a slab cracks. That depends only on the slab, its scratch and the edge.
-import ./edge { Edge }
+import ./edge { Edge, max_tenths }
 import ./routes { Cost, Link, Network, Role }
 import ./scratch { Scratch }
 import ./slab { Corner, Seam, Slab }
@@ -36,18 +36,31 @@ fn seam_cost(seam: Seam, scratch: Scratch, edge: Edge) -> Cost {
 
 fn is_near(seam: Seam, edge: Edge) -> Bool { edge.overhang(seam.middle).abs() <= reach * 10 }
 
+// Of two cracks that cost the same, the one that's further over the table where they first differ
+// is taken. If they're level there, it's the one that's further down.
+spec fn is_preferred(seam: Seam, other: Seam, edge: Edge) -> Bool {
+  (mine, theirs) = (edge.overhang(seam.middle), edge.overhang(other.middle))
+  mine < theirs or (mine == theirs and edge.along(seam.middle) >= edge.along(other.middle))
+}
+
+// The same order, as one number for the search.
+fn rank(seam: Seam, edge: Edge) -> Int {
+  edge.overhang(seam.middle) * (2 * max_tenths + 1) - edge.along(seam.middle)
+}
+
 // A crack starts on the rim above the pivot, and ends on the rim below it.
 fn role(corner: Corner, edge: Edge) -> Role {
   if not corner.is_on_rim { return :between }
   if edge.along(corner.at) < 0 { :start } else { :goal }
 }
 
-// A step goes either way along the seam that's its tag, at that seam's cost.
+// A step goes either way along the seam that's its tag, with that seam's cost and rank.
 spec fn is_step(slab: Slab, scratch: Scratch, edge: Edge, step: Link) -> Bool {
   if step.tag >= slab.mosaic.seams.size { return false }
   seam = slab.mosaic.seams[step.tag]
   is_near(seam, edge)
     and step.cost == seam_cost(seam, scratch, edge)
+    and step.rank == rank(seam, edge)
     and ((step.from, step.to) == (seam.from, seam.to)
       or (step.to, step.from) == (seam.from, seam.to))
 }
@@ -69,9 +82,21 @@ pub spec fn is_cheapest(slab: Slab, scratch: Scratch, edge: Edge, steps: [Link])
   }
 }
 
+pub spec fn wins_ties(slab: Slab, scratch: Scratch, edge: Edge, steps: [Link]) -> Bool {
+  seams = slab.mosaic.seams
+  every other: List<Link> {
+    every fork in 0..steps.size {
+      if is_crossing(slab, scratch, edge, other) and routes.are_tied_until(steps, other, fork) {
+        is_preferred(seams[steps[fork].tag], seams[other[fork].tag], edge)
+      }
+    }
+  }
+}
+
 // Returns none only if there's no way across.
 pub fn find(slab: Slab, scratch: Scratch, edge: Edge) -> List<Link>? {
   claim if result is some(steps) { is_cheapest(slab, scratch, edge, steps) }
+  claim if result is some(steps) { wins_ties(slab, scratch, edge, steps) }
   claim if result is none {
     every other: List<Link> { not is_crossing(slab, scratch, edge, other) }
   }
@@ -85,14 +110,21 @@ fn possible_steps(slab: Slab, scratch: Scratch, edge: Edge) -> List<Link> {
 
   var steps = List<Link>()
   for tag, seam in slab.mosaic.seams {
-    invariant every step: Link {
-      steps.has(step) == (step.tag < tag and is_step(slab, scratch, edge, step))
+    invariant every link: Link {
+      steps.has(link) == (link.tag < tag and is_step(slab, scratch, edge, link))
     }
 
     if not is_near(seam, edge) { continue }
-    cost = seam_cost(seam, scratch, edge)
-    steps.push(Link { from: seam.from, to: seam.to, cost, tag })
-    steps.push(Link { from: seam.to, to: seam.from, cost, tag })
+    step = Link {
+      from: seam.from,
+      to: seam.to,
+      cost: seam_cost(seam, scratch, edge),
+      rank: rank(seam, edge),
+      tag,
+    }
+
+    steps.push(step)
+    steps.push(Link { ..step, from: seam.to, to: seam.from })
   }
 
   // The search is quickest if it meets the steps nearest the goal first.

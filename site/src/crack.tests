@@ -1,6 +1,7 @@
+import ./lane
 import ./samples { at, disc, nut }
 import ./scratch { traced }
-import ./slab { Bubble, Mosaic }
+import ./slab { Bubble, Mosaic, Nut }
 import ./vector { Vector }
 
 fn path(slab: Slab, points: [Vector] = [], turn: edge.Turn = 0) -> List<Vector> {
@@ -77,4 +78,37 @@ test "a seam's cost goes by its length, its material and its distance from the e
   expect seam_cost(plain, Scratch(0), Edge(36)) == 45_000
   expect seam_cost(plain, groove, Edge(0)) == 9000
   expect seam_cost(Seam { ..plain, is_in_bubble: true }, groove, Edge(0)) == 4500
+}
+
+// The crack as it's seen on the screen, through a disc with these almonds, which are given as
+// they're seen too.
+fn seen_path(almonds: [Vector], turn: edge.Turn) -> List<Vector> {
+  angle = edge.radians(turn)
+  nuts = almonds.map(place => Nut { kind: :almond, center: place.turned(-angle), tilt: -angle })
+  path(disc(nuts: nuts), turn: turn).map(point => point.turned(angle))
+}
+
+// The honeycomb is the same on both sides of the edge at every 30°, so there the ways around a nut
+// on the edge cost exactly the same.
+test "a tie around a nut is settled toward the table" {
+  for turn in 0..edge.notch_count by 6 {
+    beside = seen_path([at(0.0, 0.0)], turn).filter(point => point.y.abs() < 2.0)
+    expect beside.size > 0 and beside.all(point => point.x < -10.0)
+  }
+}
+
+test "a nut that's a little toward the table is no tie, and stays on it" {
+  for turn in 0..edge.notch_count by 6 {
+    beside = seen_path([at(-4.0, 0.0)], turn).filter(point => point.y.abs() < 2.0)
+    expect beside.size > 0 and beside.all(point => point.x > 5.0)
+  }
+}
+
+test "no two seams have the same rank, so the rule for ties leaves nothing to choose" {
+  for number in [5, 9, 12] {
+    seams = lane.open(number).puzzle.slab.mosaic.seams
+    for turn in 0..edge.notch_count {
+      expect Set.of(seams.map(seam => rank(seam, Edge(turn)))).size == seams.size
+    }
+  }
 }

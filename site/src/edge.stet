@@ -38,7 +38,11 @@ pub fn Edge.overhang(self, point: Vector) -> Int { tenths(point.dot(@outward)) }
 // How far a point is down the edge from the pivot, in tenths of a millimeter.
 pub fn Edge.along(self, point: Vector) -> Int { tenths(point.dot(@forward)) }
 
-fn tenths(millimeters: F64) -> Int { (millimeters * 10.0).round().to_int_clamped(-99_999, 99_999) }
+pub const max_tenths = 99_999
+
+fn tenths(millimeters: F64) -> Int {
+  (millimeters * 10.0).round().to_int_clamped(-max_tenths, max_tenths)
+}
 
 test "a quarter turn brings the top of the slab out over the edge" {
   top = Vector { y: -30.0 }

@@ -17,7 +17,8 @@ pub view Help(on.close) {
     <p>
       "There’s no luck in it. The crack takes the cheapest way from rim to rim, between the dotted lines. "
       "A scratch is five times as easy to crack as plain sugar, and a bubble ten. "
-      "Everything is harder further from the edge, and nuts never break."
+      "Everything is harder further from the edge, and nuts never break. "
+      "If two ways are just as easy, it takes the one toward the table."
     </p>
     <p>"Make peace in two presses for three stars, or in five for two. Every slab can be done."</p>
     <h3>"Keys"</h3>

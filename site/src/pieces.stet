@@ -18,6 +18,7 @@ pub fn Break.shares(self) -> Both<Share> {
 // Returns none only if there's no way for a crack to cross the slab.
 pub fn snap(slab: Slab, scratch: Scratch, turn: Turn) -> Break? {
   claim if result is some(broken) { crack.is_cheapest(slab, scratch, Edge(turn), broken.crack) }
+  claim if result is some(broken) { crack.wins_ties(slab, scratch, Edge(turn), broken.crack) }
   claim if result is some(broken) { is_shared_out(slab.mosaic.grains, broken.pieces) }
   claim if result is some(broken) { parts_only_at_crack(slab.mosaic, broken) }
   claim if result is none {

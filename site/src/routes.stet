@@ -3,8 +3,9 @@
 pub type Role = start | goal | between
 pub type Cost = Int where it >= 1
 
-// A one-way step between two nodes. The tag is the caller's own name for it.
-pub data Link { from: Size, to: Size, cost: Cost, tag: Size = 0 }
+// A one-way step between two nodes. The tag is the caller's own name for it. Where two routes of
+// the same cost part, the link with the lower rank is taken.
+pub data Link { from: Size, to: Size, cost: Cost, rank: Int = 0, tag: Size = 0 }
 
 // The nodes are numbered by their positions in `roles`.
 pub data Network { roles: List<Role>, links: List<Link> }
@@ -31,9 +32,27 @@ pub spec fn is_cheapest(network: Network, route: [Link]) -> Bool {
   }
 }
 
+// These cost the same, and take the same links until `fork`.
+pub spec fn are_tied_until(first: [Link], second: [Link], fork: Int) -> Bool {
+  total_cost(first) == total_cost(second)
+    and 0 <= fork < min(first.size, second.size)
+    and first[..fork] == second[..fork]
+}
+
+pub spec fn wins_ties(network: Network, route: [Link]) -> Bool {
+  every other: List<Link> {
+    every fork in 0..route.size {
+      if is_route(network, other) and are_tied_until(route, other, fork) {
+        route[fork].rank <= other[fork].rank
+      }
+    }
+  }
+}
+
 // Returns none only if no start is joined to a goal.
 pub fn cheapest(network: Network) -> List<Link>? {
   claim if result is some(route) { is_cheapest(network, route) }
+  claim if result is some(route) { wins_ties(network, route) }
   claim if result is none {
     every other: List<Link> { not is_route(network, other) }
   }
@@ -45,13 +64,32 @@ pub fn cheapest(network: Network) -> List<Link>? {
     signs_are_never_beaten(network, signs, other)
   }
 
-  follow_signs(network, signs, try best_start(network, signs))
+  route = follow_signs(network, signs, try best_start(network, signs))
+  prove every other: List<Link> {
+    every fork in 0..route.size {
+      if is_route(network, other) and are_tied_until(route, other, fork) {
+        route[fork].rank <= other[fork].rank
+      }
+    }
+  } by {
+    signs_win_ties(network, signs, route, other, fork)
+  }
+
+  route
 }
 
 // A node's sign says what it costs to reach a goal from there, and which link to take first.
-data Sign { cost: Int, link: Size }
+data Sign { cost: Int, rank: Int, link: Size }
+
+fn Sign.is_as_good_as(self, cost: Int, rank: Int) -> Bool {
+  @cost < cost or (@cost == cost and @rank <= rank)
+}
 
 spec fn is_within(sign: Sign?, cost: Int) -> Bool { sign is some(known) and known.cost <= cost }
+
+spec fn is_no_worse(sign: Sign?, cost: Int, rank: Int) -> Bool {
+  sign is some(known) and (known.cost, known.rank) <= (cost, rank)
+}
 
 // Someone who follows the signs pays no more than they say.
 spec fn are_honest(network: Network, signs: [Sign?]) -> Bool {
@@ -62,15 +100,18 @@ spec fn are_honest(network: Network, signs: [Sign?]) -> Bool {
       sign.cost > 0
         and sign.link < network.links.size
         and network.links[sign.link].from == node
+        and network.links[sign.link].rank == sign.rank
         and is_within(signs[network.links[sign.link].to], sign.cost - network.links[sign.link].cost)
     }
   }
 }
 
-// None of these links is a short cut that the signs have missed.
+// None of these links is a better way on than its sign shows.
 spec fn are_settled(links: [Link], signs: [Sign?]) -> Bool {
   every link in links {
-    if signs[link.to] is some(onward) { is_within(signs[link.from], onward.cost + link.cost) }
+    if signs[link.to] is some(onward) {
+      is_no_worse(signs[link.from], onward.cost + link.cost, link.rank)
+    }
   }
 }
 
@@ -79,7 +120,7 @@ fn post_signs(network: Network) -> List<Sign?> {
   claim are_honest(network, result) and are_settled(network.links, result)
 
   var signs: List<Sign?> = network.roles.map(role => {
-    if role == :goal { some(Sign { cost: 0, link: 0 }) } else { none }
+    if role == :goal { some(Sign { cost: 0, rank: 0, link: 0 }) } else { none }
   })
 
   loop {
@@ -87,7 +128,7 @@ fn post_signs(network: Network) -> List<Sign?> {
   }
 }
 
-// Tries each link once as a short cut, and returns whether any was one.
+// Tries each link once as a better way on, and returns whether any was one.
 fn improve_signs(network: Network, edit signs: List<Sign?>) -> Bool {
   proved require are_honest(network, signs)
   claim are_honest(network, signs)
@@ -100,8 +141,8 @@ fn improve_signs(network: Network, edit signs: List<Sign?>) -> Bool {
 
     onward = signs[link.to] else continue
     cost = onward.cost + link.cost
-    if signs[link.from] is some(known) and known.cost <= cost { continue }
-    signs[link.from] = Sign { cost, link: index }
+    if signs[link.from] is some(known) and known.is_as_good_as(cost, link.rank) { continue }
+    signs[link.from] = Sign { cost, rank: link.rank, link: index }
     has_improved = true
   }
 
@@ -116,7 +157,7 @@ fn best_start(network: Network, signs: [Sign?]) -> Size? {
 
   claim every node in 0..signs.size {
     if network.roles[node] == :start and signs[node] is some(sign) {
-      result is some(best) and is_within(signs[best], sign.cost)
+      result is some(best) and is_no_worse(signs[best], sign.cost, sign.rank)
     }
   }
 
@@ -124,17 +165,31 @@ fn best_start(network: Network, signs: [Sign?]) -> Size? {
   for node, role in network.roles {
     if role != :start { continue }
     sign = signs[node] else continue
-    if best is some(rival) and signs[rival] is some(other) and other.cost <= sign.cost { continue }
+    if best is some(rival)
+        and signs[rival] is some(other)
+        and other.is_as_good_as(sign.cost, sign.rank) {
+      continue
+    }
+
     best = node
   }
 
   best
 }
 
+// Each of these links is as its sign says.
+spec fn are_signposted(links: [Link], signs: [Sign?]) -> Bool {
+  every link in links {
+    signs[link.from] is some(sign)
+      and sign.rank == link.rank
+      and is_within(signs[link.to], sign.cost - link.cost)
+  }
+}
+
 fn follow_signs(network: Network, signs: [Sign?], start: Size) -> List<Link> {
   proved require are_honest(network, signs)
   proved require start < signs.size and network.roles[start] == :start and signs[start] is not none
-  claim is_route(network, result)
+  claim is_route(network, result) and result[0].from == start and are_signposted(result, signs)
   claim signs[start] is some(first) and total_cost(result) <= first.cost
 
   var route = List<Link>(), node = start
@@ -156,12 +211,44 @@ fn follow_signs(network: Network, signs: [Sign?], start: Size) -> List<Link> {
   route
 }
 
-// No chain of links that ends at a goal costs less than the sign at its beginning says.
+spec fn leads_to_goal(network: Network, links: [Link]) -> Bool {
+  links.size > 0 and is_chain(network, links) and network.roles[links[links.size - 1].to] == :goal
+}
+
+// No chain of links that ends at a goal is better than the sign at its beginning says.
 proof fn signs_are_never_beaten(network: Network, signs: [Sign?], links: [Link]) {
   require are_honest(network, signs) and are_settled(network.links, signs)
-  require links.size > 0 and is_chain(network, links)
-  require network.roles[links[links.size - 1].to] == :goal
-  claim is_within(signs[links[0].from], total_cost(links))
+  require leads_to_goal(network, links)
+  claim is_no_worse(signs[links[0].from], total_cost(links), links[0].rank)
 
   if links.size > 1 { signs_are_never_beaten(network, signs, links[1..]) }
+}
+
+// A chain that keeps to the signs costs no more than its first one says.
+proof fn signs_are_kept(network: Network, signs: [Sign?], links: [Link]) {
+  require are_honest(network, signs)
+  require leads_to_goal(network, links) and are_signposted(links, signs)
+  claim signs[links[0].from] is some(first) and total_cost(links) <= first.cost
+
+  if links.size > 1 { signs_are_kept(network, signs, links[1..]) }
+}
+
+// Where two tied chains part, what's left of each costs just what the sign there says. So the sign
+// was chosen between them by rank.
+proof fn signs_win_ties(network: Network, signs: [Sign?], route: [Link], other: [Link], fork: Int) {
+  require are_honest(network, signs) and are_settled(network.links, signs)
+  require leads_to_goal(network, route) and are_signposted(route, signs)
+  require leads_to_goal(network, other) and are_tied_until(route, other, fork)
+  require if signs[other[0].from] is some(rival) {
+    is_no_worse(signs[route[0].from], rival.cost, rival.rank)
+  }
+
+  claim route[fork].rank <= other[fork].rank
+
+  if fork == 0 {
+    signs_are_kept(network, signs, route)
+    signs_are_never_beaten(network, signs, other)
+  } else {
+    signs_win_ties(network, signs, route[1..], other[1..], fork - 1)
+  }
 }

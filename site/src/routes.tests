@@ -12,6 +12,24 @@ test "the route takes whichever start and goal are cheapest" {
   expect cheapest(network) == some([link(1, 3, 4)])
 }
 
+test "a tie goes to the lower rank where the routes part, whatever order the links are in" {
+  roles: List<Role> = [:start, :start, :between, :between, :between, :goal]
+  best: List<Link> = [
+    Link { ..link(1, 2, 5), rank: 1 },
+    Link { ..link(2, 4, 2), rank: 8 },
+    link(4, 5, 1),
+  ]
+  tied: List<Link> = [
+    Link { ..link(0, 2, 5), rank: 2 },
+    Link { ..link(2, 3, 1), rank: 9 },
+    link(3, 5, 2),
+  ]
+  dearer: List<Link> = [Link { ..link(2, 5, 4), rank: -9 }]
+  for links in [best + tied + dearer, dearer + tied + best, (best + tied + dearer).reversed()] {
+    expect cheapest(Network { roles, links }) == some(best)
+  }
+}
+
 test "a link only goes one way" {
   expect cheapest(Network { roles: [:start, :goal], links: [link(1, 0, 1)] }) is none
 }
