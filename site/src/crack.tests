@@ -1,3 +1,4 @@
+import random
 import ./lane
 import ./samples { at, disc, nut }
 import ./scratch { traced }
@@ -101,6 +102,24 @@ test "a nut that's a little toward the table is no tie, and stays on it" {
   for turn in 0..edge.notch_count by 6 {
     beside = seen_path([at(-4.0, 0.0)], turn).filter(point => point.y.abs() < 2.0)
     expect beside.size > 0 and beside.all(point => point.x > 5.0)
+  }
+}
+
+// A turn of 60° leaves the honeycomb as it was, but with every seam and corner renumbered. No
+// almond is right on the pivot, where its tip would be on a hexagon's center and either could win.
+test "slabs that look the same on the screen crack the same" {
+  var rng = random.new(1), layouts: List<List<Vector>> = [[], [at(0.0, 0.1)]]
+  for _ in 0..4 {
+    layouts.push([-50.0, -17.0, 17.0, 50.0].map(y => at(20.0 * rng.float() - 10.0, y)))
+  }
+
+  for almonds in layouts {
+    paths = List.filled_by(edge.notch_count, turn => seen_path(almonds, edge.wrap(turn)))
+    for turn, first in paths {
+      second = paths[edge.wrap(turn + 12)]
+      expect first.size == second.size
+      for index, point in first { expect point.is_within(0.001, second[index]) }
+    }
   }
 }
 

@@ -40,9 +40,15 @@ pub fn Edge.along(self, point: Vector) -> Int { tenths(point.dot(@forward)) }
 
 pub const max_tenths = 99_999
 
+// Whole rows of seams lie halfway between two tenths, such as 1.65 mm from the edge. The nudge
+// sends them all outward, where a float's last digits would send each its own way.
 fn tenths(millimeters: F64) -> Int {
-  (millimeters * 10.0).round().to_int_clamped(-max_tenths, max_tenths)
+  nudge = if millimeters < 0.0 { -0.001 } else { 0.001 }
+  (millimeters * 10.0 + nudge).round().to_int_clamped(-max_tenths, max_tenths)
 }
+
+expect [1.649, 1.6499998, 1.6500001, -1.6499998].map(distance => tenths(distance))
+  == [16, 17, 17, -17]
 
 test "a quarter turn brings the top of the slab out over the edge" {
   top = Vector { y: -30.0 }

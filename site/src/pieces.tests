@@ -2,7 +2,7 @@ import ./honeycomb
 import ./recipe { Recipe, Shape }
 import ./samples { at, disc, nut }
 import ./scratch { traced }
-import ./slab { Outline, Wave }
+import ./slab { Nut, Outline, Wave }
 import ./vector { Vector }
 
 fn shares(slab: Slab, turn: Turn, points: [Vector] = []) -> Both<Share> {
@@ -27,6 +27,18 @@ test "the left piece stays on the table, and a half turn swaps the pieces" {
 test "a scratch around a nut hands it to the other side" {
   result = shares(nutty_disc(), 0, [at(0.0, 5.0), at(-28.0, 24.0), at(-28.0, 36.0), at(0.0, 55.0)])
   expect result.on_table.nuts == [:almond] and result.overhang.nuts == [:peanut, :pistachio]
+}
+
+test "at any angle, a lone nut that's 2 mm to one side of the edge goes to that side" {
+  for kind in NutKind.all {
+    for turn in 0..edge.notch_count {
+      angle = edge.radians(turn)
+      for (x, side) in [(-2.0, edge.Side.on_table), (2.0, edge.Side.overhang)] {
+        center = at(x, F64(turn) - 36.0).turned(-angle)
+        expect shares(disc(nuts: [Nut { kind, center, tilt: 0.0 }]), turn).on(side).nuts == [kind]
+      }
+    }
+  }
 }
 
 // How many grains can be reached from the first of these, without leaving them.
