@@ -5,7 +5,7 @@ import ./edge { Side, Turn }
 import ./feud { Feud, Party, Story }
 import ./neighbors { Neighbor }
 import ./pieces
-import ./puzzle { Answer, Puzzle }
+import ./puzzle { Puzzle, Sketch }
 import ./recipe { Recipe, Shape }
 import ./scratch { Scratch }
 import ./share { Both, Share }
@@ -32,6 +32,8 @@ const quarrels = [
 ]
 
 pub fn open(batch: Int) -> Feud {
+  claim result.puzzle.forgives_slips()
+
   var rng = random.new(batch)
   story = tell_story(batch, edit rng)
   loop {
@@ -64,7 +66,7 @@ fn random_recipe(edit rng: Rng) -> Recipe {
   }
 }
 
-// Looks for wishes that a scratch can grant, and that no angle grants by itself.
+// Looks for wishes that even a shaky scratch can grant, and that no angle grants by itself.
 fn invent(slab: Slab, edit rng: Rng) -> Puzzle? {
   var unscratched = List<Both<Share>>()
   for turn in 0..edge.notch_count {
@@ -73,12 +75,12 @@ fn invent(slab: Slab, edit rng: Rng) -> Puzzle? {
 
   for _ in 0..tries_per_slab {
     turn = 1 + rng.below(edge.notch_count - 1)
-    answer = Answer { scratch: scratch.traced(random_bow(turn, edit rng), allowance, slab), turn }
-    shares = (try pieces.snap(slab, answer.scratch, turn)).shares()
+    stroke = random_bow(turn, edit rng)
+    shares = (try pieces.snap(slab, scratch.traced(stroke, allowance, slab), turn)).shares()
     wanted = wish_for(shares, edit rng) else continue
-    if not unscratched.any(plain => wishes.is_peace(wanted, plain)) {
-      return puzzle.tested(slab, wanted, answer)
-    }
+    if unscratched.any(plain => wishes.is_peace(wanted, plain)) { continue }
+    made = try puzzle.tested(copy slab, wanted, Sketch { stroke, allowance, turn })
+    if made.forgives_slips() { return made }
   }
 
   none

@@ -1,9 +1,17 @@
-test "any batch has an answer that works, and can't be settled by turning alone" {
+import ./puzzle { Answer }
+import ./samples { unsteady_hands }
+
+test "any batch has an answer that works, even 1.5 mm off, and can't be settled by turning alone" {
   set_time_limit(120s)
   for batch in 1..=30 {
     made = open(batch).puzzle
     expect puzzle.makes_peace(made.slab, made.wishes, made.answer)
     expect not puzzle.is_solved_by_turning(made.slab, made.wishes)
+    for (dx, dy) in unsteady_hands {
+      stroke = made.sketch.stroke.map(point => point + Vector { x: dx, y: dy })
+      shaky = Answer { scratch: scratch.traced(stroke, 90, made.slab), turn: made.answer.turn }
+      expect puzzle.makes_peace(made.slab, made.wishes, shaky)
+    }
   }
 }
 

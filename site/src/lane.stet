@@ -2,9 +2,8 @@
 import ./edge { Turn }
 import ./feud { Feud, Party, Story }
 import ./neighbors { Neighbor }
-import ./puzzle { Answer }
+import ./puzzle { Sketch }
 import ./recipe { Recipe }
-import ./scratch
 import ./share { Both }
 import ./vector { Vector }
 import ./wishes { Wish }
@@ -20,13 +19,13 @@ pub fn open(number: LaneNumber) -> Feud {
   plan = plans[number - 1]
   slab = plan.recipe.pour()
   stroke = plan.stroke.map(((x, y)) => Vector { x: F64(x), y: F64(y) })
-  answer = Answer { scratch: scratch.traced(stroke, plan.allowance, slab), turn: plan.turn }
+  sketch = Sketch { stroke, allowance: plan.allowance, turn: plan.turn }
   wanted = Both { on_table: plan.left.wishes, overhang: plan.right.wishes }
   parties = Both { on_table: plan.left.party(number - 1), overhang: plan.right.party(number) }
 
   Feud {
     story: Story { title: plan.title, tip: plan.tip, parties },
-    puzzle: puzzle.tested(slab, wanted, answer) else panic("every feud's answer is tested"),
+    puzzle: puzzle.tested(slab, wanted, sketch) else panic("every feud's answer is tested"),
   }
 }
 
@@ -301,7 +300,7 @@ const plans: List<Plan> = [
       trails: 2,
     },
     allowance: 100,
-    stroke: [(82, -50), (69, -30), (54, -19), (30, -15)],
+    stroke: [(82, -50), (69, -30), (54, -19), (30, -16)],
     turn: 61,
   },
 ]

@@ -1,3 +1,7 @@
+import ./puzzle { Answer }
+import ./samples { unsteady_hands }
+import ./scratch
+
 expect plans.size == feud_count and Neighbor.all.size == feud_count + 1
 
 test "every feud's answer makes peace, and the slab as it arrives doesn't" {
@@ -19,7 +23,7 @@ test "only the first feud can be settled without a scratch" {
 test "every answer forgives a hand that's a millimeter and a half out" {
   for index, plan in plans {
     made = open(index + 1).puzzle
-    for (dx, dy) in [(1.5, 0.0), (-1.5, 0.0), (0.0, 1.5), (0.0, -1.5)] {
+    for (dx, dy) in unsteady_hands {
       stroke = plan.stroke.map(((x, y)) => Vector { x: F64(x) + dx, y: F64(y) + dy })
       shaky = Answer { scratch: scratch.traced(stroke, plan.allowance, made.slab), turn: plan.turn }
       expect puzzle.makes_peace(made.slab, made.wishes, shaky)

@@ -1,22 +1,43 @@
 // A slab and two neighbors' wishes. There's no way to make one without an answer that works.
+import math { tau }
 import ./edge { Side, Turn }
 import ./pieces
 import ./scratch { Scratch }
 import ./slab { Slab }
+import ./vector { Vector }
 import ./wishes { Wishes }
 
 pub data Answer { scratch: Scratch, turn: Turn }
 
+// How to make an answer: drag the pin through the points of `stroke`, and turn the slab by `turn`.
+pub data Sketch { stroke: List<Vector>, allowance: Size, turn: Turn }
+
+// What comes of following a sketch with a hand that's out by `slip`.
+fn Sketch.followed(self, slab: Slab, slip: Vector = Vector {}) -> Answer {
+  points = @stroke.map(point => point + slip)
+  Answer { scratch: scratch.traced(points, @allowance, slab), turn: @turn }
+}
+
 pub type Puzzle {
   pub readonly slab: Slab,
   pub readonly wishes: Wishes,
+  pub readonly sketch: Sketch,
   pub readonly answer: Answer,
 }
   claim makes_peace(@slab, @wishes, @answer)
+  claim identical(@answer, @sketch.followed(@slab))
 
-// Snaps the slab as the answer says, and returns none unless that satisfies both neighbors.
-pub fn tested(take slab: Slab, take wishes: Wishes, take answer: Answer) -> Puzzle? {
-  if makes_peace(slab, wishes, answer) { Puzzle { slab, wishes, answer } } else { none }
+// Snaps the slab as the sketch says, and returns none unless that satisfies both neighbors.
+pub fn tested(take slab: Slab, take wishes: Wishes, take sketch: Sketch) -> Puzzle? {
+  answer = sketch.followed(slab)
+  if makes_peace(slab, wishes, answer) { Puzzle { slab, wishes, sketch, answer } } else { none }
+}
+
+// No hand is exact. These are 1.5 mm off, in each of eight directions.
+const slips = List.filled_by(8, eighth => Vector.polar(1.5, F64(eighth) * tau / 8.0))
+
+pub fn Puzzle.forgives_slips(self) -> Bool {
+  slips.all(slip => makes_peace(@slab, @wishes, @sketch.followed(@slab, slip: slip)))
 }
 
 // A player gets the same allowance that the answer had.

@@ -41,3 +41,9 @@ pub fn scribble(slab: Slab, turn: Turn, edit rng: Rng) -> Scratch {
 
   made
 }
+
+// These are each 1.5 mm.
+pub const unsteady_hands = [
+  (1.5, 0.0), (-1.5, 0.0), (0.0, 1.5), (0.0, -1.5), (1.06066, 1.06066), (1.06066, -1.06066),
+  (-1.06066, 1.06066), (-1.06066, -1.06066),
+]
