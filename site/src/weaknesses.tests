@@ -1,0 +1,126 @@
+// The crack has to follow what a player can see. So these compare the canvas with what the costs
+// are worked out from, both ways: nothing that counts is hidden, and nothing that shows is false.
+import math { tau }
+import test_tabs { wait }
+import ./crack
+import ./lane
+import ./looking { difference, is_under_guide, nut_of, on_slab, open_picture, seen, spots_on }
+import ./playing { drag }
+import ./samples { at }
+import ./scratch { Scratch }
+import ./slab { Slab }
+import ./vector { Vector }
+
+with test_tabs
+
+test "every bubble on the lane is painted where it weakens the sugar, and just as wide" {
+  set_time_limit(2m)
+  picture = open_picture(1, 0)
+  for number in 1..=lane.feud_count {
+    made = lane.open(number).puzzle
+    picture.show(number, made.answer.turn)
+    for bubble in made.slab.bubbles {
+      center = seen(bubble.center, made.answer.turn)
+      for angle in [0.1, 0.35, 0.85].map(part => part * tau) {
+        points = [-0.7, 0.0, 0.5].map(out => center + Vector.polar(bubble.radius + out, angle))
+        if points.any(point => is_under_guide(point)) { continue }
+
+        // It's paler than the sugar, and has a dark line around it.
+        [inside, rim, outside] = points.map(point => picture.color(point)) else panic("three")
+        expect rim.r < inside.r - 10 and inside.b > outside.b + 15
+      }
+    }
+  }
+}
+
+test "every nut on the lane is painted where it lies, in the color of its kind" {
+  set_time_limit(2m)
+  picture = open_picture(1, 0)
+  for number in 1..=lane.feud_count {
+    made = lane.open(number).puzzle
+    picture.show(number, made.answer.turn)
+    for nut in made.slab.nuts {
+      for spot in spots_on(nut).map(spot => seen(spot, made.answer.turn)) {
+        if not is_under_guide(spot) { expect nut_of(picture.color(spot)) == some(nut.kind) }
+      }
+    }
+  }
+}
+
+// A nut's shadow reaches about 2.5 mm, and the rim's shine 1 mm.
+fn is_plain(slab: Slab, point: Vector) -> Bool {
+  slab.outline.covers(point, margin: 2.0)
+    and not slab.nuts.any(nut => nut.covers(point, margin: 3.0))
+    and not slab.bubbles.any(bubble => point.is_within(bubble.radius + 0.6, bubble.center))
+}
+
+test "plain sugar is painted smooth, with nothing in it that could be taken for a weakness" {
+  set_time_limit(2m)
+  (slab, picture) = (lane.open(12).puzzle.slab, open_picture(12, 13))
+  colors = slab.mosaic.grains.map(grain => {
+    point = seen(grain.center, 13)
+    if is_plain(slab, grain.center) and not is_under_guide(point) {
+      some(picture.color(point))
+    } else {
+      none
+    }
+  })
+
+  expect colors.count(color => color is not none) > 1500
+  for seam in slab.mosaic.seams {
+    (left, right) = (colors[seam.left] else continue, colors[seam.right] else continue)
+    expect left.a == 255 and nut_of(left) is none and difference(left, right) < 25
+  }
+}
+
+test "a scratch's pale band covers the seams that it weakens, and no others" {
+  set_time_limit(2m)
+  (made, picture) = (lane.open(3).puzzle, open_picture(3, 7))
+  strokes: List<List<(Int, Int)>> = [[(-30, -60), (-12, -40), (-30, -15)], [(-22, -6), (31, 14)]]
+  var groove = made.blank_scratch()
+  for stroke in strokes {
+    points = stroke.map(((x, y)) => on_slab(at(F64(x), F64(y)), 7))
+    var pin = copy points[0]
+    for point in points { groove.drag(edit pin, point, made.slab) }
+  }
+
+  middles = made.slab.mosaic.seams.map(seam => seam.middle).filter(middle => {
+    is_plain(made.slab, middle) and groove.nicks.any(nick => middle.is_within(12.0, nick))
+  })
+
+  before = middles.map(middle => picture.color(seen(middle, 7)))
+  for stroke in strokes { drag(picture.tab, stroke) }
+  wait(1s)
+
+  var weakened = 0
+  for index, middle in middles {
+    if is_on_boundary(groove, middle) { continue }
+    change = difference(before[index], picture.color(seen(middle, 7)))
+    expect if groove.weakens(middle) { change > 25 } else { change == 0 }
+    if groove.weakens(middle) { weakened += 1 }
+  }
+
+  expect weakened > 60 and middles.size > 4 * weakened
+}
+
+// Within 0.5 mm of where the weakening stops, a pixel may be partly painted.
+fn is_on_boundary(groove: Scratch, point: Vector) -> Bool {
+  List
+    .filled_by(8, eighth => point + Vector.polar(0.5, F64(eighth) * tau / 8.0))
+    .any(near => groove.weakens(near) != groove.weakens(point))
+}
+
+test "the dashes are on the edge, and the dots are 42 mm to each side, where the crack's reach ends" {
+  set_time_limit(2m)
+  (slab, picture) = (lane.open(1).puzzle.slab, open_picture(1, 23))
+
+  // This strip is tall enough to meet a dot and a dash.
+  var marked = Set<Int>()
+  for half in -130..=130 {
+    column = List.filled_by(8, row => at(F64(half) / 2.0, 0.4 * F64(row) - 12.0))
+    expect column.all(point => is_plain(slab, on_slab(point, 23)))
+    if column.any(point => picture.color(point).r < 190) { marked.add(half) }
+  }
+
+  expect marked == Set.of([-84, 0, 84]) and crack.reach == 42
+}
