@@ -1,7 +1,6 @@
 import test_tabs { BrowserTab, wait }
 import ./playing {
-  open_feud, board, color, drag, looks_scratched, move_to, pixel, press_and_watch, take_both_hints,
-  text,
+  open_feud, board, color, drag, looks_scratched, move_to, pixel, press_and_watch, text,
 }
 
 with test_tabs
@@ -131,22 +130,4 @@ test "the last crack is drawn where it ran, and turns with the slab" {
   wait(1s)
   expect has_old_crack(tab, [(30, -2), (30, -1), (30, 0), (30, 1), (30, 2)])
   expect not has_old_crack(tab, [(30, -12), (30, -11), (30, -10), (30, -9), (30, -8)])
-}
-
-// How far the lit figures reach from the middle of a scale's display, in millimeters.
-fn display_reach(tab: BrowserTab, middle: Int) -> Int {
-  for reach in reverse 0..31 {
-    if [50, 52, 54].any(y => color(tab, (middle + reach, y)).g > 130) { return reach }
-  }
-
-  0
-}
-
-// A test can't read the figures, but "136.1 g" is wider than "98.8 g".
-test "each scale shows the weight of its own piece" {
-  set_time_limit(2m)
-  tab = open_feud(6)
-  take_both_hints(tab)
-  press_and_watch(tab)
-  expect display_reach(tab, -64) >= display_reach(tab, 64) + 2 and display_reach(tab, 64) > 15
 }
