@@ -3,6 +3,8 @@
 import test_tabs { BrowserTab, TestColor, wait }
 import ./edge { Turn }
 import ./playing { board, house, open_feud }
+import ./puzzle { Puzzle }
+import ./scratch { Scratch }
 import ./slab { Nut, NutKind }
 import ./vector { Vector }
 
@@ -33,6 +35,18 @@ pub fn Picture.color(self, point: Vector) -> TestColor {
 // Where a point of the slab is on the screen, and the other way about.
 pub fn seen(point: Vector, turn: Turn) -> Vector { point.turned(edge.radians(turn)) }
 pub fn on_slab(point: Vector, turn: Turn) -> Vector { point.turned(-edge.radians(turn)) }
+
+// What the rules make of these drags on the screen.
+pub fn scratch_from(strokes: [List<(Int, Int)>], made: Puzzle, turn: Turn) -> Scratch {
+  var groove = made.blank_scratch()
+  for stroke in strokes {
+    points = stroke.map(((x, y)) => on_slab(Vector { x: F64(x), y: F64(y) }, turn))
+    var pin = copy points[0]
+    for point in points { groove.drag(edit pin, point, made.slab) }
+  }
+
+  groove
+}
 
 pub fn difference(first: TestColor, second: TestColor) -> Int {
   max((first.r - second.r).abs(), max((first.g - second.g).abs(), (first.b - second.b).abs()))

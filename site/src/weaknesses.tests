@@ -4,7 +4,9 @@ import math { tau }
 import test_tabs { wait }
 import ./crack
 import ./lane
-import ./looking { difference, is_under_guide, nut_of, on_slab, open_picture, seen, spots_on }
+import ./looking {
+  difference, is_under_guide, nut_of, on_slab, open_picture, scratch_from, seen, spots_on,
+}
 import ./playing { drag }
 import ./samples { at }
 import ./scratch { Scratch }
@@ -77,13 +79,7 @@ test "a scratch's pale band covers the seams that it weakens, and no others" {
   set_time_limit(2m)
   (made, picture) = (lane.open(3).puzzle, open_picture(3, 7))
   strokes: List<List<(Int, Int)>> = [[(-30, -60), (-12, -40), (-30, -15)], [(-22, -6), (31, 14)]]
-  var groove = made.blank_scratch()
-  for stroke in strokes {
-    points = stroke.map(((x, y)) => on_slab(at(F64(x), F64(y)), 7))
-    var pin = copy points[0]
-    for point in points { groove.drag(edit pin, point, made.slab) }
-  }
-
+  groove = scratch_from(strokes, made, 7)
   middles = made.slab.mosaic.seams.map(seam => seam.middle).filter(middle => {
     is_plain(made.slab, middle) and groove.nicks.any(nick => middle.is_within(12.0, nick))
   })
