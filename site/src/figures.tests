@@ -31,10 +31,18 @@ pub fn read_figures(picture: Picture, corner: Vector, width: Int, height: Int) -
 
   marks = split_marks(columns)
   (_, baseline) = ink_rows(marks.first() else return "")
-  marks.map(mark => {
-    (top, bottom) = ink_rows(mark)
-    if bottom > baseline + 2 { "g" } else if bottom - top < 8 { "." } else { "{closest_digit(mark)}" }
-  }).join("")
+  marks
+    .map(mark => {
+      (top, bottom) = ink_rows(mark)
+      if bottom > baseline + 2 {
+        "g"
+      } else if bottom - top < 8 {
+        "."
+      } else {
+        "{closest_digit(mark)}"
+      }
+    })
+    .join("")
 }
 
 fn split_marks(columns: Columns) -> List<Columns> {

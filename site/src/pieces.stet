@@ -17,6 +17,7 @@ pub fn Break.shares(self) -> Both<Share> {
 
 // Returns none only if there's no way for a crack to cross the slab.
 pub fn snap(slab: Slab, scratch: Scratch, turn: Turn) -> Break? {
+  claim terminates
   claim if result is some(broken) { crack.is_cheapest(slab, scratch, Edge(turn), broken.crack) }
   claim if result is some(broken) { crack.wins_ties(slab, scratch, Edge(turn), broken.crack) }
   claim if result is some(broken) { is_shared_out(slab.mosaic.grains, broken.pieces) }
@@ -93,7 +94,10 @@ fn held_grains(mosaic: Mosaic, steps: [Link], anchor: Size) -> List<Bool> {
 
   var is_held = List.filled(mosaic.grains.size, false)
   is_held[anchor] = true
-  while spread_hold(mosaic, is_cracked, edit is_held) {}
+  while spread_hold(mosaic, is_cracked, edit is_held) {
+    decreases is_held.count_of(false)
+  }
+
   is_held
 }
 
@@ -105,9 +109,12 @@ spec fn is_spread(seams: [Seam], is_cracked: [Bool], is_held: [Bool]) -> Bool {
 fn spread_hold(mosaic: Mosaic, is_cracked: [Bool], edit is_held: [Bool]) -> Bool {
   proved require is_cracked.size == mosaic.seams.size and is_held.size == mosaic.grains.size
   claim result or is_spread(mosaic.seams, is_cracked, is_held)
+  claim if result { is_held.count_of(false) < (old is_held).count_of(false) }
 
   var has_spread = false
   for tag, seam in mosaic.seams {
+    invariant is_held.count_of(false) + Int(has_spread) <= (old is_held).count_of(false)
+
     if is_cracked[tag] or is_held[seam.left] == is_held[seam.right] { continue }
     is_held[seam.left] = true
     is_held[seam.right] = true

@@ -115,6 +115,17 @@ spec fn are_settled(links: [Link], signs: [Sign?]) -> Bool {
   }
 }
 
+// A sign only ever gets cheaper, or keeps its cost and gets a lower rank, so this only falls. Costs
+// and ranks each have 64 bits.
+spec fn room_to_improve(signs: [Sign?]) -> Int { signs.sum(room_in) }
+
+spec fn room_in(sign: Sign?) -> Int {
+  claim result >= 0
+
+  known = sign else return 1 << 128
+  ((known.cost - Int.min_value()) << 64) + known.rank - Int.min_value()
+}
+
 // This is Bellman and Ford's method. It's quickest if the links nearest the goals come first.
 fn post_signs(network: Network) -> List<Sign?> {
   claim are_honest(network, result) and are_settled(network.links, result)
@@ -124,6 +135,8 @@ fn post_signs(network: Network) -> List<Sign?> {
   })
 
   loop {
+    decreases room_to_improve(signs)
+
     if not improve_signs(network, edit signs) { return signs }
   }
 }
@@ -133,11 +146,13 @@ fn improve_signs(network: Network, edit signs: List<Sign?>) -> Bool {
   proved require are_honest(network, signs)
   claim are_honest(network, signs)
   claim result or are_settled(network.links, signs)
+  claim if result { room_to_improve(signs) < room_to_improve(old signs) }
 
   var has_improved = false
   for index, link in network.links {
     // A pass that changes nothing has checked every link against the signs as they finally stand.
     invariant has_improved or are_settled(network.links[..index], signs)
+    invariant room_to_improve(signs) + Int(has_improved) <= room_to_improve(old signs)
 
     onward = signs[link.to] else continue
     cost = onward.cost + link.cost
@@ -194,6 +209,7 @@ fn follow_signs(network: Network, signs: [Sign?], start: Size) -> List<Link> {
 
   var route = List<Link>(), node = start
   while network.roles[node] != :goal {
+    decreases signs[node]?.cost else 0
     invariant if route.size == 0 {
       node == start
     } else {

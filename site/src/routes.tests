@@ -37,7 +37,7 @@ test "a link only goes one way" {
 type Node = Size where it < 6
 type SmallCost = Int where 1 <= it <= 9
 
-// The proofs don't say that the search ends, so this runs it on networks with loops and ties.
+// This runs the search on networks with loops and ties.
 test "the search ends on any network" (steps: List<(Node, Node, SmallCost)>) {
   links = steps.map(((from, to, cost)) => link(from, to, cost))
   roles: List<Role> = [:start, :start, :between, :between, :between, :goal]
