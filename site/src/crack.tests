@@ -2,7 +2,7 @@ import random
 import ./lane
 import ./samples { at, disc, nut }
 import ./scratch { traced }
-import ./slab { Bubble, Mosaic, Nut }
+import ./slab { Bubble, Nut, Outline }
 import ./vector { Vector }
 
 fn path(slab: Slab, points: [Vector] = [], turn: edge.Turn = 0) -> List<Vector> {
@@ -57,8 +57,8 @@ test "the crack goes out of its way for a trail of bubbles" {
 }
 
 test "a slab with no seams can't crack" {
-  var solid = disc()
-  solid.mosaic = Mosaic { ..solid.mosaic, seams: [] }
+  solid = Slab(Outline { radius: 2.0, waves: [] }, [], [])
+  expect solid.mosaic.grains.size == 1 and solid.mosaic.seams.is_empty()
   expect find(solid, Scratch(0), Edge(0)) is none
 }
 

@@ -21,6 +21,8 @@ pub fn shortest(angle: F64) -> F64 { angle - tau * (angle / tau).round() }
 pub type Side = on_table | overhang
 
 pub fn Side.other(self) -> Side {
+  claim result != self
+
   if self == :on_table { :overhang } else { :on_table }
 }
 

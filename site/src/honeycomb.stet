@@ -26,6 +26,8 @@ fn Spot.corner(self, index: Int) -> Spot {
 fn Spot.neighbor(self, index: Int) -> Spot { @corner(index).corner(index + 1) }
 
 pub fn mosaic(outline: Outline, nuts: [Nut], bubbles: [Bubble]) -> Mosaic {
+  claim slab.has_nuts(result.grains, nuts) and slab.has_bubbles(result.seams, bubbles)
+
   (grains, grain_at) = lay_grains(outline, nuts)
   var corners = Corners {}
   trim_rim(outline, grain_at, edit corners)
@@ -64,6 +66,8 @@ fn trim_rim(outline: Outline, grain_at: Map<Spot, Size>, edit corners: Corners) 
 
 // Returns the grains, and which one each hexagon is part of. A hexagon weighs a tenth of a gram.
 fn lay_grains(outline: Outline, nuts: [Nut]) -> (List<Grain>, Map<Spot, Size>) {
+  claim slab.has_nuts(result.0, nuts)
+
   var grains = nuts.map(nut => Grain { center: nut.center, weight: 0, nut: nut.kind })
   var grain_at = Map<Spot, Size>()
   for hexagon in hexagons_in(outline) {

@@ -4,7 +4,7 @@ import ./edge { Edge, Turn }
 import ./routes { Link }
 import ./scratch { Scratch }
 import ./share { Both, Share }
-import ./slab { Grain, Mosaic, NutKind, Seam, Slab, Weight }
+import ./slab { Grain, Mosaic, NutKind, Seam, Slab, Weight, nuts_count_the_same }
 
 // A piece has the numbers of its grains, and what they add up to.
 pub data Piece { grains: List<Size> = [], share: Share = Share {} }
@@ -21,6 +21,7 @@ pub fn snap(slab: Slab, scratch: Scratch, turn: Turn) -> Break? {
   claim if result is some(broken) { crack.is_cheapest(slab, scratch, Edge(turn), broken.crack) }
   claim if result is some(broken) { crack.wins_ties(slab, scratch, Edge(turn), broken.crack) }
   claim if result is some(broken) { is_shared_out(slab.mosaic.grains, broken.pieces) }
+  claim if result is some(broken) { tallies_painted_nuts(slab, broken.pieces) }
   claim if result is some(broken) { parts_only_at_crack(slab.mosaic, broken) }
   claim if result is none {
     every steps: List<Link> { not crack.is_crossing(slab, scratch, Edge(turn), steps) }
@@ -29,7 +30,15 @@ pub fn snap(slab: Slab, scratch: Scratch, turn: Turn) -> Break? {
   edge = Edge(turn)
   steps = try crack.find(slab, scratch, edge)
   is_held = held_grains(slab.mosaic, steps, innermost_grain(slab.mosaic, edge))
-  Break { crack: steps, pieces: gather(slab.mosaic.grains, is_held) }
+  pieces = gather(slab.mosaic.grains, is_held)
+  prove every kind: NutKind {
+    pieces.on_table.share.count(kind) + pieces.overhang.share.count(kind)
+      == slab.nuts.count(nut => nut.kind == kind)
+  } by {
+    nuts_count_the_same(slab.mosaic.grains, slab.nuts, kind)
+  }
+
+  Break { crack: steps, pieces }
 }
 
 // Every grain, and so every nut, is in exactly one piece. Each piece is weighed and counted
@@ -52,6 +61,14 @@ spec fn is_shared_out(grains: [Grain], pieces: Both<Piece>) -> Bool {
 spec fn is_added_up(grains: [Grain], piece: Piece) -> Bool {
   piece.share.weight == piece.grains.sum(number => grains[number].weight) and every kind: NutKind {
     piece.share.count(kind) == piece.grains.count(number => grains[number].nut == some(kind))
+  }
+}
+
+// The two tallies of each kind of nut add up to what the player could see in the slab.
+spec fn tallies_painted_nuts(slab: Slab, pieces: Both<Piece>) -> Bool {
+  every kind: NutKind {
+    pieces.on_table.share.count(kind) + pieces.overhang.share.count(kind)
+      == slab.nuts.count(nut => nut.kind == kind)
   }
 }
 

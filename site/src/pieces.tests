@@ -1,4 +1,3 @@
-import ./honeycomb
 import ./recipe { Recipe, Shape }
 import ./samples { at, disc, nut }
 import ./scratch { traced }
@@ -88,7 +87,7 @@ test "any slab breaks into two whole pieces, one on each side of the crack" (
 
 test "a straight cut of an egg is heavier on the side of its long end" {
   outline = Outline { radius: 70.0, waves: [Wave { per_turn: 1, height: 0.2 }] }
-  egg = Slab { outline, nuts: [], bubbles: [], mosaic: honeycomb.mosaic(outline, [], []) }
+  egg = Slab(outline, [], [])
 
   // By integration, the right half covers 9,811 square millimeters, and the left 5,891.
   cut = straight_cut(egg, 0)

@@ -1,7 +1,6 @@
 // Pours slabs. A recipe always gives the same one.
 import math { tau }
 import random { Rng }
-import ./honeycomb
 import ./slab { Bubble, Nut, NutKind, Outline, Slab, Wave, max_radius }
 import ./vector { Vector }
 
@@ -48,8 +47,7 @@ pub fn Recipe.pour(self) -> Slab {
   for _ in 0..@trails { blow_bubbles(5, outline, nuts, edit bubbles, edit rng) }
   for _ in 0..@bubbles { blow_bubbles(1, outline, nuts, edit bubbles, edit rng) }
 
-  mosaic = honeycomb.mosaic(outline, nuts, bubbles)
-  Slab { outline, nuts, bubbles, mosaic }
+  Slab(outline, nuts, bubbles)
 }
 
 fn pour_outline(shape: Shape, edit rng: Rng) -> Outline {

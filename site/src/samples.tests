@@ -2,7 +2,6 @@
 import math { tau }
 import random { Rng }
 import ./edge { Turn }
-import ./honeycomb
 import ./recipe { Recipe, Shape }
 import ./scratch { Scratch }
 import ./slab { Bubble, Nut, NutKind, Outline, Slab }
@@ -15,8 +14,7 @@ pub fn nut(kind: NutKind, x: F64, y: F64) -> Nut { Nut { kind, center: at(x, y),
 
 // A circle with a radius of 80 mm, which is simple enough to work out by hand.
 pub fn disc(nuts: [Nut] = [], bubbles: [Bubble] = []) -> Slab {
-  outline = Outline { radius: 80.0, waves: [] }
-  Slab { outline, nuts, bubbles, mosaic: honeycomb.mosaic(outline, nuts, bubbles) }
+  Slab(Outline { radius: 80.0, waves: [] }, nuts, bubbles)
 }
 
 // It has more in it than any slab in the game.

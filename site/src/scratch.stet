@@ -30,6 +30,16 @@ pub fn Scratch.weakens(self, point: Vector) -> Bool {
 pub fn Scratch.drag(edit self, edit pin: Vector, toward: Vector, slab: Slab) {
   claim @allowance == old @allowance
 
+  // It keeps what was scratched before, and only adds nicks on the sugar.
+  claim @nicks.size >= old @nicks.size and identical(@nicks[..old @nicks.size], old @nicks[..])
+  claim every nick in @nicks[old @nicks.size..] {
+    slab.outline.covers(nick) and not any nut in slab.nuts { nut.covers(nick) }
+  }
+
+  // The pin keeps up with the hand for as long as there's any scratch left.
+  claim @nicks.size * nick_length + nick_length > @allowance
+    or not ((toward - pin).length() >= F64(nick_length))
+
   step = F64(nick_length)
   while not @is_used_up() and (toward - pin).length() >= step {
     pin += (toward - pin) * (step / (toward - pin).length())

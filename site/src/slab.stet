@@ -1,6 +1,7 @@
 // A slab of brittle is a mosaic of grains. It can only break along the seams between them.
 // Its points are measured from the pivot, which always rests on the table's edge.
 import math { tau }
+import ./honeycomb
 import ./vector { Vector }
 
 // A nut's length and width are measured from its center.
@@ -43,7 +44,40 @@ pub data Mosaic { grains: List<Grain>, corners: List<Corner>, seams: List<Seam> 
 pub data Wave { per_turn: Int, height: F64, phase: F64 = 0.0 }
 pub data Outline { radius: F64, waves: List<Wave> }
 
-pub data Slab { outline: Outline, nuts: List<Nut>, bubbles: List<Bubble>, mosaic: Mosaic }
+pub type Slab {
+  pub readonly outline: Outline,
+  pub readonly nuts: List<Nut>,
+  pub readonly bubbles: List<Bubble>,
+  pub readonly mosaic: Mosaic,
+}
+  // The nuts and the bubbles are what's painted, and the mosaic is what cracks. They always agree.
+  claim has_nuts(@mosaic.grains, @nuts)
+  claim has_bubbles(@mosaic.seams, @bubbles)
+
+pub fn Slab.new(take outline: Outline, take nuts: List<Nut>, take bubbles: List<Bubble>) -> Slab {
+  mosaic = honeycomb.mosaic(outline, nuts, bubbles)
+  Slab { outline, nuts, bubbles, mosaic }
+}
+
+// Each nut is the grain that has its number, and no other grain is a nut.
+pub spec fn has_nuts(grains: [Grain], nuts: [Nut]) -> Bool {
+  nuts.size <= grains.size and every number, grain in grains {
+    grain.nut == (if number < nuts.size { some(nuts[number].kind) } else { none })
+  }
+}
+
+pub proof fn nuts_count_the_same(grains: [Grain], nuts: [Nut], kind: NutKind) {
+  require has_nuts(grains, nuts)
+  claim grains.count(grain => grain.nut == some(kind)) == nuts.count(nut => nut.kind == kind)
+
+  if nuts.size > 0 { nuts_count_the_same(grains[1..], nuts[1..], kind) }
+}
+
+pub spec fn has_bubbles(seams: [Seam], bubbles: [Bubble]) -> Bool {
+  every seam in seams {
+    seam.is_in_bubble == any bubble in bubbles { bubble.covers(seam.middle) }
+  }
+}
 
 // No part of a slab is further from its pivot than this.
 pub const max_radius = 100.0
