@@ -78,7 +78,7 @@ test "plain sugar is painted smooth, with nothing in it that could be taken for 
 test "a scratch's pale band covers the seams that it weakens, and no others" {
   set_time_limit(2m)
   (made, picture) = (lane.open(3).puzzle, open_picture(3, 7))
-  strokes: List<List<(Int, Int)>> = [[(-30, -60), (-12, -40), (-30, -15)], [(-22, -6), (31, 14)]]
+  strokes: List<List<(Int, Int)>> = [[(-30, -60), (-12, -40), (-30, -15)], [(5, -45), (31, 4)]]
   groove = scratch_from(strokes, made, 7)
   middles = made.slab.mosaic.seams.map(seam => seam.middle).filter(middle => {
     is_plain(made.slab, middle) and groove.nicks.any(nick => middle.is_within(12.0, nick))
