@@ -26,6 +26,16 @@ test "a feud can be settled with the keyboard alone" {
   expect text(tab, ".mood") == "Delighted | Delighted"
 }
 
+test "the same keys make the same length of scratch, however the slab is turned" {
+  tab = open_feud(1)
+  tab.focus(board())
+  for _ in 0..3 {
+    for key in ["space", "down", "down", "space"] { tab.press(key) }
+    expect text(tab, "#scratch-left") == "70 mm"
+    for key in ["control+z", "escape", "d"] { tab.press(key) }
+  }
+}
+
 test "a mark is forgotten if the slab turns, or on Escape" {
   tab = open_feud(2)
   tab.focus(board())
