@@ -1,3 +1,4 @@
+import ./edge { Turn }
 import ./samples { at, disc, nut }
 
 test "a scratch is as long as the drag, and weakens only what's under it" {
@@ -5,6 +6,24 @@ test "a scratch is as long as the drag, and weakens only what's under it" {
   expect scratch.length() == 20 and scratch.length_left() == 40
   expect scratch.weakens(at(11.0, 2.0)) and not scratch.weakens(at(11.0, 2.5))
   expect not scratch.weakens(at(23.0, 0.0))
+}
+
+test "a stroke on the screen leaves the same nicks there, however the slab is turned" (
+  turn: Turn,
+  moves: List<(Bool, i8)>,
+) {
+  // These go along the screen's axes in whole millimeters, as the keys do.
+  var stroke: List<Vector> = [at(0.0, 0.0)], hand = at(0.0, 0.0)
+  for (is_across, place) in moves {
+    if is_across { hand.x = F64(place / 3) } else { hand.y = F64(place / 3) }
+    stroke.push(hand)
+  }
+
+  (slab, angle) = (disc(), edge.radians(turn))
+  upright = traced(stroke, 200, slab).nicks
+  turned = traced(stroke.map(point => point.turned(-angle)), 200, slab).nicks
+  expect turned.size == upright.size
+  for index, nick in turned { expect nick.turned(angle).is_within(0.001, upright[index]) }
 }
 
 test "a scratch stops where the allowance runs out" {
