@@ -40,8 +40,10 @@ pub fn Scratch.drag(edit self, edit pin: Vector, toward: Vector, slab: Slab) {
   claim @nicks.size * nick_length + nick_length > @allowance
     or not ((toward - pin).length() >= F64(nick_length))
 
+  // A line may be a whole number of nicks long, and a float's last digits mustn't lose its last
+  // one.
   step = F64(nick_length)
-  while not @is_used_up() and (toward - pin).length() >= step {
+  while not @is_used_up() and (toward - pin).length() >= step - 0.000_001 {
     pin += (toward - pin) * (step / (toward - pin).length())
     is_on_sugar = slab.outline.covers(pin) and not slab.nuts.any(nut => nut.covers(pin))
     if is_on_sugar { @nicks.push(pin) }
