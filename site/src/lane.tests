@@ -1,5 +1,5 @@
 import ./puzzle { Answer }
-import ./samples { unsteady_hands }
+import ./samples { half_ring, unsteady_hands }
 import ./scratch
 
 expect plans.size == feud_count and Neighbor.all.size == feud_count + 1
@@ -28,5 +28,14 @@ test "every answer forgives a hand that's a millimeter and a half out" {
       shaky = Answer { scratch: scratch.traced(stroke, plan.allowance, made.slab), turn: plan.turn }
       expect puzzle.makes_peace(made.slab, made.wishes, shaky)
     }
+  }
+}
+
+test "a scratch around the second feud's stray nut makes peace, however closely it's drawn" {
+  made = open(2).puzzle
+  for gap in [3.0, 2.0, 1.0, 0.3] {
+    stroke = half_ring(made.slab.nuts[3], gap, 1.0)
+    groove = scratch.traced(stroke, made.sketch.allowance, made.slab)
+    expect puzzle.makes_peace(made.slab, made.wishes, Answer { scratch: groove, turn: 32 })
   }
 }
