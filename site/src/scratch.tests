@@ -1,5 +1,8 @@
+import math { tau }
+import random
 import ./edge { Turn }
-import ./samples { at, disc, nut }
+import ./recipe { Shape }
+import ./samples { at, crowded_slab, disc, half_ring, nut }
 
 test "a scratch is as long as the drag, and weakens only what's under it" {
   scratch = traced([at(0.0, 0.0), at(21.0, 0.0)], 60, disc())
@@ -43,4 +46,33 @@ test "nuts and thin air cost nothing" {
 test "a tap leaves no mark" {
   expect traced([at(5.0, 5.0), at(6.0, 5.0)], 60, disc()).nicks.is_empty()
   expect traced([], 60, disc()).nicks.is_empty()
+}
+
+// Whether a crack could run past every nick without crossing any plain sugar.
+fn can_be_followed(groove: Scratch, slab: Slab) -> Bool {
+  weak = slab.mosaic.seams.filter(seam => groove.weakens(seam.middle))
+  first = weak.first() else return false
+  var reached = Set.of([first.from])
+  while weak.first_where(seam => reached.has(seam.from) != reached.has(seam.to)) is some(next) {
+    reached.add(next.from)
+    reached.add(next.to)
+  }
+
+  weak.all(seam => reached.has(seam.from))
+    and groove.nicks.all(nick => weak.any(seam => nick.is_within(2.4, seam.middle)))
+}
+
+test "a crack can follow any stroke that stays on the sugar, however near to a nut" (
+  seed: u16,
+  shape: Shape,
+) {
+  set_time_limit(2m)
+  var rng = random.new(seed)
+  slab = crowded_slab(seed, shape)
+  for near in slab.nuts {
+    curve = half_ring(near, 0.3 + 3.0 * rng.float(), tau * rng.float())
+    heading = (curve[1] - curve[0]).angle()
+    graze: List<Vector> = [-5.0, 5.0].map(way => curve[0] + Vector.polar(way, heading))
+    for stroke in [curve, graze] { expect can_be_followed(traced(stroke, 200, slab), slab) }
+  }
 }
