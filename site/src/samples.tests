@@ -12,7 +12,8 @@ pub fn at(x: F64, y: F64) -> Vector { Vector { x, y } }
 // It lies from left to right.
 pub fn nut(kind: NutKind, x: F64, y: F64) -> Nut { Nut { kind, center: at(x, y), tilt: 0.0 } }
 
-// A stroke that goes halfway around a nut, `gap` away from it. It starts `start` radians from the tip.
+// A stroke that goes halfway around a nut, `gap` away from it. It starts `start` radians from the
+// tip.
 pub fn half_ring(around: Nut, gap: F64, start: F64) -> List<Vector> {
   List.filled_by(41, step => {
     way = Vector.polar(1.0, start + F64(step) * tau / 80.0)

@@ -45,9 +45,17 @@ pub fn Scratch.drag(edit self, edit pin: Vector, toward: Vector, slab: Slab) {
   step = F64(nick_length)
   while not @is_used_up() and (toward - pin).length() >= step - 0.000_001 {
     pin += (toward - pin) * (step / (toward - pin).length())
-    is_on_sugar = slab.outline.covers(pin) and not slab.nuts.any(nut => nut.covers(pin))
-    if is_on_sugar { @nicks.push(pin) }
+    nick = nick_for(pin, slab)
+    is_on_sugar = slab.outline.covers(nick) and not slab.nuts.any(nut => nut.covers(nick))
+    if is_on_sugar { @nicks.push(nick) }
   }
+}
+
+// The sugar right beside a nut is part of its grain, and has no seams to weaken. So a pin that
+// passes that close is pushed aside, until its groove just touches the nut.
+fn nick_for(pin: Vector, slab: Slab) -> Vector {
+  beside = slab.nuts.first_where(nut => nut.covers(pin, margin: groove_radius)) else return pin
+  if beside.covers(pin) { pin } else { beside.pushed_aside(pin, groove_radius) }
 }
 
 // The scratch that a player would make by dragging the pin through these points.

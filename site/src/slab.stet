@@ -105,10 +105,18 @@ pub fn Outline.covers(self, point: Vector, margin: F64 = 0.0) -> Bool {
 
 // Whether a point is on the nut, or within about `margin` of it.
 pub fn Nut.covers(self, point: Vector, margin: F64 = 0.0) -> Bool {
-  if not point.is_within(@kind.length + margin, @center) { return false }
+  point.is_within(@kind.length + margin, @center) and @part_way_out(point, margin) <= 1.0
+}
+
+// Moves a point straight out from the nut's center, until it's about `margin` from the nut.
+pub fn Nut.pushed_aside(self, point: Vector, margin: F64) -> Vector {
+  @center + (point - @center) / @part_way_out(point, margin)
+}
+
+// This goes from 0 at the nut's center to 1 at about `margin` outside it.
+fn Nut.part_way_out(self, point: Vector, margin: F64) -> F64 {
   local = (point - @center).turned(-@tilt)
   Vector { x: local.x / (@kind.length + margin), y: local.y / (@kind.width + margin) }.length()
-    <= 1.0
 }
 
 pub fn Bubble.covers(self, point: Vector) -> Bool { point.is_within(@radius, @center) }

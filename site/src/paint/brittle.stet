@@ -2,7 +2,7 @@
 import browser
 import ./nuts
 import ./tools { Pen, apart, fill, glow, shadow, stroke, trace_circle, trace_line }
-import ../scratch { Scratch, groove_radius, nick_length }
+import ../scratch { Scratch, groove_radius }
 import ../slab { Bubble, Slab }
 import ../vector { Vector }
 
@@ -69,11 +69,14 @@ fn paint_scratch(pen: Pen, scratch: Scratch, light: Vector) {
   stroke(pen, "#ffffff", 1.3)
 }
 
+// A stroke's nicks spread this far apart where they're pushed around the smallest nut.
+const widest_gap = 2.9
+
 fn trace_nicks(pen: Pen, nicks: [Vector], shift: Vector) {
   pen.begin_path()
   for index, nick in nicks {
     point = nick + shift
-    is_joined = index > 0 and nick.is_within(F64(nick_length) + 0.1, nicks[index - 1])
+    is_joined = index > 0 and nick.is_within(widest_gap, nicks[index - 1])
 
     // A line of no length isn't drawn, so a nick by itself starts a hair to one side.
     if not is_joined { pen.move_to(point.x + 0.01, point.y) }
