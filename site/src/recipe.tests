@@ -1,3 +1,5 @@
+import ./samples { crowded_slab }
+
 fn busy_slab(seed: Int, shape: Shape) -> Slab {
   Recipe { seed, shape, peanuts: 6, almonds: 3, pistachios: 4, bubbles: 5, trails: 1 }.pour()
 }
@@ -34,6 +36,18 @@ test "a slab is one piece with no holes, and no seam crosses a nut" {
       expect not mosaic.seams.any(seam => slab.nuts.any(nut => nut.covers(seam.middle)))
     }
   }
+}
+
+fn has_nut_on_rim(slab: Slab) -> Bool {
+  (grains, corners) = (slab.mosaic.grains, slab.mosaic.corners)
+  slab.mosaic.seams.any(seam => {
+    (corners[seam.from].is_on_rim or corners[seam.to].is_on_rim)
+      and (grains[seam.left].nut is not none or grains[seam.right].nut is not none)
+  })
+}
+
+test "a crack can pass between a nut and a slanting rim" {
+  expect not has_nut_on_rim(crowded_slab(5536, :tray))
 }
 
 test "every bubble weakens some seams" {
