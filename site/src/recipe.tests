@@ -1,4 +1,4 @@
-import ./samples { crowded_slab }
+import ./samples { crowded_slab, half_ring }
 
 fn busy_slab(seed: Int, shape: Shape) -> Slab {
   Recipe { seed, shape, peanuts: 6, almonds: 3, pistachios: 4, bubbles: 5, trails: 1 }.pour()
@@ -48,6 +48,20 @@ fn has_nut_on_rim(slab: Slab) -> Bool {
 
 test "a crack can pass between a nut and a slanting rim" {
   expect not has_nut_on_rim(crowded_slab(5536, :tray))
+}
+
+// A nut's own grain takes in the hexagons within 2.2 mm of it, and the next are 3.8 mm further.
+test "any nut has a ring of plain sugar all around it" (seed: u16) {
+  set_time_limit(2m)
+  for shape in Shape.all {
+    slab = crowded_slab(seed, shape)
+    expect not has_nut_on_rim(slab)
+    for nut in slab.nuts {
+      for point in half_ring(nut, 6.5, 0.0) + half_ring(nut, 6.5, tau / 2.0) {
+        expect slab.outline.covers(point) and not slab.nuts.any(other => other.covers(point))
+      }
+    }
+  }
 }
 
 test "every bubble weakens some seams" {
