@@ -27,7 +27,7 @@ pub data Recipe {
 // A nut or a bubble that finds no room in this many tries is left out.
 const max_tries = 200
 
-// There's always this much sugar between two nuts, so that a crack can pass.
+// There's always this much sugar between a nut and another or the rim, so that a crack can pass.
 const nut_gap = 7.0
 
 pub fn Recipe.pour(self) -> Slab {
@@ -81,7 +81,11 @@ fn drop_nut(kind: NutKind, outline: Outline, edit nuts: List<Nut>, edit rng: Rng
     room = kind.length + nut_gap
     if not outline.covers(center, margin: room + 1.0) { continue }
     if nuts.any(other => center.is_within(room + other.kind.length, other.center)) { continue }
-    nuts.push(Nut { kind, center, tilt: rng.float() * tau })
+    nut = Nut { kind, center, tilt: rng.float() * tau }
+
+    // Where the rim slants, it comes nearer than it is straight out from the pivot.
+    if outline.points().any(point => nut.covers(point, margin: nut_gap)) { continue }
+    nuts.push(nut)
     return
   }
 }
