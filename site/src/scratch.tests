@@ -3,6 +3,7 @@ import random
 import ./edge { Turn }
 import ./recipe { Shape }
 import ./samples { at, crowded_slab, disc, half_ring, nut }
+import ./slab { Seam }
 
 test "a scratch is as long as the drag, and weakens only what's under it" {
   scratch = traced([at(0.0, 0.0), at(21.0, 0.0)], 60, disc())
@@ -51,22 +52,23 @@ test "a tap leaves no mark" {
 // Whether a crack could run past every nick without crossing any plain sugar.
 fn can_be_followed(groove: Scratch, slab: Slab) -> Bool {
   weak = slab.mosaic.seams.filter(seam => groove.weakens(seam.middle))
-  first = weak.first() else return false
+  weak.any(first => {
+    chain = joined_to(first, weak)
+    groove.nicks.all(nick => chain.any(seam => nick.is_within(2.4, seam.middle)))
+  })
+}
+
+fn joined_to(first: Seam, seams: [Seam]) -> List<Seam> {
   var reached = Set.of([first.from])
-  while weak.first_where(seam => reached.has(seam.from) != reached.has(seam.to)) is some(next) {
+  while seams.first_where(seam => reached.has(seam.from) != reached.has(seam.to)) is some(next) {
     reached.add(next.from)
     reached.add(next.to)
   }
 
-  weak.all(seam => reached.has(seam.from))
-    and groove.nicks.all(nick => weak.any(seam => nick.is_within(2.4, seam.middle)))
+  seams.filter(seam => reached.has(seam.from))
 }
 
-test "a crack can follow any stroke that stays on the sugar, however near to a nut" (
-  seed: u16,
-  shape: Shape,
-) {
-  set_time_limit(2m)
+fn expect_strokes_are_followed(seed: Int, shape: Shape) {
   var rng = random.new(seed)
   slab = crowded_slab(seed, shape)
   for near in slab.nuts {
@@ -75,4 +77,17 @@ test "a crack can follow any stroke that stays on the sugar, however near to a n
     graze: List<Vector> = [-5.0, 5.0].map(way => curve[0] + Vector.polar(way, heading))
     for stroke in [curve, graze] { expect can_be_followed(traced(stroke, 200, slab), slab) }
   }
+}
+
+test "a crack can follow any stroke that stays on the sugar, however near to a nut" (
+  seed: u16,
+  shape: Shape,
+) {
+  set_time_limit(2m)
+  expect_strokes_are_followed(seed, shape)
+}
+
+test "a crack can follow a stroke between a nut and the rim" {
+  expect_strokes_are_followed(5536, :tray)
+  expect_strokes_are_followed(1624, :triangle)
 }
