@@ -45,6 +45,14 @@ test "the crack ignores a scratch that's not worth the detour" {
   expect path(disc(), [at(35.0, -8.0), at(35.0, 8.0)]) == path(disc())
 }
 
+test "how the honeycomb lies can decide whether a scratch is worth the detour" {
+  for (turn, is_followed) in [(0, true), (6, false)] {
+    stroke = [at(15.0, -10.0), at(15.0, 10.0)].map(point => point.turned(-edge.radians(turn)))
+    expect passes(path(disc(), stroke, turn: edge.wrap(turn)), (stroke[0] + stroke[1]) / 2.0)
+      == is_followed
+  }
+}
+
 test "the crack follows a long scratch, but only within reach of the edge" {
   expect path(disc(), [at(39.0, -80.0), at(39.0, 80.0)]).all(point => point.x > 36.0)
   expect path(disc(), [at(46.0, -80.0), at(46.0, 80.0)]) == path(disc())

@@ -3,14 +3,15 @@
 import math { tau }
 import test_tabs { wait }
 import ./crack
+import ./edge { Turn }
 import ./lane
 import ./looking {
-  difference, is_under_guide, nut_of, on_slab, open_picture, scratch_from, seen, spots_on,
+  Picture, difference, is_under_guide, nut_of, on_slab, open_picture, scratch_from, seen, spots_on,
 }
 import ./playing { drag }
 import ./samples { at }
 import ./scratch { Scratch }
-import ./slab { Slab }
+import ./slab { Seam, Slab }
 import ./vector { Vector }
 
 with test_tabs
@@ -73,6 +74,26 @@ test "plain sugar is painted smooth, with nothing in it that could be taken for 
     (left, right) = (colors[seam.left] else continue, colors[seam.right] else continue)
     expect left.a == 255 and nut_of(left) is none and difference(left, right) < 25
   }
+}
+
+// Whether a seam is darker than the grains on each side of it. It's none if something is in the
+// way.
+fn shows(picture: Picture, slab: Slab, seam: Seam, turn: Turn) -> Bool? {
+  grains = slab.mosaic.grains
+  points = [seam.middle, grains[seam.left].center, grains[seam.right].center]
+  if points.any(point => not is_plain(slab, point) or is_under_guide(seen(point, turn))) {
+    return none
+  }
+
+  reds = points.map(point => picture.color(seen(point, turn)).r)
+  reds[0] < (reds[1] + reds[2]) / 2 - 5
+}
+
+test "the honeycomb can be seen beside the edge" {
+  (slab, picture) = (lane.open(1).puzzle.slab, open_picture(1, 23))
+  near = slab.mosaic.seams.filter(seam => seen(seam.middle, 23).is_within(4.0, at(15.0, -10.0)))
+  expect near.size > 6
+  for seam in near { expect shows(picture, slab, seam, 23) == some(true) }
 }
 
 test "a scratch's pale band covers the seams that it weakens, and no others" {
