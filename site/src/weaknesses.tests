@@ -1,6 +1,7 @@
 // The crack has to follow what a player can see. So these compare the canvas with what the costs
 // are worked out from, both ways: nothing that counts is hidden, and nothing that shows is false.
 import math { tau }
+import random
 import test_tabs { wait }
 import ./crack
 import ./edge { Turn }
@@ -94,6 +95,23 @@ test "the honeycomb can be seen beside the edge" {
   near = slab.mosaic.seams.filter(seam => seen(seam.middle, 23).is_within(4.0, at(15.0, -10.0)))
   expect near.size > 6
   for seam in near { expect shows(picture, slab, seam, 23) == some(true) }
+}
+
+test "a seam is painted if a crack could take it, and not otherwise" {
+  set_time_limit(3m)
+  var rng = random.new(1), painted = 0, unpainted = 0
+  picture = open_picture(1, 0)
+  for number in 1..=lane.feud_count {
+    (slab, turn) = (lane.open(number).puzzle.slab, edge.wrap(rng.below(edge.notch_count)))
+    picture.show(number, turn)
+    for seam in rng.sample(slab.mosaic.seams, 80) {
+      is_painted = shows(picture, slab, seam, turn) else continue
+      expect is_painted == (seen(seam.middle, turn).x.abs() <= 42.0)
+      if is_painted { painted += 1 } else { unpainted += 1 }
+    }
+  }
+
+  expect painted > 200 and unpainted > 200
 }
 
 test "a scratch's pale band covers the seams that it weakens, and no others" {
