@@ -15,7 +15,7 @@ pub view Help(on.close) {
     </ol>
     <h3>"How it cracks"</h3>
     <p>
-      "There’s no luck in it. The crack takes the cheapest way from rim to rim, between the dotted lines. "
+      "There’s no luck in it. The crack takes the cheapest way from rim to rim, along the honeycomb between the dotted lines. "
       "A scratch is five times as easy to crack as plain sugar, and a bubble ten. "
       "Everything is harder further from the edge, and nuts never break. "
       "If two ways are just as easy, it takes the one toward the table."

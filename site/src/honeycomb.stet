@@ -1,5 +1,5 @@
 // Divides a slab into grains. They're all the same hexagon, so that the sugar is equally strong
-// everywhere, and only what a player can see will steer a crack.
+// everywhere. It isn't in every direction, as a crack has to zigzag, and so the seams are painted.
 import ./slab { Bubble, Corner, Grain, Mosaic, Nut, Outline, Seam, max_radius }
 import ./vector { Vector }
 

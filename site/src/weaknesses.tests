@@ -58,7 +58,7 @@ fn is_plain(slab: Slab, point: Vector) -> Bool {
     and not slab.bubbles.any(bubble => point.is_within(bubble.radius + 0.6, bubble.center))
 }
 
-test "plain sugar is painted smooth, with nothing in it that could be taken for a weakness" {
+test "plain grains are painted smooth, with nothing in them that could be taken for a weakness" {
   set_time_limit(2m)
   (slab, picture) = (lane.open(12).puzzle.slab, open_picture(12, 13))
   colors = slab.mosaic.grains.map(grain => {

@@ -1,13 +1,22 @@
 // Paints a slab, or a piece of one, in the slab's own millimeters.
 import browser
+import math { tau }
 import ./nuts
 import ./tools { Pen, apart, fill, glow, shadow, stroke, trace_circle, trace_line }
+import ../crack
 import ../scratch { Scratch, groove_radius }
-import ../slab { Bubble, Slab }
+import ../slab { Bubble, Slab, max_radius }
 import ../vector { Vector }
 
 // Paints as much of the slab as is inside `border`. The pen has already been turned by `angle`.
-pub fn paint(pen: Pen, slab: Slab, scratch: Scratch, border: [Vector], angle: F64) {
+pub fn paint(
+  pen: Pen,
+  slab: Slab,
+  scratch: Scratch,
+  border: [Vector],
+  angle: F64,
+  shows_seams: Bool = false,
+) {
   // This points to the top left of the screen, however the slab is turned.
   light = Vector { x: -0.6, y: -0.8 }.turned(-angle)
   paint_underside(pen, border, light)
@@ -15,6 +24,7 @@ pub fn paint(pen: Pen, slab: Slab, scratch: Scratch, border: [Vector], angle: F6
     trace_border(pen, border)
     pen.clip()
     paint_sugar(pen, slab, border, light)
+    if shows_seams { paint_seams(pen, slab, angle) }
     paint_scratch(pen, scratch, light)
     for bubble in slab.bubbles { paint_bubble(pen, bubble, light) }
     for nut in slab.nuts { nuts.paint(pen, nut, angle) }
@@ -57,6 +67,35 @@ fn paint_sugar(pen: Pen, slab: Slab, border: [Vector], light: Vector) {
   pen.stroke_style = shine
   pen.line_width = 2.0
   pen.stroke()
+}
+
+// Shows the seams that a crack could take, which are those within reach of the table's edge.
+fn paint_seams(pen: Pen, slab: Slab, angle: F64) {
+  (corners, outward) = (slab.mosaic.corners, Vector.polar(1.0, -angle))
+  apart(pen, () => {
+    clip_out(pen, slab.bubbles)
+    pen.begin_path()
+    for seam in slab.mosaic.seams {
+      if seam.middle.dot(outward).abs() > F64(crack.reach) { continue }
+      pen.move_to(corners[seam.from].at.x, corners[seam.from].at.y)
+      pen.line_to(corners[seam.to].at.x, corners[seam.to].at.y)
+    }
+
+    // Thousands of round ends would be slow to draw.
+    pen.line_cap = :butt
+    stroke(pen, "#7a2f003c", 0.45)
+  })
+}
+
+// Bubbles are clear, so anything that's painted under them would dull them.
+fn clip_out(pen: Pen, bubbles: [Bubble]) {
+  trace_circle(pen, Vector {}, max_radius)
+  for bubble in bubbles {
+    pen.move_to(bubble.center.x + bubble.radius, bubble.center.y)
+    pen.arc(bubble.center.x, bubble.center.y, bubble.radius, 0, tau)
+  }
+
+  pen.clip(:evenodd)
 }
 
 // The pale band is all the sugar that the scratch has weakened.

@@ -33,7 +33,7 @@ fn paint_whole(pen: Pen, round: Round, angle: F64) {
   guides.paint_ring(pen, angle)
   apart(pen, () => {
     pen.rotate(angle)
-    brittle.paint(pen, round.puzzle.slab, round.scratch, border, angle)
+    brittle.paint(pen, round.puzzle.slab, round.scratch, border, angle, shows_seams: true)
     if round.previous is some(previous) {
       guides.paint_old_crack(pen, borders.crack_line(round.puzzle.slab, previous))
     }
