@@ -39,6 +39,12 @@ test "everything fits a phone, a tablet and a small laptop, with the slab over t
   }
 }
 
+test "on a phone that's held sideways, the whole slab fits above the controls" {
+  tab = open_feud(3)
+  tab.resize(740, 360)
+  expect tab.bounding_box(board()).height <= tab.bounding_box(css(".controls")).y
+}
+
 test "clicking and typing at random breaks nothing" {
   set_time_limit(3m)
   tab = open_feud(2)
