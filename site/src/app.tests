@@ -45,6 +45,26 @@ test "on a phone that's held sideways, the whole slab fits above the controls" {
   expect tab.bounding_box(board()).height <= tab.bounding_box(css(".controls")).y
 }
 
+test "in any window, the whole slab can be in view at once, and no gauge runs into a button" {
+  set_time_limit(2m)
+  tab = open_feud(3)
+  var misfits = List<Text>()
+  for width in [320, 360, 400, 568, 740, 860, 861, 932, 1920] {
+    for height in [320, 360, 430, 568, 1080] {
+      tab.resize(width, height)
+      room = min(tab.bounding_box(css(".controls")).y, F64(height))
+      if not (200.0 < tab.bounding_box(board()).height <= room) {
+        misfits.push("slab at {width}×{height}")
+      }
+
+      if tab.overflows_horizontally(css(".gauge")) { misfits.push("gauge at {width}×{height}") }
+      expect not tab.overflows_horizontally(css("html"))
+    }
+  }
+
+  expect misfits == []
+}
+
 test "clicking and typing at random breaks nothing" {
   set_time_limit(3m)
   tab = open_feud(2)
