@@ -35,6 +35,9 @@
 
 /* The table's edge is in the middle of both canvases, so the stage has to be symmetrical. */
 .stage {
+  /* In a short window the page scrolls, and the whole slab has to fit above the controls. */
+  --tallest-board: calc(100svh - 7rem);
+
   position: relative;
   display: grid;
   grid-template:
@@ -60,7 +63,7 @@
 .board { grid-area: board; display: grid; place-items: center; container-type: size }
 
 .board canvas {
-  width: min(100cqw, 100cqh * 260 / 240);
+  width: min(100cqw, min(100cqh, var(--tallest-board)) * 260 / 240);
   aspect-ratio: 260 / 240;
   touch-action: none;
   border-radius: 1rem;
@@ -283,7 +286,7 @@
   .stage {
     grid-template:
       "story story" auto
-      "board board" minmax(min(78vw, 26rem), 1fr)
+      "board board" minmax(min(78vw, 26rem, var(--tallest-board)), 1fr)
       "left right" auto
       / 1fr 1fr;
     gap: 0.2rem 0.4rem;
@@ -337,4 +340,8 @@
   .gauge input { width: 100%; min-width: 0 }
   .main-button { flex: 1 }
   .main-button, .side-button { min-height: 2.6rem }
+}
+
+@media (max-width: 359px) {
+  .gauge > span { flex-direction: column; line-height: 1 }
 }
