@@ -33,3 +33,14 @@ test "a fresh batch can be played at any time, and the next one is there after a
   tab.reload()
   expect text(tab, ".note h2") == "Fresh Batch No. 2" and text(tab, ".neighbor li strong") == wanted
 }
+
+test "a player who wins a batch and comes back later can go on to the next" {
+  set_time_limit(2m)
+  tab = open_feud(1)
+  tab.click("Fresh batches")
+  take_both_hints(tab)
+  press_and_watch(tab)
+  tab.reload()
+  tab.click("Fresh batches")
+  expect text(tab, ".note h2") == "Fresh Batch No. 2"
+}
