@@ -77,6 +77,27 @@ test "another feud starts with a clean slab, and picking the same one changes no
   expect not looks_scratched(tab, (10, -60))
 }
 
+test "from any feud, the street leads where it says, and only a move to another ends the try" {
+  set_time_limit(3m)
+  tab = open_feud(1)
+  for current in [2, 13, 14] {
+    for (best, button, title) in [
+      ("[]", house(2), "The Bagpipes"),
+      ("[]", house(13), "Fresh Batch No. 1"),
+      ("[[13,1]]", house(13), "Fresh Batch No. 2"),
+      ("[[13,1],[14,3]]", house(13), "Fresh Batch No. 3"),
+    ] {
+      tab.store(:local, "progress", "\{\"current\":{current},\"best\":{best}}")
+      tab.reload()
+      was_there = text(tab, ".note h2") == title
+      tab.click("Turn right")
+      tab.click(button)
+      expect text(tab, ".note h2") == title
+      expect text(tab, "#angle") == (if was_there { "5°" } else { "0°" })
+    }
+  }
+}
+
 test "saved progress is read back, unless it makes no sense" {
   tab = open_feud(2)
   for (saved, title, stars) in [
