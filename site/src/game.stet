@@ -170,6 +170,11 @@ pub fn open(chosen: FeudNumber) {
   @saved.change(it => it.current = chosen)
 }
 
+// Picking the feud that's already open leaves the try as it is.
+pub fn visit(chosen: FeudNumber) {
+  if chosen != @number { open(chosen) }
+}
+
 pub live is_on_lane = @number <= lane.feud_count
 
 // There's a party when no feud is left on the lane.

@@ -14,7 +14,7 @@ pub view Street() {
       aria-current={if game.is_on_lane { "false" } else { "step" }}
       aria-label="Fresh batches"
       data-tip="Fresh batches, without end"
-      on.click={if game.is_on_lane { game.open(game.progress.next_batch()) }}
+      on.click={game.visit(game.progress.next_batch())}
     >
       <Icon name={icons.infinity}/>
     </button>
@@ -31,7 +31,7 @@ view House(number: lane.LaneNumber) {
     aria-current={if number == game.number { "step" } else { "false" }}
     aria-label="No. {number}, {lane.title(number)}{@score}"
     data-tip={lane.title(number)}
-    on.click={if number != game.number { game.open(number) }}
+    on.click={game.visit(number)}
   >
     <svg viewBox="0 0 32 30" aria-hidden="true">
       <path class="walls" d="M5 12 h22 v17 h-22 Z"/>
