@@ -76,10 +76,12 @@ fn invent(slab: Slab, edit rng: Rng) -> Puzzle? {
   for _ in 0..tries_per_slab {
     turn = 1 + rng.below(edge.notch_count - 1)
     stroke = random_bow(turn, edit rng)
-    shares = (try pieces.snap(slab, scratch.traced(stroke, allowance, slab), turn)).shares()
-    wanted = wish_for(shares, edit rng) else continue
+    broken = pieces.snap(slab, scratch.traced(stroke, allowance, slab), turn)
+      else panic("a scratch closes no way across")
+    wanted = wish_for(broken.shares(), edit rng) else continue
     if unscratched.any(plain => wishes.is_peace(wanted, plain)) { continue }
-    made = try puzzle.tested(copy slab, wanted, Sketch { stroke, allowance, turn })
+    made = puzzle.tested(copy slab, wanted, Sketch { stroke, allowance, turn })
+      else panic("the neighbors wish for what this stroke gives them")
     if made.forgives_slips() { return made }
   }
 
