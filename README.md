@@ -15,26 +15,36 @@ It's written in Stet, whose pages are experimental. It has only been tried in Ch
     stet prove
     stet release        # writes the site to site/dist
 
+## Open questions
+
+The spec doesn't settle these, so they're for the owner.
+
+- **Should a try outlast a reload?** Today a reload, or a visit to another house, loses the scratch. It forgets the presses and hints too, so a player can look at the answer, reload and earn three stars. Saving each feud's try would stop both.
+- **Should a dotted scratch go further than a solid one?** Each 2 mm of the allowance buys a nick that weakens a spot 4.8 mm wide. So twenty dabs, which cost 40 mm, can lead a crack for about 100 mm. Charging for each new stroke would stop that, but would also tax short strokes and the keyboard's lines.
+- **Is it enough that the honeycomb can be seen?** Sugar that's equally strong in every direction would take a new kind of mosaic, and new answers for the lane.
+- **Which way should a tie go?** It goes toward the table, as below.
+
 ## How a slab cracks
 
-A slab is a honeycomb of grains about 4 mm across, and each nut is one large grain. A crack runs along the seams between grains, from the rim above the pivot to the rim below it, within 42 mm of the table's edge. A seam costs its length, times 10 for sugar, 2 for a scratch or 1 for a bubble, times a factor that grows steadily with its distance from the edge and has doubled at 25 mm. The slab turns about a fixed pivot in steps of 5°, and doesn't slide.
+A slab is a honeycomb of grains about 4 mm across, and each nut, with the sugar just around it, is one large grain. A crack runs along the seams between grains, from the rim above the pivot to the rim below it, within 42 mm of the table's edge. A seam costs its length, times 10 for sugar, 2 for a scratch or 1 for a bubble, times a factor that grows steadily with its distance from the edge and has doubled at 25 mm. The slab turns about a fixed pivot in steps of 5°, and doesn't slide.
 
-All of this goes by the middle of the seam, and distances are rounded to a tenth of a millimeter. A scratch reaches 2.4 mm from the pin.
+All of this goes by the middle of the seam, and distances are rounded to a tenth of a millimeter. A scratch is a row of nicks, one for each 2 mm that the pin travels, and reaches 2.4 mm from each. A nick that would be closer than that to a nut is pushed aside, so that it has seams to weaken. For these rules a nut is an oval, though a peanut is painted with a waist and an almond with a point.
 
 **Ties.** Two cracks often cost the same, and the spec doesn't say which should win. Follow both from the top to the first seam where they differ, and the one whose seam is further over the table is taken. If those seams are level, it's the one that's further down. So when both ways around a nut cost the same, the crack goes to its left, and the neighbor on the right gets it.
 
-The honeycomb isn't drawn, so a call that's too close to see can depend on how it lies. A lone nut that's within 2 mm of the edge may go either way, though always the same way for the same scratch and angle.
+**The honeycomb** is painted between the dotted lines, and turns with the slab. How it lies matters, since a crack zigzags more in some directions than in others. On a plain disc, a scratch that's 15 mm from the edge has to be 14 mm long to draw the crack at 0°, and 28 mm at 30°. A lone nut that's within 2 mm of the edge may go either way, though always the same way for the same scratch and angle.
 
 ## The rules, and how they're kept
 
 **The crack takes a least-cost path, with no luck.**
-- Proved: no other way across, along seams within reach of the edge, costs less, and one that costs the same loses by the rule for ties. The search always ends, and finds a crack whenever there is one. A scratch or a bubble always makes a seam cheaper than plain sugar. The pieces in play are always those that the current scratch and angle make. The compiler lets nothing but the sounds draw an unseeded random number.
+- Proved: no other way across, along seams within reach of the edge, costs less, and one that costs the same loses by the rule for ties. The search always ends, and finds a crack whenever there is one. A seam that's under a scratch or a bubble is always cheaper than plain sugar. The pieces in play are always those that the current scratch and angle make. The compiler lets nothing but the sounds draw an unseeded random number.
 - Those proofs take the costs, the reach and the seams' places on the screen from the code. These are only tested, against a plain model of the section above, on scribbled slabs at every angle.
 - Also only tested: that every poured slab has a way across, and that no two seams are level both ways, so the rule for ties leaves no choice. Discs that look the same on the screen crack the same when their honeycombs are 60° apart. At any angle, a plain disc cracks within a grain of the edge, and a lone nut that's 2 mm to one side goes to that side.
 
 **The weaknesses that it follows are visible.**
 - Proved: the seams that count as bubbles, and the grains that count as nuts, come from just the lists that the painter is given. A drag keeps the nicks before it, and adds none on a nut or off the slab. The shapes of a bubble, a nut and the slab are only tested.
-- Only tested, by reading the canvas: every bubble and nut on the lane is painted in its place, and each bubble at its size. On one slab each, plain sugar shows nothing that isn't there, a scratch's pale band covers the seams that it weakens to within half a millimeter, the dotted lines are 42 mm from the edge, and the running crack follows the seams that break.
+- Only tested, by reading the canvas: every bubble and nut on the lane is painted in its place, and each bubble at its size. In a sample from each of those slabs, just the seams within the crack's reach are painted. On one slab each, plain grains show nothing that isn't there, a scratch's pale band covers the seams that it weakens to within half a millimeter, the dotted lines are 42 mm from the edge, and the running crack follows the seams that break.
+- Only tested, on generated slabs and strokes: that a drag makes any nicks at all, and the same ones at every angle. A stroke that passes close to a nut weakens an unbroken chain of seams, and every nut has sugar all around it for a crack to pass through.
 
 **Every grain and every nut ends up in exactly one piece.**
 - Proved: just that, and that each piece's weight and nut counts are those of its grains. The weights add up to all the grains', and the counts to the slab's nuts of each kind. Two grains only part where the crack runs between them.
@@ -42,12 +52,12 @@ The honeycomb isn't drawn, so a call that's too close to see can depend on how i
 - Only tested: the drawn crack smooths the seams a little, but each grain's center and each whole nut is inside the outline of the piece that it's weighed with. That's tried for the lane's answers, for scribbles on its slabs at every angle, and on generated slabs. For one scratch the plates are read off the canvas too, and for two breaks so are the weights and tallies on the scales.
 
 **Each slab comes with a tested scratch and angle that satisfy both neighbors.**
-- Checked on every call: a puzzle is only made by tracing one stroke with the pin, and snapping its slab. A fresh batch is only served if that stroke also works 1.5 mm off, in each of eight directions. It's proved that there's no way around either check, that the player's allowance is the answer's and can't be exceeded, and that the second hint sets up a winning press.
+- Checked on every call: a puzzle is only made by tracing one stroke with the pin, and snapping its slab. A fresh batch is only served if that stroke also works 1.5 mm off, in each of eight directions. It's proved that there's no way around either check, that the player is allowed as many nicks as the answer was and can't make more, and that the second hint sets up a winning press.
 - Only tested: that the lane's twelve answers pass the first check, in a browser too, and still work 1.5 mm off in those eight directions, and that all but the first need a scratch. Thirty fresh batches are tested likewise, and one is won in a browser. Nothing proves that the search for a batch ends.
 
 **Each scowl softens according to the result.**
 - Proved: a neighbor's grievance is zero just when all their wishes are granted, and only then is their mood a full smile. Any piece softens a scowl a little, and a smaller grievance never gives a worse mood. A round earns a star just when it's won, and recording a replay never loses one.
-- Only tested: how large each grievance is, how many stars a win earns, that they're saved, and what the cards and faces show.
+- Only tested: how large each grievance is, that a nearer miss gives a better mood and not just the same one, how many stars a win earns, that they're saved, and what the cards and faces show.
 
 No claim covers drawing or input. Page tests drive the pointer, fingers and keys, and read back the cards and the canvas. They know things by their colors, so a new palette means changing looking.tests and the tests that use it. They know the scales' figures by their shapes, which has been tried with the DejaVu and Liberation fonts. Nobody has listened to the sounds.
 
@@ -67,6 +77,6 @@ It's all in site/src.
 
 Among the tests, model.tests is the plain model of a crack, and weaknesses, snapping and scales compare the canvas with the rules.
 
-Changing how a slab is poured, what a seam costs or how a tie is settled changes the lane's slabs or cracks. lane.tests then says so, and the answers in lane.stet have to be found again.
+Changing how a slab is poured, where a nick goes, what a seam costs or how a tie is settled changes the lane's slabs or cracks. lane.tests then says so, and the answers in lane.stet have to be found again.
 
 The page uses Stet's look, icons, dialog, tooltips, shortcuts and extra/undo. It leaves extra/gestures, which pans and zooms and has no turning, and toasts, since a result has to stay beside the pieces until the player moves on.

@@ -1,5 +1,5 @@
 // A scratch is a row of nicks. Each uses the same length of the allowance, even if it stands by
-// itself, so lifting the pin never saves any.
+// itself.
 import ./slab { Slab }
 import ./vector { Vector }
 
