@@ -15,24 +15,17 @@ It's written in Stet, whose pages are experimental. It has only been tried in Ch
     stet prove
     stet release        # writes the site to site/dist
 
-## Open questions
-
-The spec doesn't settle these, so they're for the owner.
-
-- **Should a try outlast a reload?** Today a reload, or a visit to another house, loses the scratch. It forgets the presses and hints too, so a player can look at the answer, reload and earn three stars. Saving each feud's try would stop both.
-- **Should a dotted scratch go further than a solid one?** Each 2 mm of the allowance buys a nick that weakens a spot 4.8 mm wide. So twenty dabs, which cost 40 mm, can lead a crack for about 100 mm. Charging for each new stroke would stop that, but would also tax short strokes and the keyboard's lines.
-- **Is it enough that the honeycomb can be seen?** Sugar that's equally strong in every direction would take a new kind of mosaic, and new answers for the lane.
-- **Which way should a tie go?** It goes toward the table, as below.
-
 ## How a slab cracks
 
 A slab is a honeycomb of grains about 4 mm across, and each nut, with the sugar just around it, is one large grain. A crack runs along the seams between grains, from the rim above the pivot to the rim below it, within 42 mm of the table's edge. A seam costs its length, times 10 for sugar, 2 for a scratch or 1 for a bubble, times a factor that grows steadily with its distance from the edge and has doubled at 25 mm. The slab turns about a fixed pivot in steps of 5°, and doesn't slide.
 
 All of this goes by the middle of the seam, and distances are rounded to a tenth of a millimeter. A scratch is a row of nicks, one for each 2 mm that the pin travels, and reaches 2.4 mm from each. A nick that would be closer than that to a nut is pushed aside, so that it has seams to weaken. For these rules a nut is an oval, though a peanut is painted with a waist and an almond with a point.
 
-**Ties.** Two cracks often cost the same, and the spec doesn't say which should win. Follow both from the top to the first seam where they differ, and the one whose seam is further over the table is taken. If those seams are level, it's the one that's further down. So when both ways around a nut cost the same, the crack goes to its left, and the neighbor on the right gets it.
+**Dabs.** A dab costs 2 mm, like any other nick, and there's no charge for a new stroke. So a dotted scratch goes further than a solid one: twenty dabs cost 40 mm, and can lead a crack for about 100 mm.
 
-**The honeycomb** is painted between the dotted lines, and turns with the slab. How it lies matters, since a crack zigzags more in some directions than in others. On a plain disc, a scratch that's 15 mm from the edge has to be 14 mm long to draw the crack at 0°, and 28 mm at 30°. A lone nut that's within 2 mm of the edge may go either way, though always the same way for the same scratch and angle.
+**Ties** go toward the table. When two cracks cost the same, follow both from the top to the first seam where they differ, and the one whose seam is further over the table is taken. If those seams are level, it's the one that's further down. So when both ways around a nut cost the same, the crack goes to its left, and the neighbor on the right gets it.
+
+**The honeycomb** is painted between the dotted lines, and turns with the slab. The sugar needn't be equally strong in every direction, so long as the player can see why. How the honeycomb lies matters, since a crack zigzags more in some directions than in others. On a plain disc, a scratch that's 15 mm from the edge has to be 14 mm long to draw the crack at 0°, and 28 mm at 30°. A lone nut that's within 2 mm of the edge may go either way, though always the same way for the same scratch and angle.
 
 ## The rules, and how they're kept
 
