@@ -1,4 +1,5 @@
-// One player's tries at one puzzle.
+// One player's try at one puzzle, from a blank slab to a win.
+import json { Json }
 import ./edge { Turn }
 import ./pieces { Break }
 import ./puzzle { Answer, Puzzle }
@@ -7,6 +8,8 @@ import ./vector { Vector }
 import ./wishes
 
 pub type Help = unaided | shown_angle | shown_scratch
+pub Help is Json
+
 pub type Stars = Int where 0 <= it <= 3
 
 pub type Round {
@@ -17,13 +20,32 @@ pub type Round {
   pub readonly help: Help = :unaided,
   // How the slab lies in pieces. It's none while the slab is whole.
   pub readonly broken: Break? = none,
-  // How it broke on the try before, to learn from.
+  // How it broke on the press before, to learn from.
   pub readonly previous: Break? = none,
+  // The scratch and the angle that it was last pressed with.
+  last_press: Answer? = none,
 }
-  // The player has exactly as much scratch as the tested answer had.
-  claim @scratch.allowance == @puzzle.answer.scratch.allowance
+  claim is_playable(@puzzle, @scratch)
   // The pieces are always the ones that this scratch and this angle make.
   claim @broken is none or @broken == pieces.snap(@puzzle.slab, @scratch, @turn)
+  claim @presses >= 0 and (@presses == 0) == (@last_press is none)
+  // The last crack is the one that the last press made, and only a miss is ever mended.
+  claim match @last_press {
+    none => @broken is none and @previous is none
+    some(pressed) => is_playable(@puzzle, pressed.scratch)
+      and if @broken is none {
+        @previous is not none
+          and @previous == pieces.snap(@puzzle.slab, pressed.scratch, pressed.turn)
+          and not puzzle.makes_peace(@puzzle.slab, @puzzle.wishes, pressed)
+      } else {
+        identical(pressed, Answer { scratch: @scratch, turn: @turn })
+      }
+  }
+
+// The player has exactly as much scratch as the tested answer had, and it's all on the sugar.
+fn is_playable(given: Puzzle, groove: Scratch) -> Bool {
+  groove.allowance == given.answer.scratch.allowance and groove.lies_on(given.slab)
+}
 
 pub fn Round.new(take given: Puzzle) -> Round {
   Round { scratch: given.blank_scratch(), puzzle: Frozen.of(given) }
@@ -45,7 +67,7 @@ pub fn Round.wipe(edit self) {
 
 // Brings back a scratch from earlier in the round.
 pub fn Round.restore(edit self, take earlier: Scratch) {
-  require earlier.allowance == @scratch.allowance
+  require is_playable(@puzzle, earlier)
 
   if @is_whole() { @scratch = earlier }
 }
@@ -59,12 +81,13 @@ pub fn Round.press(edit self) {
 
   if not @is_whole() { return }
   @broken = pieces.snap(@puzzle.slab, @scratch, @turn) else panic("a poured slab can be crossed")
+  @last_press = Answer { scratch: @scratch, turn: @turn }
   @presses += 1
 }
 
-// Makes the slab whole again, with its scratch and its angle as they were.
+// Makes the slab whole again after a miss, with its scratch and its angle as they were.
 pub fn Round.mend(edit self) {
-  if not @is_whole() { @previous = @broken.take() }
+  if not @is_whole() and not @is_won() { @previous = @broken.take() }
 }
 
 // The first hint turns the slab to the answer's angle, and any later one scratches it too.
@@ -92,4 +115,66 @@ pub fn Round.stars(self) -> Stars {
   if not @is_won() { return 0 }
   if @help == :shown_scratch or @presses > 5 { return 1 }
   if @help == :shown_angle or @presses > 2 { 2 } else { 3 }
+}
+
+// What's kept of a try while the player is away. It has no crack, since a press can be made again.
+pub data KeptTry { setup: Setup, help: Help, presses: Int, last_press: Setup? }
+pub KeptTry is Json { is_saved = true }
+
+pub data Setup { nicks: List<Vector>, turn: Turn }
+pub Setup is Json
+
+// A win ends the try, so there's then nothing to keep.
+pub fn Round.kept(self) -> KeptTry? {
+  claim (result is none) == @is_won()
+
+  if @is_won() { return none }
+  KeptTry {
+    setup: Setup { nicks: @scratch.nicks, turn: @turn },
+    help: @help,
+    presses: @presses,
+    last_press: @last_press.map(last => Setup { nicks: last.scratch.nicks, turn: last.turn }),
+  }
+}
+
+// Nobody has made more than this, which would take thirty years at one a second.
+const most_presses = 1_000_000_000
+
+// Takes up a try again, with the slab whole. Returns none if no player could have made it.
+pub fn resume(given: Puzzle, kept: KeptTry) -> Round? {
+  claim if result is some(round) { round.is_whole() and identical(round.kept(), some(kept)) }
+
+  if not (0 <= kept.presses <= most_presses) { return none }
+  if (kept.presses == 0) != (kept.last_press is none) { return none }
+  var round = Round(given)
+  if kept.last_press is some(pressed) {
+    round.restore(try pressed.scratch_on(given))
+    round.turn_to(pressed.turn)
+    round.press()
+    if round.is_won() { return none }
+    round.mend()
+  }
+
+  Round {
+    ..round,
+    scratch: try kept.setup.scratch_on(given),
+    turn: kept.setup.turn,
+    presses: kept.presses,
+    help: kept.help,
+  }
+}
+
+fn Setup.scratch_on(self, given: Puzzle) -> Scratch? {
+  scratch.of_nicks(@nicks, given.answer.scratch.allowance, given.slab)
+}
+
+// Whoever leaves before a win comes back to just what Try again would have left them. So the next
+// press breaks the slab the same way, and earns the same stars.
+pub proof fn leaving_changes_nothing(round: Round) {
+  require not round.is_won() and round.presses <= most_presses
+  claim round.kept() is some(kept)
+    and resume(round.puzzle, kept) is some(back)
+    and identical((back.puzzle, back.scratch, back.turn), (round.puzzle, round.scratch, round.turn))
+    and (back.presses, back.help) == (round.presses, round.help)
+    and back.previous == (if round.is_whole() { round.previous } else { round.broken })
 }

@@ -1,5 +1,7 @@
-import ./lane
-import ./samples { at }
+import json
+import random
+import ./lane { LaneNumber }
+import ./samples { at, half_ring }
 
 fn bagpipes() -> Round { Round(lane.open(2).puzzle) }
 
@@ -30,8 +32,8 @@ test "each hint costs a star" {
   solve_by_hand(edit round)
   expect round.stars() == 2
 
-  round.mend()
-  round.wipe()
+  round = bagpipes()
+  round.hint()
   round.hint()
   round.press()
   expect round.stars() == 1
@@ -55,4 +57,60 @@ test "a broken slab can't be changed, and mending it keeps the scratch and the a
   round.mend()
   expect round.is_whole() and round.previous == before.broken
   expect round.scratch == before.scratch and round.scratch.length() > 0 and round.turn == 5
+}
+
+test "a win ends the try" {
+  var round = bagpipes()
+  solve_by_hand(edit round)
+  round.mend()
+  expect round.is_won() and round.kept() is none
+}
+
+fn scratch_through(edit round: Round, points: [Vector]) {
+  var pin = copy points[0]
+  for point in points { round.drag_pin(edit pin, point) }
+}
+
+test "a try comes back from its saved text to the last digit" (number: LaneNumber, seed: u16) {
+  var rng = random.new(seed), round = Round(lane.open(number).puzzle)
+  nuts = copy round.puzzle.slab.nuts
+  for _ in 0..6 {
+    match rng.below(6) {
+      0 => round.turn_to(edge.wrap(rng.below(edge.notch_count)))
+      1 => round.hint()
+      2 => round.wipe()
+      3 => round.press()
+      else => scratch_through(
+        edit round,
+        half_ring(nuts[rng.below(nuts.size)], 3.0 * rng.float(), rng.float()),
+      )
+    }
+
+    kept = round.kept() else return
+    round.mend()
+    expect resume(round.puzzle, json.decode<KeptTry>(json.encode(kept))) == some(round)
+  }
+}
+
+test "a try that no player could have made is refused" {
+  given = lane.open(2).puzzle
+  (nut, blank) = (given.slab.nuts[0], Setup { nicks: [], turn: 0 })
+  beside = nut.center + Vector.polar(nut.kind.length + 2.0, nut.tilt)
+  longest = Setup { nicks: List.filled(50, at(0.0, -60.0)), turn: 0 }
+  honest = KeptTry { setup: longest, help: :shown_angle, presses: 7, last_press: longest }
+  expect resume(given, honest) is not none
+
+  for nicks in [longest.nicks + [at(0.0, -60.0)], [nut.center], [beside], [at(0.0, 101.0)]] {
+    expect resume(given, KeptTry { ..honest, setup: Setup { ..blank, nicks } }) is none
+    expect resume(given, KeptTry { ..honest, last_press: Setup { ..blank, nicks } }) is none
+  }
+
+  for presses in [-1, 0, Int.max_value()] {
+    expect resume(given, KeptTry { ..honest, presses }) is none
+  }
+
+  winning = Setup { nicks: given.answer.scratch.nicks, turn: given.answer.turn }
+  for last_press in [none, some(winning)] {
+    expect resume(given, KeptTry { ..honest, last_press }) is none
+  }
 }

@@ -26,6 +26,24 @@ pub fn Scratch.weakens(self, point: Vector) -> Bool {
   @nicks.any(nick => point.is_within(groove_radius, nick))
 }
 
+// Whether a pin can leave a nick here. One that was pushed aside is just a groove's radius from its
+// nut, give or take a float's last digits.
+pub fn can_be_nicked(slab: Slab, point: Vector) -> Bool {
+  slab.outline.covers(point)
+    and not slab.nuts.any(
+      nut => nut.covers(point) or nut.covers(point, margin: groove_radius - 0.001)
+    )
+}
+
+pub fn Scratch.lies_on(self, slab: Slab) -> Bool { @nicks.all(nick => can_be_nicked(slab, nick)) }
+
+// Returns none unless a player could have made these nicks.
+pub fn of_nicks(nicks: [Vector], allowance: Size, slab: Slab) -> Scratch? {
+  if nicks.size * nick_length > allowance { return none }
+  made = Scratch { allowance, nicks }
+  if made.lies_on(slab) { made } else { none }
+}
+
 // Drags the pin straight toward a point. It skips over nuts and thin air, which cost nothing.
 pub fn Scratch.drag(edit self, edit pin: Vector, toward: Vector, slab: Slab) {
   claim @allowance == old @allowance
@@ -35,6 +53,8 @@ pub fn Scratch.drag(edit self, edit pin: Vector, toward: Vector, slab: Slab) {
   claim every nick in @nicks[old @nicks.size..] {
     slab.outline.covers(nick) and not any nut in slab.nuts { nut.covers(nick) }
   }
+
+  claim if (old self).lies_on(slab) { @lies_on(slab) }
 
   // The pin keeps up with the hand for as long as there's any scratch left.
   claim @nicks.size * nick_length + nick_length > @allowance
@@ -46,8 +66,7 @@ pub fn Scratch.drag(edit self, edit pin: Vector, toward: Vector, slab: Slab) {
   while not @is_used_up() and (toward - pin).length() >= step - 0.000_001 {
     pin += (toward - pin) * (step / (toward - pin).length())
     nick = nick_for(pin, slab)
-    is_on_sugar = slab.outline.covers(nick) and not slab.nuts.any(nut => nut.covers(nick))
-    if is_on_sugar { @nicks.push(nick) }
+    if can_be_nicked(slab, nick) { @nicks.push(nick) }
   }
 }
 
@@ -60,7 +79,7 @@ fn nick_for(pin: Vector, slab: Slab) -> Vector {
 
 // The scratch that a player would make by dragging the pin through these points.
 pub fn traced(points: [Vector], allowance: Size, slab: Slab) -> Scratch {
-  claim result.allowance == allowance
+  claim result.allowance == allowance and result.lies_on(slab)
 
   var scratch = Scratch(allowance)
   var pin = points.first() else return scratch

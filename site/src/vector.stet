@@ -1,6 +1,9 @@
+import json { Json }
+
 // A point or a direction, in millimeters, with y pointing down.
 pub data Vector { x: F64 = 0.0, y: F64 = 0.0 }
 pub Vector is vector
+pub Vector is Json
 
 // Angles are in radians, and go clockwise from the right.
 pub fn Vector.polar(length: F64, angle: F64) -> Vector {
