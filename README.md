@@ -6,7 +6,7 @@ A puzzle game on a canvas. Two feuding neighbors will make up if a slab of nut b
 2. **Scratch** it, by dragging on the sugar. You only have a short length.
 3. **Press.** The pieces are weighed, their nuts are counted, and each scowl softens to suit.
 
-After a miss, the slab goes back together with your scratch still on it. Peace within two presses earns three stars, and within five earns two. One hint shows the angle and limits you to two stars, and a second shows the scratch and limits you to one. Stars are kept in the browser, but a try that's under way isn't. It can be played by keyboard too, and the **?** button says how.
+After a miss, the slab goes back together with your scratch still on it. Peace within two presses earns three stars, and within five earns two. One hint shows the angle and limits you to two stars, and a second shows the scratch and limits you to one. It can be played by keyboard too, and the **?** button says how.
 
 It's written in Stet, whose pages are experimental. It has only been tried in Chromium.
 
@@ -14,6 +14,20 @@ It's written in Stet, whose pages are experimental. It has only been tried in Ch
     stet test           # needs Node 22.15 or later, and Chromium
     stet prove
     stet release        # writes the site to site/dist
+
+## Open questions
+
+- **Should the street lead back to a fresh batch that's being replayed?** Fresh batches leads to the first batch that isn't won, as it always has. So the replay of a won batch is saved, and outlasts a reload, but nothing leads back to it after a visit elsewhere.
+
+## What's saved
+
+The browser keeps the stars, and each feud's try, fresh batches too. A try is the scratch, the angle, the presses, the hints, and the last crack with its "Last try" results. It outlasts a reload, a closed page or a visit elsewhere, but Undo doesn't reach back past the return.
+
+- A press counts as soon as it's made. A player who leaves during a miss or after it comes back to the whole slab, as Try again would leave it.
+- A win ends the try. Replay, or opening that feud again, starts a blank one, which can earn three stars and is saved like any other.
+- A saved try starts blank if it can't be read, or if no player could have made it on its slab. That's one with too long a scratch, a nick where a pin leaves none, a last press that wins, presses without a last one or the other way about, or over a billion presses. It costs no stars, and no other feud's try.
+- If the browser can't save, play goes on. Tries then last as long as the page, and are saved at the first move after there's room.
+- Two tabs on the same feud needn't agree. Each plays its own try, and the one that moved last is saved.
 
 ## How a slab cracks
 
@@ -64,7 +78,7 @@ It's all in site/src.
 | scratch, edge, routes, crack, pieces | Where it breaks |
 | share, wishes, puzzle, round, progress | Judging, hints and stars |
 | lane, batches, feud, neighbors | The puzzles and their stories |
-| game, hand, keys, show, sounds | State, input and timing |
+| game, tries, hand, keys, show, sounds | State, saving, input and timing |
 | app, board, cards, controls, street, portrait, help, party | Views |
 | borders, paint/ | The canvas |
 

@@ -13,6 +13,7 @@ import ./round { Round }
 import ./scratch { Scratch }
 import ./show
 import ./sounds
+import ./tries
 import ./vector { Vector }
 
 live saved = storage.slot("progress", Progress {})
@@ -24,11 +25,11 @@ pub live progress = if @is_in_suspense { @progress_before_press } else { @saved.
 pub var number = @saved.value.current
 var first_feud = feud_at(@number)
 pub var story = @first_feud.story
-pub var round = Round(@first_feud.puzzle)
+pub var round = tries.take_up(@number, @first_feud.puzzle)
 pub live straight_cut = pieces.straight_cut(@round.puzzle.slab, @round.turn)
 
 // The angle that the slab is drawn at, in radians. It glides after the round's.
-pub var angle = 0.0
+pub var angle = edge.radians(@round.turn)
 
 live angle_to_go = edge.shortest(edge.radians(@round.turn) - @angle)
 
@@ -43,12 +44,19 @@ task glide {
   }
 }
 
+// Every move goes through here, so that it's saved as soon as it's made.
+fn play(move: fn(edit Round)) {
+  before = @round.kept()
+  move(edit @round)
+  if @round.kept() != before { tries.keep(@number, @round) }
+}
+
 var history = History<Scratch>.new()
 pub live can_undo = @round.is_whole() and @history.can_undo()
 
 pub fn drag_pin(edit pin: Vector, toward: Vector) {
   length = @round.scratch.length()
-  @round.drag_pin(edit pin, toward)
+  play(it => it.drag_pin(edit pin, toward))
   if @round.scratch.length() > length { sounds.scrape() }
 }
 
@@ -65,7 +73,7 @@ pub fn turn_to(turn: Turn) {
 // Turns the slab without letting go of it.
 pub fn click_into(turn: Turn) {
   if @round.is_whole() and turn != @round.turn { sounds.notch() }
-  @round.turn_to(turn)
+  play(it => it.turn_to(turn))
 }
 
 pub fn turn_by(notches: Int) { turn_to(edge.wrap(@round.turn + notches)) }
@@ -73,14 +81,14 @@ pub fn turn_by(notches: Int) { turn_to(edge.wrap(@round.turn + notches)) }
 pub fn wipe() {
   hand.let_go()
   before = copy @round.scratch
-  @round.wipe()
+  play(it => it.wipe())
   remember(before)
 }
 
 pub fn undo_scratch() {
   hand.let_go()
   var scratch = @round.scratch
-  if @round.is_whole() and @history.undo(edit scratch) { @round.restore(scratch) }
+  if @round.is_whole() and @history.undo(edit scratch) { play(it => it.restore(scratch)) }
 }
 
 // The time since the press, which stops when the show is over.
@@ -126,7 +134,7 @@ task sound_verdict {
 fn press() {
   hand.let_go()
   if not @round.is_whole() { return }
-  @round.press()
+  play(it => it.press())
   @progress_before_press = @saved.value
   (played, stars) = (@number, @round.stars())
   if stars > 0 { @saved.change(it => it.record(played, stars)) }
@@ -139,15 +147,15 @@ fn press() {
 
 // Takes whichever step comes next.
 pub fn go_on() {
-  if @is_at_peace { open_next() } else if @is_judged { @round.mend() } else { press() }
+  if @is_at_peace { open_next() } else if @is_judged { play(it => it.mend()) } else { press() }
 }
 
 // A hint is most wanted just after a miss, so it puts the pieces back together first.
 pub fn hint() {
   hand.let_go()
-  @round.mend()
+  play(it => it.mend())
   before = copy @round.scratch
-  @round.hint()
+  play(it => it.hint())
   remember(before)
 }
 
@@ -164,13 +172,13 @@ pub fn open(chosen: FeudNumber) {
   opened = feud_at(chosen)
   @number = chosen
   @story = opened.story
-  @round = Round(opened.puzzle)
-  @angle = 0.0
+  @round = tries.take_up(chosen, opened.puzzle)
+  @angle = edge.radians(@round.turn)
   @history.clear()
   @saved.change(it => it.current = chosen)
 }
 
-// Picking the feud that's already open leaves the try as it is.
+// Picking the feud that's already open changes nothing.
 pub fn visit(chosen: FeudNumber) {
   if chosen != @number { open(chosen) }
 }

@@ -1,5 +1,5 @@
 import test_tabs { wait }
-import ./playing { board, looks_scratched, move_to, open_feud, text }
+import ./playing { board, forget_tries, looks_scratched, move_to, open_feud, text }
 
 with test_tabs
 
@@ -53,6 +53,7 @@ test "a key that's pressed in the middle of a drag ends the stroke" {
     move_to(tab, (10, 0))
     tab.pointer_up()
     expect text(tab, "#scratch-left") == left
+    forget_tries(tab)
     tab.close()
   }
 }

@@ -10,6 +10,13 @@ pub fn open_feud(number: Int) -> BrowserTab {
   tab
 }
 
+// Each feud is blank the next time that it's opened.
+pub fn forget_tries(tab: BrowserTab) {
+  for key in tab.stored_keys(:local) {
+    if key.starts_with("try/") { tab.store(:local, key, none) }
+  }
+}
+
 pub fn press_and_watch(tab: BrowserTab) {
   tab.click("Press")
   wait(4s)

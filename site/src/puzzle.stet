@@ -26,6 +26,7 @@ pub type Puzzle {
 }
   claim makes_peace(@slab, @wishes, @answer)
   claim identical(@answer, @sketch.followed(@slab))
+  claim @answer.scratch.lies_on(@slab)
 
 // Snaps the slab as the sketch says, and returns none unless that satisfies both neighbors.
 pub fn tested(take slab: Slab, take wishes: Wishes, take sketch: Sketch) -> Puzzle? {

@@ -146,26 +146,17 @@ pub fn resume(given: Puzzle, kept: KeptTry) -> Round? {
 
   if not (0 <= kept.presses <= most_presses) { return none }
   if (kept.presses == 0) != (kept.last_press is none) { return none }
-  var round = Round(given)
-  if kept.last_press is some(pressed) {
-    round.restore(try pressed.scratch_on(given))
-    round.turn_to(pressed.turn)
-    round.press()
-    if round.is_won() { return none }
-    round.mend()
-  }
-
-  Round {
-    ..round,
-    scratch: try kept.setup.scratch_on(given),
-    turn: kept.setup.turn,
-    presses: kept.presses,
-    help: kept.help,
-  }
+  now = try kept.setup.answer_to(given)
+  round = Round { ..Round(given), scratch: now.scratch, turn: now.turn, help: kept.help }
+  last = try (kept.last_press else return round).answer_to(given)
+  previous = try pieces.snap(given.slab, last.scratch, last.turn)
+  if wishes.is_peace(given.wishes, previous.shares()) { return none }
+  Round { ..round, presses: kept.presses, previous, last_press: last }
 }
 
-fn Setup.scratch_on(self, given: Puzzle) -> Scratch? {
-  scratch.of_nicks(@nicks, given.answer.scratch.allowance, given.slab)
+fn Setup.answer_to(self, given: Puzzle) -> Answer? {
+  groove = try scratch.of_nicks(@nicks, given.answer.scratch.allowance, given.slab)
+  Answer { scratch: groove, turn: @turn }
 }
 
 // Whoever leaves before a win comes back to just what Try again would have left them. So the next

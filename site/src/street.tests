@@ -1,6 +1,7 @@
 import test_tabs { BrowserTab, css, open_tab, wait }
 import ./playing {
-  board, drag, house, looks_scratched, move_to, open_feud, press_and_watch, take_both_hints, text,
+  board, drag, forget_tries, house, looks_scratched, move_to, open_feud, press_and_watch,
+  take_both_hints, text,
 }
 
 with test_tabs
@@ -77,7 +78,7 @@ test "another feud starts with a clean slab, and picking the same one changes no
   expect not looks_scratched(tab, (10, -60))
 }
 
-test "from any feud, the street leads where it says, and only a move to another ends the try" {
+test "from any feud, the street leads where it says, and a turn stays with its own feud" {
   set_time_limit(3m)
   tab = open_feud(1)
   for current in [2, 13, 14] {
@@ -88,6 +89,7 @@ test "from any feud, the street leads where it says, and only a move to another 
       ("[[13,1],[14,3]]", house(13), "Fresh Batch No. 3"),
     ] {
       tab.store(:local, "progress", "\{\"current\":{current},\"best\":{best}}")
+      forget_tries(tab)
       tab.reload()
       was_there = text(tab, ".note h2") == title
       tab.click("Turn right")

@@ -1,12 +1,15 @@
 // A try outlasts a reload, a closed page and a visit elsewhere.
-import test_tabs { BrowserTab, open_blank_tab, wait }
+import json
+import random { Rng }
+import test_tabs { BrowserTab, css, open_blank_tab, wait }
 import ./batches
 import ./edge { Turn }
 import ./lane
 import ./looking { seen }
 import ./puzzle { Puzzle }
+import ./round { KeptTry }
 import ./playing {
-  color, drag, house, looks_scratched, open_feud, press_and_watch, take_both_hints, text,
+  color, drag, house, looks_scratched, move_to, open_feud, press_and_watch, take_both_hints, text,
 }
 
 with test_tabs
@@ -84,6 +87,93 @@ test "the hint's scratch outlasts a reload, and a win ends the try" {
   expect tab.attribute(house(2), "aria-label") == some("No. 2, The Bagpipes, 1 star")
 }
 
+test "a replay starts blank, is saved like any other try, and can earn three stars" {
+  tab = open_feud(1)
+  show_the_angle(tab)
+  press_and_watch(tab)
+  tab.click("Replay")
+  expect gauges(tab) == "80 mm | 0°" and tab.count(css(".neighbor small")) == 0
+  tab.type("Angle", "115")
+  tab.reload()
+  press_and_watch(tab)
+  expect text(tab, ".note p") == "3 stars, for 1 press."
+}
+
+test "a stroke is kept even if the page closes in the middle of it" {
+  tab = open_feud(2)
+  move_to(tab, (10, -70))
+  tab.pointer_down()
+  move_to(tab, (10, -49))
+  tab.close()
+  expect gauges(open_feud(2)) == "80 mm | 0°"
+}
+
+test "a saved try that's damaged or impossible starts blank, and costs nothing else" {
+  set_time_limit(3m)
+  tab = open_feud(1)
+  tab.type("Angle", "115")
+  press_and_watch(tab)
+  tab.click("Fresh batches")
+  show_the_angle(tab)
+  hinted = text(tab, ".note p, #angle")
+  scratch_the_cat(tab)
+
+  honest = tab.stored(:local, "try/8") else panic("the scratch was saved")
+  var too_long = json.decode<KeptTry>(honest)
+  too_long.setup.nicks += copy too_long.setup.nicks
+  missed = `"last_press":{"nicks":[],"turn":0},"presses":`
+  for (saved, shown) in [
+    (honest.replace(`"presses":0`, "{missed}4"), "30 mm | 5°"),
+    (honest.replace(`"presses":0`, "{missed}9007199254740991"), "70 mm | 0°"),
+    (honest.replace(`"turn":1`, `"turn":72`), "70 mm | 0°"),
+    (honest.replace("unaided", "cheated"), "70 mm | 0°"),
+    (Text(honest.first_bytes(100)), "70 mm | 0°"),
+    (json.encode(too_long), "70 mm | 0°"),
+  ] {
+    tab.store(:local, "try/8", saved)
+    tab.reload()
+    expect gauges(tab) == shown and tab.count(css(".house:first-child .earned")) == 3
+  }
+
+  tab.click("Fresh batches")
+  expect text(tab, ".note p, #angle") == hinted and hinted.starts_with("The answer is at")
+  tab.click("Hint")
+  expect tab.is_visible("Show the scratch too?")
+}
+
+test "if the browser can't save, a try still outlasts a visit, and is saved when there's room" {
+  tab = open_feud(1)
+  tab.click("Turn right")
+  tab.set_storage_full(true)
+  show_the_angle(tab)
+  scratch_the_cat(tab)
+  tab.click("Dismiss")
+  tab.click(house(1))
+  tab.press("p")
+  wait(4s)
+  expect text(tab, ".note p") == "2 stars, for 1 press and one hint."
+  tab.click(house(2))
+  tab.click(house(1))
+  expect gauges(tab) == "80 mm | 0°" and tab.count(css(".street .earned")) == 2
+
+  tab.set_storage_full(false)
+  tab.press("d")
+  tab.click(house(8))
+  tab.reload()
+  expect gauges(tab) == "30 mm | 5°" and tab.count(css(".street .earned")) == 2
+}
+
+test "two tabs on different feuds keep both tries, and one that's only looking spoils neither" {
+  (first, second, idle) = (open_feud(1), open_feud(2), open_feud(1))
+  first.click("Turn left")
+  second.click("Turn right")
+  first.click("Turn left")
+  idle.click(house(2))
+  expect gauges(idle) == "100 mm | 5°"
+  idle.click(house(1))
+  expect gauges(idle) == "80 mm | 350°"
+}
+
 table Place | number: Int {
   hedge     | 1
   cat       | 8
@@ -94,13 +184,26 @@ fn Place.puzzle(self) -> Puzzle {
   (if self == :batch { batches.open(1) } else { lane.open(lane.LaneNumber(@number)) }).puzzle
 }
 
-type Move = scratch(x: i8, y: i8) | turn(Turn) | wipe | undo_a_stroke | hint | press
+type Move = scratch(x: Int, y: Int) | turn(Turn) | wipe | undo_a_stroke | hint | press
 type Absence = reload | closed_page | visit
-type Steps = List<(Move, Absence)> where it.size <= 5
+
+fn draw_move(edit rng: Rng) -> Move {
+  scratch = Move.scratch(rng.below(85) - 42, rng.below(85) - 42)
+  moves = [
+    scratch,
+    :turn(rng.below(edge.notch_count)),
+    :wipe,
+    :undo_a_stroke,
+    :hint,
+    :press,
+    :press,
+  ]
+  moves[rng.below(moves.size)]
+}
 
 fn make(tab: BrowserTab, move: Move) {
   match move {
-    :scratch(x, y) => drag(tab, [(0, -20), (x / 3, y / 3)])
+    :scratch(x, y) => drag(tab, [(0, -20), (x, y)])
     :turn(turn) => tab.type("Angle", "{5 * turn}")
     :wipe => if tab.is_enabled("Wipe the scratch") { tab.click("Wipe the scratch") }
     :undo_a_stroke => {
@@ -185,14 +288,18 @@ fn expect_leaving_changes_nothing(place: Place, steps: [(Move, Absence)]) {
   expect stayer.is_visible("Replay") and state_of_play(leaver) == state_of_play(stayer)
 }
 
-test "leaving a feud and coming back changes no break and no stars" (place: Place, steps: Steps) {
+// A run takes ten seconds in Chromium, which is too long for a hundred generated inputs.
+test "leaving a feud and coming back changes no break and no stars" {
   set_time_limit(3m)
-  expect_leaving_changes_nothing(place, steps)
+  seed = each(0..6)
+  var rng = random.new(seed), steps = List<(Move, Absence)>()
+  for _ in 0..6 { steps.push((draw_move(edit rng), Absence.all[rng.below(3)])) }
+  expect_leaving_changes_nothing(Place.all[seed % 3], steps)
 }
 
 test "every kind of move outlasts every kind of absence" {
   set_time_limit(3m)
-  moves = [Move.scratch(60, 90), :undo_a_stroke, :turn(9), :press, :wipe, :hint, :hint]
+  moves = [Move.scratch(20, 30), :undo_a_stroke, :turn(9), :press, :wipe, :hint, :hint]
   (place, absence) = each((Place.hedge, Absence.closed_page), (:cat, :reload), (:batch, :visit))
   expect_leaving_changes_nothing(place, moves.map(move => (move, absence)))
 }
