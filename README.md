@@ -8,6 +8,8 @@ A puzzle game on a canvas. Two feuding neighbors will make up if a slab of nut b
 
 After a miss, the slab goes back together with your scratch still on it. Peace within two presses earns three stars, and within five earns two. One hint shows the angle and limits you to two stars, and a second shows the scratch and limits you to one. It can be played by keyboard too, and the **?** button says how.
 
+In a window of any one size, the whole slab keeps its place and size throughout a feud.
+
 It's written in Stet, whose pages are experimental. It has only been tried in Chromium.
 
     stet run --watch    # serves it at http://127.0.0.1:8080

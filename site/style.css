@@ -38,10 +38,14 @@
   /* In a short window the page scrolls, and the whole slab has to fit above the controls. */
   --tallest-board: calc(100svh - 7rem);
 
+  /* No row is sized by its words, or the slab would move when they change. Each has room for its
+     longest, and in a wider font the words spill toward the slab. */
+  --note-height: 4.6rem;
+
   position: relative;
   display: grid;
   grid-template:
-    "left story right" auto
+    "left story right" var(--note-height)
     "left board right" minmax(0, 1fr)
     / clamp(190px, 22vw, 310px) minmax(0, 900px) clamp(190px, 22vw, 310px);
   justify-content: center;
@@ -198,11 +202,11 @@
 
 .note {
   grid-area: story;
-  justify-self: center;
+  place-self: start center;
   display: grid;
   align-content: center;
   width: min(100%, 46rem);
-  min-height: 3.7rem;
+  min-height: 100%;
   padding: 0.3rem 1rem;
   border-radius: 0.9rem;
   background: var(--paper);
@@ -269,7 +273,7 @@
 @media (max-width: 1100px) {
   .controls { column-gap: 1.2rem }
   .gauge { width: 8.6rem }
-  .note { min-height: 4.9rem }
+  .stage { --note-height: 5.8rem }
 }
 
 /* On a narrow screen the neighbors go under the slab, and the controls stay in reach. */
@@ -284,30 +288,35 @@
   .house > svg:only-child { width: 80% }
 
   .stage {
+    --note-height: 3.9rem;
+    --face: clamp(2.9rem, 12vw, 5rem);
+    --card-height: calc(var(--face) + 10.2rem);
+
     grid-template:
-      "story story" auto
+      "story story" var(--note-height)
       "board board" minmax(min(78vw, 26rem, var(--tallest-board)), 1fr)
-      "left right" auto
+      "left right" var(--card-height)
       / 1fr 1fr;
     gap: 0.2rem 0.4rem;
     padding: 0.4rem;
   }
 
-  .note { min-height: 3.9rem; padding: 0.2rem 0.6rem }
+  .note { padding: 0.2rem 0.6rem }
   .note h2 { font-size: 1.05rem }
   .note p { font-size: 0.8rem; line-height: 1.2 }
 
   .neighbor {
-    align-self: stretch;
+    align-self: end;
     align-content: start;
     gap: 0.25rem;
+    min-height: 100%;
     padding: 0.4rem;
     border-radius: 0.8rem;
   }
 
   .neighbor header { grid-template-columns: auto 1fr; place-items: center start; text-align: start }
   .neighbor h2 { font-size: 0.92rem }
-  .neighbor .portrait { width: clamp(2.9rem, 12vw, 5rem) }
+  .neighbor .portrait { width: var(--face) }
   .neighbor q { min-height: 2.3em; font-size: 0.8rem; line-height: 1.15 }
   .neighbor ul { gap: 0.2rem }
 
@@ -342,6 +351,11 @@
   .main-button, .side-button { min-height: 2.6rem }
 }
 
+@media (max-width: 559px) {
+  .stage { --note-height: 4.7rem }
+}
+
 @media (max-width: 359px) {
+  .stage { --card-height: 15rem }
   .gauge > span { flex-direction: column; line-height: 1 }
 }
