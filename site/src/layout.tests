@@ -64,3 +64,48 @@ test "in any one window, the slab keeps its place and size throughout a feud, an
 
   expect misfits == []
 }
+
+fn holds(outer: BoundingBox, inner: BoundingBox) -> Bool {
+  inner.x >= outer.x
+    and inner.x + inner.width <= outer.x + outer.width + 0.1
+    and inner.y >= outer.y
+    and inner.y + inner.height <= outer.y + outer.height + 0.1
+}
+
+// What's wrong with the view, for a player who doesn't scroll.
+fn faults_in_view(tab: BrowserTab, width: Int, height: Int) -> List<Text> {
+  tab.resize(width, height)
+  window = BoundingBox { x: 0.0, y: 0.0, width: F64(width), height: F64(height) }
+  var faults = List<Text>(), placed = List<BoundingBox>()
+  if not holds(window, tab.bounding_box(css(".game"))) { faults.push("the page scrolls") }
+
+  // The canvas is 260 mm wide, and the middle of the ring's band is 220 mm across.
+  if tab.bounding_box(board()).width < 260.0 { faults.push("the ring is small") }
+  for part in [
+    "#slab", ".note", ".neighbor li", ".portrait", ".mood", ".reading", ".gauge",
+    ".controls button", ".masthead button",
+  ] {
+    for box in tab.bounding_boxes(css(part)) {
+      if not holds(window, box) { faults.push("{part} is out of view") }
+      if placed.any(other => other.overlaps(box)) { faults.push("{part} overlaps something") }
+      placed.push(box)
+    }
+  }
+
+  if tab.overflows_horizontally(css(".note, .neighbor, .neighbor li, .gauge, .controls button")) {
+    faults.push("some words are cut off")
+  }
+
+  faults
+}
+
+test "a phone shows the ring, the wishes, the faces, the note and the controls at once" {
+  (width, height) = each((844, 390), (360, 640))
+  tab = open_feud(12)
+  expect faults_in_view(tab, width, height) == []
+  expect (tab.count(css(".neighbor li")), tab.count(css(".portrait"))) == (4, 2)
+  press_and_watch(tab)
+  tab.click("Try again")
+  expect faults_in_view(tab, width, height) == []
+  expect tab.texts(css(".neighbor small")).count(result => result.starts_with("Last try: ")) == 4
+}
