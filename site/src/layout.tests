@@ -109,3 +109,16 @@ test "a phone shows the ring, the wishes, the faces, the note and the controls a
   expect faults_in_view(tab, width, height) == []
   expect tab.texts(css(".neighbor small")).count(result => result.starts_with("Last try: ")) == 4
 }
+
+const phones = [(844, 390), (360, 640), (932, 430), (390, 740)]
+
+test "everything is in view on a phone throughout every feud" {
+  set_time_limit(3m)
+  tab = open_feud(each(1..=13))
+  tab.set_frame_rate(1)
+  play_through(tab, state => {
+    for (width, height) in phones {
+      expect (state, width, faults_in_view(tab, width, height)) == (state, width, [])
+    }
+  })
+}
