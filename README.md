@@ -8,7 +8,7 @@ A puzzle game on a canvas. Two feuding neighbors will make up if a slab of nut b
 
 After a miss, the slab goes back together with your scratch still on it. Peace within two presses earns three stars, and within five earns two. One hint shows the angle and limits you to two stars, and a second shows the scratch and limits you to one. It can be played by keyboard too, and the **?** button says how.
 
-In a window of any one size, the whole slab keeps its place and size throughout a feud.
+In a window of any one size, the whole slab keeps its place and size throughout a feud. A phone of 360×640 or 844×390 shows the whole ring, at least 220 pixels across, with the wishes and their results, the faces, the note and the controls, and doesn't scroll. The quotes go to make room. In a much smaller window, the page scrolls under the controls.
 
 It's written in Stet, whose pages are experimental. It has only been tried in Chromium.
 

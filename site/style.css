@@ -35,7 +35,7 @@
 
 /* The table's edge is in the middle of both canvases, so the stage has to be symmetrical. */
 .stage {
-  /* In a short window the page scrolls, and the whole slab has to fit above the controls. */
+  /* In a very short window the page scrolls, and the whole slab has to fit above the controls. */
   --tallest-board: calc(100svh - 7rem);
 
   /* No row is sized by its words, or the slab would move when they change. Each has room for its
@@ -276,8 +276,8 @@
   .stage { --note-height: 5.8rem }
 }
 
-/* On a narrow screen the neighbors go under the slab, and the controls stay in reach. */
-@media (max-width: 860px) {
+/* On a small screen the neighbors go under the slab, and the controls stay in reach. */
+@media (max-width: 860px), (max-height: 599px) {
   .game { grid-template-rows: auto 1fr auto; height: auto; min-height: 100dvh }
   .masthead { flex-wrap: wrap; gap: 0; padding: 0.15rem 0.5rem 0.3rem }
   .masthead h1 { font-size: 1.2rem }
@@ -289,14 +289,15 @@
 
   .stage {
     --note-height: 3.9rem;
+    --least-board: min(15rem, var(--tallest-board));
     --face: clamp(2.9rem, 12vw, 5rem);
     --card-height: calc(var(--face) + 10.2rem);
 
     grid-template:
       "story story" var(--note-height)
-      "board board" minmax(min(78vw, 26rem, var(--tallest-board)), 1fr)
-      "left right" var(--card-height)
-      / 1fr 1fr;
+      "board board" minmax(var(--least-board), 1fr)
+      "left right" calc(var(--card-height) + var(--wrapped-lines, 0rem))
+      / minmax(0, 1fr) minmax(0, 1fr);
     gap: 0.2rem 0.4rem;
     padding: 0.4rem;
   }
@@ -356,6 +357,53 @@
 }
 
 @media (max-width: 359px) {
-  .stage { --card-height: 15rem }
+  .stage { --wrapped-lines: 1.9rem }
   .gauge > span { flex-direction: column; line-height: 1 }
+}
+
+/* If it's short too, the quotes go and the rest shrinks, so that the slab and the wishes fit. */
+@media (max-width: 860px) and (max-height: 799px), (max-height: 599px) {
+  .masthead h1 { font-size: 1.05rem }
+  .masthead button.icon { height: 2rem; min-height: 0 }
+  .stage { --note-height: 4.3rem; --face: 2.25rem; --card-height: 9rem; padding: 0.3rem }
+  .note { padding: 0.1rem 0.4rem }
+  .note h2 { font-size: 0.95rem }
+  .note p { font-size: 0.75rem }
+  .neighbor { gap: 0.2rem; padding: 0.25rem }
+  .neighbor h2 { font-size: 0.82rem }
+  .neighbor q { display: none }
+  .neighbor li { min-height: 1.85rem; padding: 0 0.2rem; column-gap: 0.2rem; font-size: 0.76rem }
+  .neighbor li small { font-size: 0.69rem }
+  .controls { row-gap: 0.3rem; padding-block: 0.3rem }
+  .main-button, .side-button { min-height: 2.4rem }
+}
+
+/* Held sideways, the neighbors stand beside the slab, and each bar is one row. */
+@media (min-width: 560px) and (max-height: 599px) {
+  .masthead { flex-wrap: nowrap; column-gap: 0.5rem; padding-block: 0.15rem }
+  .street { order: 0 }
+  .house { flex-basis: 1.9rem }
+
+  .stage {
+    --note-height: 2.3rem;
+    --face: clamp(2.25rem, 7vw, 4.5rem);
+    --card-width: clamp(9.8rem, 26vw, 16rem);
+
+    grid-template:
+      "story story story" var(--note-height)
+      "left board right" minmax(0, 1fr)
+      / var(--card-width) minmax(0, 30rem) var(--card-width);
+
+    /* A tall card mustn't stretch the slab's row. */
+    contain: size;
+    min-height: calc(var(--note-height) + var(--least-board) + 0.8rem);
+  }
+
+  .note { display: flex; align-items: center; justify-content: center; gap: 0.8rem }
+  .note h2 { white-space: nowrap }
+  .neighbor { align-self: center; min-height: 0; padding: 0.35rem }
+  .controls { flex-wrap: nowrap }
+  .controls .tool:first-child { flex-basis: 52% }
+  .controls .tool:last-child { flex: 0 0 clamp(12.4rem, 28vw, 16rem) }
+  .main-button { min-width: 0; padding-inline: 0; font-size: 1rem; white-space: nowrap }
 }

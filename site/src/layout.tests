@@ -1,6 +1,6 @@
 // Where things are in the window, as a feud goes on.
 import test_tabs { BoundingBox, BrowserTab, css }
-import ./playing { board, forget_tries, open_feud, press_and_watch }
+import ./playing { board, open_feud, press_and_watch }
 
 with test_tabs
 
@@ -38,7 +38,7 @@ fn play_through(tab: BrowserTab, look: fn(Str)) {
 
 // These are common screens, and the least that each of the style sheet's layouts is given.
 const windows = [
-  (320, 568), (360, 640), (360, 740), (390, 800), (559, 800), (560, 320), (667, 375), (768, 1024),
+  (320, 568), (360, 640), (360, 740), (390, 800), (559, 800), (560, 240), (667, 375), (768, 1024),
   (844, 390), (860, 600), (861, 600), (1101, 600), (1366, 768), (1920, 1080),
 ]
 
