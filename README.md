@@ -52,7 +52,8 @@ All of this goes by the middle of the seam, and distances are rounded to a tenth
 
 **The weaknesses that it follows are visible.**
 - Proved: the seams that count as bubbles, and the grains that count as nuts, come from just the lists that the painter is given. A drag keeps the nicks before it, and adds none on a nut or off the slab. The shapes of a bubble, a nut and the slab are only tested.
-- Only tested, by reading the canvas: every bubble and nut on the lane is painted in its place, and each bubble at its size. In a sample from each of those slabs, just the seams within the crack's reach are painted. On one slab each, plain grains show nothing that isn't there, a scratch's pale band covers the seams that it weakens to within half a millimeter, the dotted lines are 42 mm from the edge, and the running crack follows the seams that break.
+- Only tested, by reading the canvas: every bubble and nut on the lane is painted in its place, and each bubble at its size. In a sample from each of those slabs, just the seams within the crack's reach are painted. On one slab each, plain grains show nothing that isn't there, the dotted lines are 42 mm from the edge, and the running crack follows the seams that break.
+- Only tested, by reading the canvas: the painted scratch shows just the sugar that's weakened, to within half a millimeter. That's tried for solid strokes, for a row of dabs, and for random dabs and short strokes on four slabs.
 - Only tested, on generated slabs and strokes: that a drag makes any nicks at all, and the same ones at every angle. A stroke that passes close to a nut weakens an unbroken chain of seams, and every nut has sugar all around it for a crack to pass through.
 
 **Every grain and every nut ends up in exactly one piece.**

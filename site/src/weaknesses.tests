@@ -1,15 +1,15 @@
 // The crack has to follow what a player can see. So these compare the canvas with what the costs
 // are worked out from, both ways: nothing that counts is hidden, and nothing that shows is false.
 import math { tau }
-import random
+import random { Rng }
 import test_tabs { wait }
 import ./crack
 import ./edge { Turn }
-import ./lane
+import ./lane { LaneNumber }
 import ./looking {
   Picture, difference, is_under_guide, nut_of, on_slab, open_picture, scratch_from, seen, spots_on,
 }
-import ./playing { drag }
+import ./playing { drag, text }
 import ./samples { at }
 import ./scratch { Scratch }
 import ./slab { Seam, Slab }
@@ -116,26 +116,89 @@ test "a seam is painted if a crack could take it, and not otherwise" {
 
 test "a scratch's pale band covers the seams that it weakens, and no others" {
   set_time_limit(2m)
-  (made, picture) = (lane.open(3).puzzle, open_picture(3, 7))
+  made = lane.open(3).puzzle
   strokes: List<List<(Int, Int)>> = [[(-30, -60), (-12, -40), (-30, -15)], [(5, -45), (31, 4)]]
   groove = scratch_from(strokes, made, 7)
-  middles = made.slab.mosaic.seams.map(seam => seam.middle).filter(middle => {
-    is_plain(made.slab, middle) and groove.nicks.any(nick => middle.is_within(12.0, nick))
-  })
+  middles = made.slab.mosaic.seams
+    .map(seam => seam.middle)
+    .filter(middle => { groove.nicks.any(nick => middle.is_within(12.0, nick)) })
 
-  before = middles.map(middle => picture.color(seen(middle, 7)))
+  (weak, strong) = expect_band_is_true(3, 7, strokes, middles)
+  expect weak > 60 and strong > 3 * weak
+}
+
+test "three dabs are painted as three pale spots" {
+  picture = open_picture(1, 0)
+  points = [-28.0, -23.0, -18.0, -13.0, -8.0].map(y => at(-20.0, y))
+  before = points.map(point => picture.color(point))
+  for y in [-30, -20, -10] { drag(picture.tab, [(-20, y), (-20, y + 3)]) }
+  expect text(picture.tab, "#scratch-left") == "74 mm"
+  for dab in [0, 2, 4] { expect before[dab].b < 160 < picture.color(points[dab]).b }
+  for gap in [1, 3] { expect picture.color(points[gap]) == before[gap] }
+}
+
+// A trail of dabs and short strokes. Each starts from 1 to 14 mm on from the last, so some run
+// together and some stand alone.
+fn draw_dabs(edit rng: Rng) -> List<List<(Int, Int)>> {
+  var strokes = List<List<(Int, Int)>>(), hand = Vector.polar(40.0 * rng.float(), tau * rng.float())
+  for _ in 0..14 {
+    (x, y) = (hand.x.to_int_clamped(-60, 60), hand.y.to_int_clamped(-60, 60))
+    (right, down) = [(0, 3), (3, 0), (-2, -2), (-3, 1), (5, -5)][rng.below(5)]
+    strokes.push([(x, y), (x + right, y + down)])
+    hand += Vector.polar(1.0 + 13.0 * rng.float(), tau * rng.float())
+  }
+
+  strokes
+}
+
+// Where the paint would first go wrong: on each nick, just inside and outside its reach, and across
+// the way to the next.
+fn telling_points(groove: Scratch, edit rng: Rng) -> List<Vector> {
+  var points = List<Vector>()
+  for index, nick in groove.nicks {
+    for out in [0.0, 1.8, 3.0] { points.push(nick + Vector.polar(out, tau * rng.float())) }
+    next = groove.nicks.get(index + 1) else continue
+    across = Vector.polar(2.1, (next - nick).angle() + tau / 4.0)
+    for side in [-1.0, 0.0, 1.0] { points.push((nick + next) / 2.0 + across * side) }
+  }
+
+  points
+}
+
+test "any dabs and strokes are painted just where they weaken the sugar" {
+  set_time_limit(2m)
+  number = each(1, 3, 5, 9)
+  var rng = random.new(number)
+  (made, turn) = (lane.open(number).puzzle, edge.wrap(rng.below(edge.notch_count)))
+  strokes = draw_dabs(edit rng)
+  points = telling_points(scratch_from(strokes, made, turn), edit rng)
+    .filter(point => not is_under_guide(seen(point, turn)))
+  (weak, strong) = expect_band_is_true(number, turn, strokes, points)
+  expect weak > 15 and strong > 10
+}
+
+// Makes these drags, and expects the picture to change at just the points that they weaken. Returns
+// how many weak and strong points could be seen.
+fn expect_band_is_true(
+  number: LaneNumber,
+  turn: Turn,
+  strokes: [List<(Int, Int)>],
+  points: [Vector],
+) -> (Int, Int) {
+  (made, picture) = (lane.open(number).puzzle, open_picture(number, turn))
+  groove = scratch_from(strokes, made, turn)
+  clear = points.filter(point => is_plain(made.slab, point) and not is_on_boundary(groove, point))
+  before = clear.map(point => picture.color(seen(point, turn)))
   for stroke in strokes { drag(picture.tab, stroke) }
   wait(1s)
 
-  var weakened = 0
-  for index, middle in middles {
-    if is_on_boundary(groove, middle) { continue }
-    change = difference(before[index], picture.color(seen(middle, 7)))
-    expect if groove.weakens(middle) { change > 25 } else { change == 0 }
-    if groove.weakens(middle) { weakened += 1 }
+  for index, point in clear {
+    change = difference(before[index], picture.color(seen(point, turn)))
+    expect if groove.weakens(point) { change > 25 } else { change == 0 }
   }
 
-  expect weakened > 60 and middles.size > 4 * weakened
+  weak = clear.count(point => groove.weakens(point))
+  (weak, clear.size - weak)
 }
 
 // Within 0.5 mm of where the weakening stops, a pixel may be partly painted.
