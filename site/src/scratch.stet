@@ -28,7 +28,7 @@ pub fn Scratch.weakens(self, point: Vector) -> Bool {
 
 // Whether a pin can leave a nick here. One that was pushed aside is just a groove's radius from its
 // nut, give or take a float's last digits.
-pub fn can_be_nicked(slab: Slab, point: Vector) -> Bool {
+fn can_be_nicked(slab: Slab, point: Vector) -> Bool {
   slab.outline.covers(point)
     and not slab.nuts.any(
       nut => nut.covers(point) or nut.covers(point, margin: groove_radius - 0.001)

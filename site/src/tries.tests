@@ -303,3 +303,13 @@ test "every kind of move outlasts every kind of absence" {
   (place, absence) = each((Place.hedge, Absence.closed_page), (:cat, :reload), (:batch, :visit))
   expect_leaving_changes_nothing(place, moves.map(move => (move, absence)))
 }
+
+test "the longest scratch outlasts a reload, with the miss that it made" {
+  tab = open_feud(3)
+  drag(tab, [(-20, -80), (-20, 80), (20, 80), (20, -80)])
+  press_and_watch(tab)
+  tab.click("Try again")
+  before = state_of_play(tab)
+  tab.reload()
+  expect gauges(tab) == "0 mm | 0°" and state_of_play(tab) == before
+}
