@@ -69,6 +69,13 @@ All of this goes by the middle of the seam, and distances are rounded to a tenth
 - Proved: a neighbor's grievance is zero just when all their wishes are granted, and only then is their mood a full smile. Any piece softens a scowl a little, and a smaller grievance never gives a worse mood. A round earns a star just when it's won, and recording a replay never loses one.
 - Only tested: how large each grievance is, that a nearer miss gives a better mood and not just the same one, how many stars a win earns, that they're saved, and what the cards and faces show.
 
+**Leaving a feud before it's won changes neither the next break nor its stars.**
+- Proved: what's kept of a try that isn't won, with up to a billion presses, is always taken up again, with the same scratch, angle, presses, hints and last crack, and the slab whole. Nothing is kept of a win. Any try that's taken up is just the one that was kept, its scratch is within the allowance and on the sugar, and its last crack is a miss that its last press makes.
+- Only tested: that the page saves after every move and under the right feud, that the saved text reads back to the last digit, and what a damaged try, a full store or a second tab does. Two players make the same random moves, one of them leaves after each, and they have to see the same words and figures. That a nick is on the sugar goes by the same rule for a drag and for a saved try.
+
+**The slab stays put, and a phone shows everything.**
+- Only tested: the slab's place through four feuds in 14 windows, and the view through the whole lane and one batch on four phones. That's with the Liberation fonts. In a much wider font the slab still stays put, but words may spill onto its ring.
+
 No claim covers drawing or input. Page tests drive the pointer, fingers and keys, and read back the cards and the canvas. They know things by their colors, so a new palette means changing looking.tests and the tests that use it. They know the scales' figures by their shapes, which has been tried with the DejaVu and Liberation fonts. Nobody has listened to the sounds.
 
 ## The code
@@ -79,7 +86,7 @@ It's all in site/src.
 |-|-|
 | slab, honeycomb, recipe | What a slab is, and how one is poured |
 | scratch, edge, routes, crack, pieces | Where it breaks |
-| share, wishes, puzzle, round, progress | Judging, hints and stars |
+| share, wishes, puzzle, round, progress | Judging, hints, stars and what's kept of a try |
 | lane, batches, feud, neighbors | The puzzles and their stories |
 | game, tries, hand, keys, show, sounds | State, saving, input and timing |
 | app, board, cards, controls, street, portrait, help, party | Views |
@@ -87,6 +94,6 @@ It's all in site/src.
 
 Among the tests, model.tests is the plain model of a crack, and weaknesses, snapping and scales compare the canvas with the rules.
 
-Changing how a slab is poured, where a nick goes, what a seam costs or how a tie is settled changes the lane's slabs or cracks. lane.tests then says so, and the answers in lane.stet have to be found again.
+Changing how a slab is poured, where a nick goes, what a seam costs or how a tie is settled changes the lane's slabs or cracks. lane.tests then says so, and the answers in lane.stet have to be found again. A saved try names its feud and not its slab, so it would then be taken up on the new slab if it fits.
 
 The page uses Stet's look, icons, dialog, tooltips, shortcuts and extra/undo. It leaves extra/gestures, which pans and zooms and has no turning, and toasts, since a result has to stay beside the pieces until the player moves on.
