@@ -17,17 +17,36 @@ It's written in Stet, whose pages are experimental. It has only been tried in Ch
     stet prove
     stet release        # writes the site to site/dist
 
-## Open questions
+## Studying a miss
 
-- **Should the street lead back to a fresh batch that's being replayed?** Fresh batches leads to the first batch that isn't won, as it always has. So the replay of a won batch is saved, and outlasts a reload, but nothing leads back to it after a visit elsewhere.
+A try keeps its last ten misses. **Study**, or the S key, opens the latest, except during a press or after a win. From the plates, it first does what Try again does.
+
+Study shows the whole slab as it was pressed, with that press's angle, scratch and crack, and its results and scowls on the cards. The note gives the press's number and angle, and how much of its scratch the crack used, if it had any. A nick's 2 mm are used if it reaches the middle of a seam that cracked. The crack is a bold red line, as it is after Try again, with the scratch's groove on top.
+
+- **Earlier** and **Later** step through the misses, and stop at each end. S goes back to the latest.
+- **Done**, Escape, a reload or a visit elsewhere returns to the scratch and angle that the player had.
+- **Go from here** returns with that miss's scratch and angle. One Undo brings back the player's scratch, and leaves the angle. It's a step for Undo even if the two scratches are the same. The presses, the hints and the last crack stay as they are.
+- Meanwhile nothing scratches, wipes, undoes, turns, hints or presses. Study's buttons take the place of the other controls.
+
+**Why not here?** A tap, a drag, or the arrows and Space pick a spot, which is marked until the miss changes. The note gives the first answer that fits:
+
+1. Off the slab, the press's own note again.
+2. On a nut's oval, "Nuts never break."
+3. Otherwise the answer is about the seam whose middle is nearest. If the crack took it, "The crack went through here."
+4. If no crack could take it, "No crack can go through here."
+5. Otherwise a dashed blue line shows the cheapest crack that takes it, with that press's scratch and angle. It runs from rim to rim, and never visits a corner twice. If it costs the same as the real one, "Just as easy, but ties go toward the table." If not, "This way is harder, by 11 mm of sugar." That's the difference in cost, in millimeters of plain sugar at the very edge, rounded up.
+
+Of equally near seams, or equally cheap ways, it's always the same one.
 
 ## What's saved
 
-The browser keeps the stars, and each feud's try, fresh batches too. A try is the scratch, the angle, the presses, the hints, and the last crack with its "Last try" results. It outlasts a reload, a closed page or a visit elsewhere, but Undo doesn't reach back past the return.
+The browser keeps the stars, and each feud's try, fresh batches too. A try is the scratch, the angle, the presses, the hints, the last ten misses, and the last crack with its "Last try" results. It outlasts a reload, a closed page or a visit elsewhere, but Undo doesn't reach back past the return.
 
 - A press counts as soon as it's made. A player who leaves during a miss or after it comes back to the whole slab, as Try again would leave it.
-- A win ends the try. Replay, or opening that feud again, starts a blank one, which can earn three stars and is saved like any other.
-- A saved try starts blank if it can't be read, or if no player could have made it on its slab. That's one with too long a scratch, a nick where a pin leaves none, a last press that wins, presses without a last one or the other way about, or over a billion presses. It costs no stars, and no other feud's try.
+- A win ends the try, misses and all. Replay, or opening that feud again, starts a blank one, which can earn three stars and is saved like any other.
+- Fresh batches leads to the first batch that isn't won. So the replay of a won batch outlasts a reload, but nothing leads back to it after a visit elsewhere.
+- A try that was saved before there was Study carries on, with its last press as its only miss.
+- A saved try starts blank if it can't be read, or if no player could have made it on its slab. That's one with too long a scratch or a nick where a pin leaves none, on the slab or in any miss. It's also one with a miss that wins, presses without a miss, more misses than presses or than ten, or over a billion presses. It costs no stars, and no other feud's try.
 - If the browser can't save, play goes on. Tries then last as long as the page, and are saved at the first move after there's room.
 - Two tabs on the same feud needn't agree. Each plays its own try, and the one that moved last is saved.
 
