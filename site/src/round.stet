@@ -12,6 +12,8 @@ pub Help is Json
 
 pub type Stars = Int where 0 <= it <= 3
 
+pub const most_misses = 10
+
 pub type Round {
   pub readonly puzzle: Frozen<Puzzle>,
   pub readonly scratch: Scratch,
@@ -22,29 +24,32 @@ pub type Round {
   pub readonly broken: Break? = none,
   // How it broke on the press before, to learn from.
   pub readonly previous: Break? = none,
-  // The scratch and the angle that it was last pressed with.
-  last_press: Answer? = none,
+  // The scratches and angles of the latest presses, oldest first. A win clears them.
+  pub readonly misses: List<Answer> = [],
 }
   claim is_playable(@puzzle, @scratch)
   // The pieces are always the ones that this scratch and this angle make.
   claim @broken is none or @broken == pieces.snap(@puzzle.slab, @scratch, @turn)
-  claim @presses >= 0 and (@presses == 0) == (@last_press is none)
+  claim @misses.size <= min(@presses, most_misses)
+  claim every miss in @misses { is_miss(@puzzle, miss) }
   // The last crack is the one that the last press made, and only a miss is ever mended.
-  claim match @last_press {
-    none => @broken is none and @previous is none
-    some(pressed) => is_playable(@puzzle, pressed.scratch)
-      and if @broken is none {
-        @previous is not none
-          and @previous == pieces.snap(@puzzle.slab, pressed.scratch, pressed.turn)
-          and not puzzle.makes_peace(@puzzle.slab, @puzzle.wishes, pressed)
-      } else {
-        identical(pressed, Answer { scratch: @scratch, turn: @turn })
-      }
+  claim match (@misses.last(), @broken) {
+    (none, none) => @presses == 0 and @previous is none
+    (none, some(won)) => wishes.is_peace(@puzzle.wishes, won.shares())
+    (some(last), none) => @previous == pieces.snap(@puzzle.slab, last.scratch, last.turn)
+    (some(last), some(_)) => identical(last, Answer { scratch: @scratch, turn: @turn })
   }
 
 // The player has exactly as much scratch as the tested answer had, and it's all on the sugar.
 fn is_playable(given: Puzzle, groove: Scratch) -> Bool {
   groove.allowance == given.answer.scratch.allowance and groove.lies_on(given.slab)
+}
+
+// A player could have pressed this, and it would have broken the slab without making peace.
+spec fn is_miss(given: Puzzle, pressed: Answer) -> Bool {
+  is_playable(given, pressed.scratch)
+    and pieces.snap(given.slab, pressed.scratch, pressed.turn) is some(outcome)
+    and not wishes.is_peace(given.wishes, outcome.shares())
 }
 
 pub fn Round.new(take given: Puzzle) -> Round {
@@ -79,9 +84,23 @@ spec fn Round.would_win(self) -> Bool {
 pub fn Round.press(edit self) {
   claim @is_won() == (old self).would_win()
 
+  // A miss joins the others, and pushes out the oldest of ten.
+  spec all_misses = old @misses + [Answer { scratch: old @scratch, turn: old @turn }]
+  claim if (old self).is_whole() and not @is_won() {
+    identical(@misses[..], all_misses[max(all_misses.size - 10, 0)..])
+      and @presses == old @presses + 1
+  }
+
   if not @is_whole() { return }
-  @broken = pieces.snap(@puzzle.slab, @scratch, @turn) else panic("a poured slab can be crossed")
-  @last_press = Answer { scratch: @scratch, turn: @turn }
+  broken = pieces.snap(@puzzle.slab, @scratch, @turn) else panic("a poured slab can be crossed")
+  if wishes.is_peace(@puzzle.wishes, broken.shares()) {
+    @misses.clear()
+  } else {
+    if @misses.size == most_misses { _ = @misses.remove(0) }
+    @misses.push(Answer { scratch: @scratch, turn: @turn })
+  }
+
+  @broken = broken
   @presses += 1
 }
 
@@ -118,7 +137,15 @@ pub fn Round.stars(self) -> Stars {
 }
 
 // What's kept of a try while the player is away. It has no crack, since a press can be made again.
-pub data KeptTry { setup: Setup, help: Help, presses: Int, last_press: Setup? }
+pub data KeptTry {
+  setup: Setup,
+  help: Help,
+  presses: Int,
+  last_press: Setup?,
+  // The misses before the last press, oldest first. A try that was saved before Study has none.
+  earlier_misses: List<Setup> = [],
+}
+
 pub KeptTry is Json { is_saved = true }
 
 pub data Setup { nicks: List<Vector>, turn: Turn }
@@ -129,11 +156,14 @@ pub fn Round.kept(self) -> KeptTry? {
   claim (result is none) == @is_won()
 
   if @is_won() { return none }
+  var misses = @misses.map(miss => Setup { nicks: miss.scratch.nicks, turn: miss.turn })
+  last_press = misses.pop()
   KeptTry {
     setup: Setup { nicks: @scratch.nicks, turn: @turn },
     help: @help,
     presses: @presses,
-    last_press: @last_press.map(last => Setup { nicks: last.scratch.nicks, turn: last.turn }),
+    last_press,
+    earlier_misses: misses,
   }
 }
 
@@ -146,12 +176,29 @@ pub fn resume(given: Puzzle, kept: KeptTry) -> Round? {
 
   if not (0 <= kept.presses <= most_presses) { return none }
   if (kept.presses == 0) != (kept.last_press is none) { return none }
+  var setups = copy kept.earlier_misses
+  if kept.last_press is some(last) { setups.push(last) }
+  if setups.size > min(kept.presses, most_misses) { return none }
+
   now = try kept.setup.answer_to(given)
-  round = Round { ..Round(given), scratch: now.scratch, turn: now.turn, help: kept.help }
-  last = try (kept.last_press else return round).answer_to(given)
-  previous = try pieces.snap(given.slab, last.scratch, last.turn)
-  if wishes.is_peace(given.wishes, previous.shares()) { return none }
-  Round { ..round, presses: kept.presses, previous, last_press: last }
+  var misses = List<Answer>(), previous: Break? = none
+  for setup in setups {
+    miss = try setup.answer_to(given)
+    broken = try pieces.snap(given.slab, miss.scratch, miss.turn)
+    if wishes.is_peace(given.wishes, broken.shares()) { return none }
+    misses.push(miss)
+    previous = broken
+  }
+
+  Round {
+    ..Round(given),
+    scratch: now.scratch,
+    turn: now.turn,
+    help: kept.help,
+    presses: kept.presses,
+    previous,
+    misses,
+  }
 }
 
 fn Setup.answer_to(self, given: Puzzle) -> Answer? {
@@ -167,5 +214,6 @@ pub proof fn leaving_changes_nothing(round: Round) {
     and resume(round.puzzle, kept) is some(back)
     and identical((back.puzzle, back.scratch, back.turn), (round.puzzle, round.scratch, round.turn))
     and (back.presses, back.help) == (round.presses, round.help)
+    and identical(back.misses, round.misses)
     and back.previous == (if round.is_whole() { round.previous } else { round.broken })
 }

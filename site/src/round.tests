@@ -66,6 +66,28 @@ test "a win ends the try" {
   expect round.is_won() and round.kept() is none
 }
 
+fn miss_at(edit round: Round, turn: Turn) {
+  round.turn_to(turn)
+  round.press()
+  round.mend()
+}
+
+test "a try keeps its last ten misses, until it's won" {
+  var round = bagpipes()
+  for turn in 0..12 { miss_at(edit round, turn) }
+  expect round.misses.map(miss => miss.turn) == [2, 3, 4, 5, 6, 7, 8, 9, 10, 11]
+  expect resume(round.puzzle, round.kept() else panic("it isn't won")) == some(round)
+  solve_by_hand(edit round)
+  expect round.misses.is_empty()
+}
+
+test "a try from before Study has its last press as its only miss" {
+  saved = `{"setup":{"nicks":[],"turn":4},"help":"unaided","presses":3,"last_press":{"nicks":[],"turn":2}}`
+  var round = resume(bagpipes().puzzle, json.decode<KeptTry>(saved)) else panic("it's honest")
+  miss_at(edit round, 4)
+  expect round.presses == 4 and round.misses.map(miss => miss.turn) == [2, 4]
+}
+
 fn scratch_through(edit round: Round, points: [Vector]) {
   var pin = copy points[0]
   for point in points { round.drag_pin(edit pin, point) }
@@ -103,6 +125,7 @@ test "a try that no player could have made is refused" {
   for nicks in [longest.nicks + [at(0.0, -60.0)], [nut.center], [beside], [at(0.0, 101.0)]] {
     expect resume(given, KeptTry { ..honest, setup: Setup { ..blank, nicks } }) is none
     expect resume(given, KeptTry { ..honest, last_press: Setup { ..blank, nicks } }) is none
+    expect resume(given, KeptTry { ..honest, earlier_misses: [Setup { ..blank, nicks }] }) is none
   }
 
   for presses in [-1, 0, Int.max_value()] {
@@ -112,5 +135,15 @@ test "a try that no player could have made is refused" {
   winning = Setup { nicks: given.answer.scratch.nicks, turn: given.answer.turn }
   for last_press in [none, some(winning)] {
     expect resume(given, KeptTry { ..honest, last_press }) is none
+  }
+
+  expect resume(given, KeptTry { ..honest, earlier_misses: [blank, winning, blank] }) is none
+  expect resume(given, KeptTry { ..honest, presses: 0, last_press: none, earlier_misses: [blank] })
+    is none
+  for (presses, earlier, is_possible) in [
+    (7, 6, true), (7, 7, false), (50, 9, true), (50, 10, false),
+  ] {
+    kept = KeptTry { ..honest, presses, earlier_misses: List.filled(earlier, blank) }
+    expect (resume(given, kept) is not none) == is_possible
   }
 }
