@@ -1,4 +1,5 @@
 import test_tabs { BrowserTab, wait }
+import ./looking { is_red }
 import ./playing {
   open_feud, board, color, drag, looks_scratched, move_to, pixel, press_and_watch, text,
 }
@@ -130,4 +131,21 @@ test "the last crack is drawn where it ran, and turns with the slab" {
   wait(1s)
   expect has_old_crack(tab, [(30, -2), (30, -1), (30, 0), (30, 1), (30, 2)])
   expect not has_old_crack(tab, [(30, -12), (30, -11), (30, -10), (30, -9), (30, -8)])
+}
+
+test "on a phone the last crack is bold, and a scratch that it followed still shows" {
+  tab = open_feud(1)
+  tab.resize(360, 640)
+  drag(tab, [(-25, -30), (-25, 11)])
+  drag(tab, [(-25, -30), (-10, -45)])
+  press_and_watch(tab)
+  tab.click("Try again")
+  for y in [50, 60, 70] {
+    expect List.filled_by(41, x => color(tab, (x - 20, y))).count(is_red) >= 2
+  }
+
+  for y in [-25, -15, -5, 5] {
+    row = List.filled_by(9, x => color(tab, (x - 29, y)))
+    expect row.any(is_red) and row.any(pixel => pixel.b > 160)
+  }
 }

@@ -57,6 +57,9 @@ pub fn is_under_guide(point: Vector) -> Bool {
   point.x.abs() < 0.8 or (point.x.abs() - 42.0).abs() < 0.8 or point.length() < 2.0
 }
 
+// Nothing but the line of a crack is this red.
+pub fn is_red(color: TestColor) -> Bool { color.r > 170 and color.g < 90 and color.b < 90 }
+
 // The kind of nut that has this color, if any. The sugar has less blue than a peanut or an almond.
 pub fn nut_of(color: TestColor) -> NutKind? {
   if color.a < 255 or color.r - color.b < 15 { return none }

@@ -17,19 +17,21 @@ pub fn paint(
   angle: F64,
   shows_seams: Bool = false,
 ) {
-  // This points to the top left of the screen, however the slab is turned.
-  light = Vector { x: -0.6, y: -0.8 }.turned(-angle)
+  light = toward_light(angle)
   paint_underside(pen, border, light)
   apart(pen, () => {
     trace_border(pen, border)
     pen.clip()
     paint_sugar(pen, slab, border, light)
     if shows_seams { paint_seams(pen, slab, angle) }
-    paint_scratch(pen, scratch, light)
+    paint_scratch(pen, scratch, angle)
     for bubble in slab.bubbles { paint_bubble(pen, bubble, light) }
     for nut in slab.nuts { nuts.paint(pen, nut, angle) }
   })
 }
+
+// This points to the top left of the screen, however the slab is turned.
+fn toward_light(angle: F64) -> Vector { Vector { x: -0.6, y: -0.8 }.turned(-angle) }
 
 fn trace_border(pen: Pen, border: [Vector]) {
   trace_line(pen, border)
@@ -99,10 +101,15 @@ fn clip_out(pen: Pen, bubbles: [Bubble]) {
 }
 
 // The pale band is all the sugar that the scratch has weakened.
-fn paint_scratch(pen: Pen, scratch: Scratch, light: Vector) {
+fn paint_scratch(pen: Pen, scratch: Scratch, angle: F64) {
   trace_nicks(pen, scratch.nicks, Vector {})
   stroke(pen, "#fff3cf99", 2.0 * groove_radius)
-  trace_nicks(pen, scratch.nicks, light * 0.6)
+  paint_groove(pen, scratch, angle)
+}
+
+// The white line down the middle of a scratch.
+pub fn paint_groove(pen: Pen, scratch: Scratch, angle: F64) {
+  trace_nicks(pen, scratch.nicks, toward_light(angle) * 0.6)
   stroke(pen, "#8a3d06cc", 1.3)
   trace_nicks(pen, scratch.nicks, Vector {})
   stroke(pen, "#ffffff", 1.3)

@@ -66,9 +66,10 @@ fn trace_upright(pen: Pen, x: F64) {
   trace_line(pen, [Vector { x, y: -ring_radius }, Vector { x, y: ring_radius }])
 }
 
+// It's wider than a scratch's groove and narrower than its band, so that both show with it.
 pub fn paint_old_crack(pen: Pen, line: [Vector]) {
   trace_line(pen, line)
-  stroke(pen, "#c0261899", 0.9)
+  stroke(pen, "#c4101c", 3.2)
 }
 
 // The keyboard's crosshair, and the line that Space would scratch.

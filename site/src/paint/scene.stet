@@ -36,6 +36,7 @@ fn paint_whole(pen: Pen, round: Round, angle: F64) {
     brittle.paint(pen, round.puzzle.slab, round.scratch, border, angle, shows_seams: true)
     if round.previous is some(previous) {
       guides.paint_old_crack(pen, borders.crack_line(round.puzzle.slab, previous))
+      brittle.paint_groove(pen, round.scratch, angle)
     }
   })
 
