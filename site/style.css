@@ -77,9 +77,11 @@
 .board .turning:active { cursor: grabbing }
 .board .scratching { cursor: crosshair }
 .board .scratching.used-up { cursor: not-allowed }
+.board #slab.studying { cursor: help }
 
 /* The controls */
 .controls {
+  position: relative;
   display: flex;
   flex-wrap: wrap;
   align-items: center;
@@ -106,6 +108,17 @@
 .controls button.icon { background: var(--paper-shade) }
 .side-button { min-width: 6.2rem; min-height: 2.9rem; background: var(--paper-shade) }
 .main-button { min-width: 9.5rem; min-height: 2.9rem; font-size: 1.1rem; font-weight: 700 }
+.controls.studying > .tool { visibility: hidden }
+
+.study-bar {
+  position: absolute;
+  inset: 0;
+  display: flex;
+  place-content: center;
+  align-items: center;
+  gap: 0.3rem 0.5rem;
+  padding-inline: 0.5rem;
+}
 
 /* The neighbors */
 .neighbor {
@@ -271,7 +284,9 @@
 .help footer { margin-top: 0.8rem }
 
 @media (max-width: 1100px) {
-  .controls { column-gap: 1.2rem }
+  .controls { column-gap: 0.9rem }
+  .side-button { min-width: 5.4rem; padding-inline: 0.4rem }
+  .main-button { min-width: 7rem; padding-inline: 0.4rem }
   .gauge { width: 8.6rem }
   .stage { --note-height: 5.8rem }
 }
@@ -404,6 +419,12 @@
   .neighbor { align-self: center; min-height: 0; padding: 0.35rem }
   .controls { flex-wrap: nowrap }
   .controls .tool:first-child { flex-basis: 52% }
-  .controls .tool:last-child { flex: 0 0 clamp(12.4rem, 28vw, 16rem) }
+  .controls .tool:last-child { flex: 0 0 clamp(13rem, 36vw, 20rem) }
+  .controls .tool .side-button { min-width: 0; gap: 0.25rem }
+  .study-bar .main-button { flex: 0 1 8rem }
   .main-button { min-width: 0; padding-inline: 0; font-size: 1rem; white-space: nowrap }
+}
+
+@media (min-width: 560px) and (max-width: 739px) and (max-height: 599px) {
+  .side-button svg { display: none }
 }

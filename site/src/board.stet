@@ -6,6 +6,7 @@ import ./paint/guides
 import ./paint/kitchen
 import ./paint/tools { Pen }
 import ./paint/scene
+import ./study
 import ./vector { Vector }
 
 pub view Kitchen() {
@@ -85,10 +86,16 @@ pub view Board() {
       game.angle,
       game.seconds,
       game.round.scratch,
-      game.round.is_whole()
+      game.round.is_whole(),
+      study.shown?.press
 
     brush = @pen else return
-    scene.paint(brush, game.round, game.angle, game.seconds)
+    if study.shown is some(miss) {
+      scene.paint_study(brush, miss, game.angle)
+    } else {
+      scene.paint(brush, game.round, game.angle, game.seconds)
+    }
+
     if game.round.is_whole() and hand.aim is some(aim) { guides.paint_aim(brush, aim, hand.mark) }
   }
 
@@ -102,6 +109,7 @@ pub view Board() {
       on.blur={hand.put_aim_away()}
       class.turning={game.round.is_whole() and not @is_over_slab}
       class.scratching={game.round.is_whole() and @is_over_slab}
+      class.studying={study.is_open}
       class.used-up={game.round.scratch.is_used_up()}
       on.pointerdown={pointer_down(event)}
       on.pointermove={pointer_move(event)}

@@ -6,6 +6,7 @@ import ./portrait { Portrait }
 import ./share { Both, Share }
 import ./show { Act }
 import ./slab { NutKind, grams }
+import ./study
 import ./wishes { Mood, Wish }
 
 table mood_word(mood: Mood) -> Str {
@@ -25,8 +26,12 @@ fn mood_for(shares: Both<Share>?, side: Side) -> Mood {
 fn drawn_mood(side: Side) -> F64 {
   before = F64(mood_for(game.round.previous?.shares(), side))
   after = F64(mood_for(game.judged_shares, side))
-  (before + (after - before) * Act.reacting.eased(game.seconds)) / 100.0
+  progress = if study.is_open { 1.0 } else { Act.reacting.eased(game.seconds) }
+  (before + (after - before) * progress) / 100.0
 }
+
+// Whether the break that the cards show is the one on the board.
+live shows_break = game.is_judged or study.is_open
 
 pub view Card(side: Side) {
   live party = game.story.parties.on(side)
@@ -71,7 +76,7 @@ view WishRow(wish: Wish, side: Side) {
     <strong>{wish.wording()}</strong>
     if game.judged_shares is some(shares) {
       <small class={if wish.excess(shares, side) == 0 { "met" } else { "missed" }}>
-        if not game.is_judged { "Last try: " }
+        if not @shows_break { "Last try: " }
         {wish.verdict(shares, side)}
       </small>
     }
@@ -81,7 +86,7 @@ view WishRow(wish: Wish, side: Side) {
 // Before a press, this helps a player who can't guess a weight by eye.
 view Reading(side: Side) {
   <p class="reading">
-    if game.is_judged and game.judged_shares is some(shares) {
+    if @shows_break and game.judged_shares is some(shares) {
       "Got {listing(shares.on(side))}"
     } else {
       "On this side of the edge: {grams(game.straight_cut.on(side))}"

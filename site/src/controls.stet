@@ -3,12 +3,20 @@ import icons { Icon }
 import widgets/dialog
 import ./edge
 import ./game
+import ./study
 
 pub view Controls() {
-  <footer class="controls">
+  <footer class="controls" class.studying={study.is_open}>
     <Scratcher/>
     <Turner/>
     <div class="tool">
+      <button
+        class="side-button"
+        disabled={not study.can_open}
+        on.click={study.open_latest()}
+      >
+        <Icon name={icons.search}/>"Study"
+      </button>
       if game.is_at_peace {
         <button class="side-button" on.click={game.open(game.number)}>
           <Icon name={icons.refresh_cw}/>"Replay"
@@ -18,7 +26,26 @@ pub view Controls() {
       }
       <MainButton/>
     </div>
+    if study.is_open { <StudyBar/> }
   </footer>
+}
+
+// This takes the place of the other controls, which keep their room so that the slab stays put.
+view StudyBar() {
+  fn leave() {
+    study.close()
+    Window.focus("slab")
+  }
+
+  <div class="study-bar" role="group" aria-label="Misses">
+    <button class="side-button" aria-disabled={not study.has_earlier} on.click={study.step_by(-1)}>
+      "Earlier"
+    </button>
+    <button class="side-button" aria-disabled={not study.has_later} on.click={study.step_by(1)}>
+      "Later"
+    </button>
+    <button class="primary main-button" on.click={leave()}>"Done"</button>
+  </div>
 }
 
 view Scratcher() {

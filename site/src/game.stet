@@ -13,6 +13,7 @@ import ./round { Round }
 import ./scratch { Scratch }
 import ./show
 import ./sounds
+import ./study
 import ./tries
 import ./vector { Vector }
 
@@ -28,10 +29,12 @@ pub var story = @first_feud.story
 pub var round = tries.take_up(@number, @first_feud.puzzle)
 pub live straight_cut = pieces.straight_cut(@round.puzzle.slab, @round.turn)
 
-// The angle that the slab is drawn at, in radians. It glides after the round's.
+// The angle that the slab is drawn at, in radians. It glides after the round's, or that of the miss
+// that's being studied.
 pub var angle = edge.radians(@round.turn)
 
-live angle_to_go = edge.shortest(edge.radians(@round.turn) - @angle)
+pub live shown_turn = study.shown?.pressed.turn else @round.turn
+live angle_to_go = edge.shortest(edge.radians(@shown_turn) - @angle)
 
 task glide {
   run while @angle_to_go.abs() > 0.0005
@@ -44,8 +47,9 @@ task glide {
   }
 }
 
-// Every move goes through here, so that it's saved as soon as it's made.
+// Every move goes through here, so that it's saved as soon as it's made. None is made in Study.
 fn play(move: fn(edit Round)) {
+  if study.is_open { return }
   before = @round.kept()
   move(edit @round)
   if @round.kept() != before { tries.keep(@number, @round) }
@@ -97,8 +101,10 @@ pub live is_judged = not @round.is_whole() and @seconds >= show.Act.reacting.sta
 pub live is_in_suspense = not @round.is_whole() and not @is_judged
 pub live is_at_peace = @is_judged and @round.is_won()
 
-// The latest shares that the neighbors have seen.
-pub live judged_shares = if @is_judged {
+// The shares that the cards show, which outside Study are the latest that the neighbors have seen.
+pub live judged_shares = if study.is_open {
+  study.shown?.broken.shares()
+} else if @is_judged {
   @round.broken?.shares()
 } else {
   @round.previous?.shares()
@@ -145,15 +151,17 @@ fn press() {
   }
 }
 
+pub fn try_again() { play(it => it.mend()) }
+
 // Takes whichever step comes next.
 pub fn go_on() {
-  if @is_at_peace { open_next() } else if @is_judged { play(it => it.mend()) } else { press() }
+  if @is_at_peace { open_next() } else if @is_judged { try_again() } else { press() }
 }
 
 // A hint is most wanted just after a miss, so it puts the pieces back together first.
 pub fn hint() {
   hand.let_go()
-  play(it => it.mend())
+  try_again()
   before = copy @round.scratch
   play(it => it.hint())
   remember(before)
@@ -169,6 +177,7 @@ fn feud_at(place: FeudNumber) -> Feud {
 
 pub fn open(chosen: FeudNumber) {
   hand.let_go()
+  study.close()
   opened = feud_at(chosen)
   @number = chosen
   @story = opened.story

@@ -4,6 +4,7 @@ import ./edge
 import ./game
 import ./scratch { Scratch }
 import ./slab { max_radius }
+import ./study
 import ./vector { Vector }
 
 // The pin's place is in the slab's own terms. The offset is from the hand's angle to the slab's.
@@ -21,6 +22,7 @@ pub fn is_for_scratching(point: Vector) -> Bool {
 pub fn take_hold(point: Vector) {
   let_go()
   put_aim_away()
+  if study.is_open { return }
   if not game.round.is_whole() {
     game.skip_to_verdict()
   } else if is_for_scratching(point) {
@@ -56,7 +58,7 @@ pub fn move_aim(step: Vector) {
 }
 
 pub fn mark_or_scratch() {
-  if not game.round.is_whole() { return }
+  if not game.round.is_whole() or study.is_open { return }
   (from, to) = (copy @mark, @aim else Vector {})
   let_go()
   @aim = to

@@ -1,24 +1,34 @@
 // The shortcuts that work anywhere on the page.
 import widgets/shortcuts { Command, Listener }
 import ./game
+import ./study
 
-pub type Move = turn_left | turn_right | undo | go_on
+pub type Move = turn_left | turn_right | undo | go_on | study | end_study
 
-pub const commands: List<Command<Move>> = [
+const play_commands: List<Command<Move>> = [
   Command { id: :turn_left, label: "Turn left", keys: "a" },
   Command { id: :turn_right, label: "Turn right", keys: "d" },
   Command { id: :undo, label: "Undo a scratch", keys: "mod+z" },
   Command { id: :go_on, label: "Press, or go on", keys: "p" },
 ]
 
+const study_commands: List<Command<Move>> = [
+  Command { id: :study, label: "Study your last miss", keys: "s" },
+  Command { id: :end_study, label: "Leave Study", keys: "escape" },
+]
+
+pub const commands = play_commands + study_commands
+
 var listener = Listener()
 
 pub fn press(event: KeyEvent) {
-  chosen = @listener.press(event, commands) else return
+  chosen = @listener.press(event, if study.is_open { study_commands } else { commands }) else return
   match chosen {
     :turn_left => game.turn_by(-1)
     :turn_right => game.turn_by(1)
     :undo => game.undo_scratch()
     :go_on => if not event.repeat { game.go_on() }
+    :study => study.open_latest()
+    :end_study => study.close()
   }
 }

@@ -26,6 +26,9 @@ fn play_through(tab: BrowserTab, look: fn(Str)) {
   look("missed")
   tab.click("Try again")
   look("mended")
+  tab.click("Study")
+  look("studied")
+  tab.click("Done")
   for choice in ["Show the angle", "Show the scratch"] {
     tab.click("Hint")
     tab.click(choice)
@@ -82,8 +85,8 @@ fn faults_in_view(tab: BrowserTab, width: Int, height: Int) -> List<Text> {
   // The canvas is 260 mm wide, and the middle of the ring's band is 220 mm across.
   if tab.bounding_box(board()).width < 260.0 { faults.push("the ring is small") }
   for part in [
-    "#slab", ".note", ".neighbor li", ".portrait", ".mood", ".reading", ".gauge",
-    ".controls button", ".masthead button",
+    "#slab", ".note", ".neighbor li", ".portrait", ".mood", ".reading",
+    ".gauge, .controls button", ".masthead button",
   ] {
     for box in tab.bounding_boxes(css(part)) {
       if not holds(window, box) { faults.push("{part} is out of view") }

@@ -22,6 +22,18 @@ pub fn press_and_watch(tab: BrowserTab) {
   wait(4s)
 }
 
+pub fn miss_at(tab: BrowserTab, degrees: Int) {
+  tab.type("Angle", "{degrees}")
+  press_and_watch(tab)
+  tab.click("Try again")
+}
+
+// In No. 1 at 0°, the crack ignores this scratch.
+pub fn press_the_long_scratch(tab: BrowserTab) {
+  drag(tab, [(-25, -30), (-25, 11)])
+  press_and_watch(tab)
+}
+
 pub fn take_both_hints(tab: BrowserTab) {
   for choice in ["Show the angle", "Show the scratch"] {
     tab.click("Hint")
@@ -58,3 +70,5 @@ pub fn color(tab: BrowserTab, point: (Int, Int)) -> TestColor {
 pub fn looks_scratched(tab: BrowserTab, point: (Int, Int)) -> Bool { color(tab, point).b > 160 }
 
 pub fn text(tab: BrowserTab, selector: Str) -> Text { tab.texts(css(selector)).join(" | ") }
+pub fn note(tab: BrowserTab) -> Text { text(tab, ".note p") }
+pub fn gauges(tab: BrowserTab) -> Text { text(tab, "#scratch-left, #angle") }

@@ -4,6 +4,7 @@ import ./edge { Side }
 import ./game
 import ./lane
 import ./round { Stars }
+import ./study
 import ./wishes
 
 pub view Street() {
@@ -72,6 +73,7 @@ fn praise() -> Text {
 }
 
 fn advice() -> Text {
+  if study.shown is some(miss) { return miss.summary() }
   if game.is_judged { return bad_news() }
   match game.round.help {
     :shown_scratch if game.round.puzzle.answer.scratch.length() == 0 =>

@@ -9,12 +9,10 @@ import ./looking { seen }
 import ./puzzle { Puzzle }
 import ./round { KeptTry }
 import ./playing {
-  color, drag, house, looks_scratched, move_to, open_feud, press_and_watch, take_both_hints, text,
+  color, drag, gauges, house, looks_scratched, move_to, open_feud, press_and_watch, take_both_hints, text,
 }
 
 with test_tabs
-
-fn gauges(tab: BrowserTab) -> Text { text(tab, "#scratch-left, #angle") }
 
 fn show_the_angle(tab: BrowserTab) {
   tab.click("Hint")

@@ -5,7 +5,11 @@ import ./guides
 import ./snapping
 import ./tools { Pen, apart }
 import ../borders
+import ../miss { Miss }
+import ../pieces { Break }
 import ../round { Round }
+import ../scratch { Scratch }
+import ../slab { Slab }
 
 pub const width = 260.0
 pub const height = 240.0
@@ -13,6 +17,20 @@ pub const height = 240.0
 // `angle` is the one that the slab is drawn at, which takes a moment to catch up with the round's.
 // `seconds` is the time since the press, if the slab is broken.
 pub fn paint(pen: Pen, round: Round, angle: F64, seconds: F64) {
+  clear(pen)
+  if round.broken is some(broken) {
+    snapping.paint(pen, round, broken, seconds)
+  } else {
+    paint_whole(pen, round.puzzle.slab, round.scratch, round.previous, angle)
+  }
+}
+
+pub fn paint_study(pen: Pen, miss: Miss, angle: F64) {
+  clear(pen)
+  paint_whole(pen, miss.puzzle.slab, miss.pressed.scratch, miss.broken, angle)
+}
+
+fn clear(pen: Pen) {
   pixels_per_mm = F64(pen.canvas.width) / width
   pen.reset_transform()
   pen.clear_rect(0, 0, pen.canvas.width, pen.canvas.height)
@@ -20,23 +38,17 @@ pub fn paint(pen: Pen, round: Round, angle: F64, seconds: F64) {
   pen.translate(width / 2.0, height / 2.0)
   pen.line_cap = :round
   pen.line_join = :round
-
-  if round.broken is some(broken) {
-    snapping.paint(pen, round, broken, seconds)
-  } else {
-    paint_whole(pen, round, angle)
-  }
 }
 
-fn paint_whole(pen: Pen, round: Round, angle: F64) {
-  border = round.puzzle.slab.outline.points()
+fn paint_whole(pen: Pen, slab: Slab, scratch: Scratch, cracked: read Break?, angle: F64) {
+  border = slab.outline.points()
   guides.paint_ring(pen, angle)
   apart(pen, () => {
     pen.rotate(angle)
-    brittle.paint(pen, round.puzzle.slab, round.scratch, border, angle, shows_seams: true)
-    if round.previous is some(previous) {
-      guides.paint_old_crack(pen, borders.crack_line(round.puzzle.slab, previous))
-      brittle.paint_groove(pen, round.scratch, angle)
+    brittle.paint(pen, slab, scratch, border, angle, shows_seams: true)
+    if cracked is some(broken) {
+      guides.paint_old_crack(pen, borders.crack_line(slab, broken))
+      brittle.paint_groove(pen, scratch, angle)
     }
   })
 

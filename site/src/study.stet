@@ -1,0 +1,38 @@
+// Looking back over a try's misses. This only reads the round, so there's nothing to put back.
+import ./game
+import ./hand
+import ./miss { Miss }
+
+pub var shown: Miss? = none
+pub live is_open = @shown is not none
+
+// A win leaves no misses.
+pub live can_open = not game.round.misses.is_empty() and not game.is_in_suspense
+pub live has_earlier = @shown is some(it) and it.index > 0
+pub live has_later = @shown is some(it) and it.index < game.round.misses.size - 1
+
+pub fn open_latest() {
+  if not @can_open { return }
+  game.try_again()
+  if not @is_open { hand.put_aim_away() }
+  show(game.round.misses.size - 1)
+  Window.focus("slab")
+}
+
+// This stops at each end.
+pub fn step_by(count: Int) {
+  if @shown?.index is some(index) { show(index + count) }
+}
+
+fn show(index: Int) {
+  if @shown is some(it) and it.index == index { return }
+  @shown = miss.recall(game.round, index) else return
+  hand.let_go()
+}
+
+pub fn close() {
+  if not @is_open { return }
+  hand.let_go()
+  hand.put_aim_away()
+  @shown = none
+}
