@@ -365,6 +365,7 @@
   .gauge input { width: 100%; min-width: 0 }
   .main-button { flex: 1 }
   .main-button, .side-button { min-height: 2.6rem }
+  .study-bar button { flex: 1 1 auto; min-width: 0; max-width: 9rem; white-space: nowrap }
 }
 
 @media (max-width: 559px) {
@@ -421,7 +422,6 @@
   .controls .tool:first-child { flex-basis: 52% }
   .controls .tool:last-child { flex: 0 0 clamp(13rem, 36vw, 20rem) }
   .controls .tool .side-button { min-width: 0; gap: 0.25rem }
-  .study-bar .main-button { flex: 0 1 8rem }
   .main-button { min-width: 0; padding-inline: 0; font-size: 1rem; white-space: nowrap }
 }
 

@@ -32,11 +32,6 @@ pub view Controls() {
 
 // This takes the place of the other controls, which keep their room so that the slab stays put.
 view StudyBar() {
-  fn leave() {
-    study.close()
-    Window.focus("slab")
-  }
-
   <div class="study-bar" role="group" aria-label="Misses">
     <button class="side-button" aria-disabled={not study.has_earlier} on.click={study.step_by(-1)}>
       "Earlier"
@@ -44,7 +39,8 @@ view StudyBar() {
     <button class="side-button" aria-disabled={not study.has_later} on.click={study.step_by(1)}>
       "Later"
     </button>
-    <button class="primary main-button" on.click={leave()}>"Done"</button>
+    <button class="side-button" on.click={game.go_from_studied(); Window.focus("slab")}>"Go from here"</button>
+    <button class="primary main-button" on.click={study.close(); Window.focus("slab")}>"Done"</button>
   </div>
 }
 

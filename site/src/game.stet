@@ -95,6 +95,14 @@ pub fn undo_scratch() {
   if @round.is_whole() and @history.undo(edit scratch) { play(it => it.restore(scratch)) }
 }
 
+// One Undo has to bring back the player's scratch, so this is a step even if it's the same one.
+pub fn go_from_studied() {
+  index = study.shown?.index else return
+  study.close()
+  @history.record(@round.scratch)
+  play(it => it.go_from(index))
+}
+
 // The time since the press, which stops when the show is over.
 pub var seconds = 0.0
 pub live is_judged = not @round.is_whole() and @seconds >= show.Act.reacting.start

@@ -77,6 +77,17 @@ pub fn Round.restore(edit self, take earlier: Scratch) {
   if @is_whole() { @scratch = earlier }
 }
 
+// Sets the slab up as it was for one of the misses.
+pub fn Round.go_from(edit self, index: Size) {
+  require index < @misses.size
+  claim if @is_whole() { identical(Answer { scratch: @scratch, turn: @turn }, @misses[index]) }
+  claim identical(self, Round { ..old self, scratch: @scratch, turn: @turn })
+
+  if not @is_whole() { return }
+  @scratch = @misses[index].scratch
+  @turn = @misses[index].turn
+}
+
 spec fn Round.would_win(self) -> Bool {
   puzzle.makes_peace(@puzzle.slab, @puzzle.wishes, Answer { scratch: @scratch, turn: @turn })
 }

@@ -83,6 +83,45 @@ test "the cards and faces are as each miss left them, even after a reload" {
   expect reactions(tab) == mended
 }
 
+test "Go from here takes up a miss's scratch and angle, and one Undo brings the scratch back" {
+  tab = open_feud(1)
+  press_the_long_scratch(tab)
+  tab.click("Try again")
+  tab.click("Wipe the scratch")
+  tab.type("Angle", "270")
+  press_and_watch(tab)
+  last_results = text(tab, ".neighbor small")
+  tab.click("Study")
+  expect note(tab) == "Press 2, at 270°."
+  tab.click("Earlier")
+  expect note(tab).starts_with("Press 1, ")
+  expect text(tab, ".neighbor small") == "2 too few | 2 too few"
+  expect last_results != "2 too few | 2 too few"
+
+  tab.click("Go from here")
+  expect gauges(tab) == "40 mm | 0°"
+  expect text(tab, ".neighbor small").replace("Last try: ", "") == last_results
+  tab.click("Undo")
+  expect gauges(tab) == "80 mm | 0°"
+
+  tab.type("Angle", "115")
+  press_and_watch(tab)
+  expect note(tab) == "2 stars, for 3 presses."
+  tab.click("Replay")
+  expect tab.is_disabled("Study")
+}
+
+test "Go from here is saved, and its Undo takes no stroke away if the scratch was the same" {
+  tab = open_feud(1)
+  press_the_long_scratch(tab)
+  tab.click("Try again")
+  tab.click("Turn left")
+  for button in ["Study", "Go from here", "Undo"] { tab.click(button) }
+  expect gauges(tab) == "40 mm | 0°"
+  tab.reload()
+  expect gauges(tab) == "40 mm | 0°"
+}
+
 test "Study has the last ten misses, and a reload or a visit elsewhere ends it" {
   set_time_limit(2m)
   tab = open_feud(2)
@@ -174,7 +213,8 @@ test "in Study, nothing scratches, wipes, undoes, turns, hints or presses" {
     tab.press_in(board(), key)
   }
 
-  expect tab.texts(css(".controls button, .controls input")) == ["Earlier", "Later", "Done"]
+  expect tab.texts(css(".controls button, .controls input"))
+    == ["Earlier", "Later", "Go from here", "Done"]
 
   // A drag that began in Study doesn't become a scratch.
   move_to(tab, (10, 20))
