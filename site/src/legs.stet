@@ -28,8 +28,15 @@ type Search {
   arrivals: List<Move?>,
 }
 
+// Where the search left the heights, from which detours.stet can tell that nothing is cheaper. A
+// node's toll is the step up from its way in to its way out, and the legs set out at the heights
+// `start` and `goal`.
+pub data Survey { heights: List<Int>, tolls: List<Int>, start: Int, goal: Int }
+
+pub fn Survey.top(self, node: Size) -> Int { @heights[node] + @tolls[node] }
+
 // Links go by their numbers in the network.
-pub fn search(network: Network, through: Size) -> List<Size>? {
+pub fn search(network: Network, through: Size) -> (List<Size>?, Survey) {
   var exits = List.filled(network.roles.size, List<Size>())
   for number, link in network.links { exits[link.from].push(number) }
   var state = Search {
@@ -42,7 +49,17 @@ pub fn search(network: Network, through: Size) -> List<Size>? {
 
   wanted = network.links[through]
   is_found = state.add_leg(before_starts, wanted.from) and state.add_leg(before_goals, wanted.to)
-  if is_found { state.route(through) } else { none }
+  (if is_found { state.route(through) } else { none }, state.survey())
+}
+
+fn Search.survey(self) -> Survey {
+  count = @network.roles.size
+  Survey {
+    heights: List.filled_by(count, node => @heights[way_in(node)]),
+    tolls: List.filled_by(count, node => max(@heights[way_out(node)] - @heights[way_in(node)], 0)),
+    start: @heights[before_starts],
+    goal: @heights[before_goals],
+  }
 }
 
 // Dijkstra's method, on what each move costs beyond its climb. Returns false if there's no way.

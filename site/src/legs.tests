@@ -1,4 +1,5 @@
 import random
+import ./detours
 import ./routes { Cost, Link }
 
 // Each pair of links has its place in `joins` as its tag.
@@ -12,12 +13,8 @@ pub fn two_way(roles: [Role], joins: [(Size, Size, Cost)]) -> Network {
   Network { roles, links }
 }
 
-fn route_through(network: Network, number: Size) -> List<Link>? {
-  search(network, number).map(numbers => numbers.map(step => network.links[step]))
-}
-
 fn nodes_through(network: Network, tag: Size) -> List<Size>? {
-  route_through(network, 2 * tag).map(route => [route[0].from] + route.map(link => link.to))
+  detours.cheapest(network, tag).map(route => [route[0].from] + route.map(link => link.to))
 }
 
 const six_nodes: List<Role> = [:start, :goal, :between, :between, :between, :between]
@@ -69,9 +66,9 @@ test "on small networks, the route is the cheapest of all that take the link" (s
   ends: List<Role> = [:start, :start, :goal, :goal]
   network = two_way(ends + List.filled(6, Role.between), joins)
   all = all_routes(network, [0], []) + all_routes(network, [1], [])
-  for number, through in network.links {
-    rivals = all.filter(route => route.any(link => link.tag == through.tag))
-    found = route_through(network, number)
+  for tag in 0..=joins.size {
+    rivals = all.filter(route => route.any(link => link.tag == tag))
+    found = detours.cheapest(network, tag)
     expect found.map(route => cost_of(route)) == rivals.map(route => cost_of(route)).min()
     if found is some(route) { expect rivals.has(route) }
   }
