@@ -1,4 +1,5 @@
 // Works out where a slab cracks. That depends only on the slab, its scratch and the edge.
+import ./detours
 import ./edge { Edge, max_tenths }
 import ./routes { Cost, Link, Network, Role }
 import ./scratch { Scratch }
@@ -21,6 +22,9 @@ fn material(seam: Seam, scratch: Scratch) -> Material {
 // The strain is greatest right over the edge, so a seam that's 25 mm away costs twice as
 // much.
 fn resistance(seam: Seam, edge: Edge) -> Cost { 250 + edge.overhang(seam.middle).abs() }
+
+// What a millimeter of plain sugar costs at the very edge.
+pub const cost_per_mm = 25_000
 
 fn seam_cost(seam: Seam, scratch: Scratch, edge: Edge) -> Cost {
   // A scratch or a bubble always makes a seam weaker than plain sugar, and nothing else does.
@@ -101,8 +105,31 @@ pub fn find(slab: Slab, scratch: Scratch, edge: Edge) -> List<Link>? {
     every other: List<Link> { not is_crossing(slab, scratch, edge, other) }
   }
 
+  routes.cheapest(network(slab, scratch, edge))
+}
+
+// A crossing that takes this seam, and never visits a corner twice.
+pub spec fn is_way_through(slab: Slab, scratch: Scratch, edge: Edge, seam: Size, steps: [Link]) -> Bool {
+  is_crossing(slab, scratch, edge, steps)
+    and detours.visits_once(steps)
+    and any step in steps { step.tag == seam }
+}
+
+// Returns none only if no crack could take the seam.
+pub fn find_through(slab: Slab, scratch: Scratch, edge: Edge, seam: Size) -> List<Link>? {
+  claim if result is some(steps) { is_way_through(slab, scratch, edge, seam, steps) }
+  claim every other: List<Link> {
+    if is_way_through(slab, scratch, edge, seam, other) {
+      result is some(steps) and routes.total_cost(steps) <= routes.total_cost(other)
+    }
+  }
+
+  detours.cheapest(network(slab, scratch, edge), seam)
+}
+
+fn network(slab: Slab, scratch: Scratch, edge: Edge) -> Network {
   roles = slab.mosaic.corners.map(corner => role(corner, edge))
-  routes.cheapest(Network { roles, links: possible_steps(slab, scratch, edge) })
+  Network { roles, links: possible_steps(slab, scratch, edge) }
 }
 
 fn possible_steps(slab: Slab, scratch: Scratch, edge: Edge) -> List<Link> {

@@ -1,9 +1,14 @@
 // One of a try's misses, broken again so that it can be studied.
-import ./edge
+import ./crack
+import ./detours { cost_of }
+import ./edge { Edge }
 import ./pieces { Break }
 import ./puzzle { Answer, Puzzle }
 import ./round { Round }
+import ./routes { Link, total_cost }
 import ./scratch { groove_radius, nick_length }
+import ./slab { Slab }
+import ./vector { Vector }
 
 pub type Miss {
   pub readonly puzzle: Frozen<Puzzle>,
@@ -32,11 +37,89 @@ pub fn recall(played: Round, index: Int) -> Miss? {
 // A nick is used if it reaches a seam of the crack.
 fn Miss.used_length(self) -> Int {
   middles = @broken.crack.map(step => @puzzle.slab.mosaic.seams[step.tag].middle)
-  nick_length * @pressed.scratch.nicks.count(nick => middles.any(middle => middle.is_within(groove_radius, nick)))
+  nick_length * @pressed.scratch.nicks.count(
+    nick => middles.any(middle => middle.is_within(groove_radius, nick))
+  )
 }
 
 pub fn Miss.summary(self) -> Text {
   heading = "Press {@press}, at {@pressed.turn * edge.degrees_per_notch}°."
   length = @pressed.scratch.length()
-  if length == 0 { heading } else { "{heading} The crack used {@used_length()} of your {length} mm." }
+  if length == 0 {
+    heading
+  } else {
+    "{heading} The crack used {@used_length()} of your {length} mm."
+  }
+}
+
+// Why the crack did or didn't go through a spot. Another way is harder by so many millimeters of
+// plain sugar, which is 0 for a tie.
+pub type Reason =
+  | off_slab
+  | nut
+  | taken
+  | impossible
+  | other_way(steps: List<Link>, harder_by: Size)
+
+// The spot is in the slab's own terms.
+pub fn Miss.reason_at(self, spot: Vector) -> Reason {
+  if not @puzzle.slab.outline.covers(spot) { return :off_slab }
+  if @puzzle.slab.nuts.any(nut => nut.covers(spot)) { return :nut }
+  @reason_for(nearest_seam(@puzzle.slab, spot))
+}
+
+// Of seams that are equally near, it's the first.
+fn nearest_seam(slab: Slab, spot: Vector) -> Size {
+  var nearest: Size = 0, least = (slab.mosaic.seams[0].middle - spot).length()
+  for number, seam in slab.mosaic.seams {
+    distance = (seam.middle - spot).length()
+    if distance < least {
+      nearest = number
+      least = distance
+    }
+  }
+
+  nearest
+}
+
+spec fn Miss.could_take(self, seam: Size, steps: [Link]) -> Bool {
+  crack.is_way_through(@puzzle.slab, @pressed.scratch, Edge(@pressed.turn), seam, steps)
+}
+
+fn Miss.reason_for(self, seam: Size) -> Reason {
+  claim (result is :taken) == any step in @broken.crack { step.tag == seam }
+  claim result is not :off_slab and result is not :nut
+  claim if result is :impossible {
+    every other: List<Link> { not @could_take(seam, other) }
+  }
+
+  // The way is a real crack through the seam, and no other is cheaper, by the press's own costs.
+  claim if result is :other_way(steps, _) {
+    @could_take(seam, steps) and every other: List<Link> {
+      if @could_take(seam, other) { total_cost(steps) <= total_cost(other) }
+    }
+  }
+
+  // The difference is rounded up, so a way is only called just as easy if it is.
+  claim if result is :other_way(steps, harder_by) {
+    extra = total_cost(steps) - total_cost(@broken.crack)
+    extra >= 0 and (harder_by - 1) * 25_000 < extra <= harder_by * 25_000
+  }
+
+  if @broken.crack.any(step => step.tag == seam) { return :taken }
+  steps = crack.find_through(@puzzle.slab, @pressed.scratch, Edge(@pressed.turn), seam)
+    else return :impossible
+  harder_by = (cost_of(steps) - cost_of(@broken.crack)).ceil_div(crack.cost_per_mm)
+  :other_way(steps, harder_by)
+}
+
+pub fn Miss.explain(self, reason: Reason) -> Text {
+  match reason {
+    :off_slab => @summary()
+    :nut => "Nuts never break."
+    :taken => "The crack went through here."
+    :impossible => "No crack can go through here."
+    :other_way(_, 0) => "Just as easy, but ties go toward the table."
+    :other_way(_, harder_by) => "This way is harder, by {harder_by} mm of sugar."
+  }
 }
