@@ -120,6 +120,8 @@
   padding-inline: 0.5rem;
 }
 
+.study-bar p { margin: 0 0.5rem; font-size: 0.85rem; line-height: 1.15; text-align: center }
+
 /* The neighbors */
 .neighbor {
   align-self: center;
@@ -365,6 +367,8 @@
   .gauge input { width: 100%; min-width: 0 }
   .main-button { flex: 1 }
   .main-button, .side-button { min-height: 2.6rem }
+  .study-bar { flex-wrap: wrap; align-content: space-evenly; column-gap: 0.25rem }
+  .study-bar p { flex-basis: 100% }
   .study-bar button { flex: 1 1 auto; min-width: 0; max-width: 9rem; white-space: nowrap }
 }
 
@@ -418,7 +422,8 @@
   .note { display: flex; align-items: center; justify-content: center; gap: 0.8rem }
   .note h2 { white-space: nowrap }
   .neighbor { align-self: center; min-height: 0; padding: 0.35rem }
-  .controls { flex-wrap: nowrap }
+  .controls, .study-bar { flex-wrap: nowrap }
+  .study-bar p { flex-basis: auto }
   .controls .tool:first-child { flex-basis: 52% }
   .controls .tool:last-child { flex: 0 0 clamp(13rem, 36vw, 20rem) }
   .controls .tool .side-button { min-width: 0; gap: 0.25rem }

@@ -45,6 +45,8 @@ pub view Board() {
   var pixel_width = 0
   var is_over_slab = false
 
+  live space_does = if study.is_open { "picks a spot" } else { "starts and ends a scratch" }
+
   // Only the pointer that took hold counts, so a stray finger can't spoil a scratch.
   var pointer: Int? = none
 
@@ -87,11 +89,12 @@ pub view Board() {
       game.seconds,
       game.round.scratch,
       game.round.is_whole(),
-      study.shown?.press
+      study.shown?.press,
+      study.spot
 
     brush = @pen else return
     if study.shown is some(miss) {
-      scene.paint_study(brush, miss, game.angle)
+      scene.paint_study(brush, miss, study.spot, study.reason, game.angle)
     } else {
       scene.paint(brush, game.round, game.angle, game.seconds)
     }
@@ -103,7 +106,7 @@ pub view Board() {
     <canvas
       id="slab"
       role="application"
-      aria-label="The slab. The arrow keys aim, and Space starts and ends a scratch."
+      aria-label="The slab. The arrow keys aim, and Space {@space_does}."
       tabindex="0"
       on.keydown={press_key(event)}
       on.blur={hand.put_aim_away()}

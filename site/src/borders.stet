@@ -2,6 +2,7 @@
 import math { tau }
 import ./edge { Side }
 import ./pieces { Break }
+import ./routes { Link }
 import ./slab { Slab }
 import ./vector { Vector }
 
@@ -9,9 +10,11 @@ import ./vector { Vector }
 // distance to the center of a grain, so each grain is still drawn in its own piece.
 const tolerance = 1.4
 
+pub fn crack_line(slab: Slab, broken: Break) -> List<Vector> { line_along(slab, broken.crack) }
+
 // Brittle breaks in straight facets, so the line skips some of the zigzags between grains.
-pub fn crack_line(slab: Slab, broken: Break) -> List<Vector> {
-  (mosaic, steps) = (slab.mosaic, broken.crack)
+pub fn line_along(slab: Slab, steps: [Link]) -> List<Vector> {
+  mosaic = slab.mosaic
   middles = steps.map(step => mosaic.seams[step.tag].middle)
   var line: List<Vector> = [mosaic.corners[steps[0].from].at, middles[0]]
   var from = 0

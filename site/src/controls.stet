@@ -10,11 +10,7 @@ pub view Controls() {
     <Scratcher/>
     <Turner/>
     <div class="tool">
-      <button
-        class="side-button"
-        disabled={not study.can_open}
-        on.click={study.open_latest()}
-      >
+      <button class="side-button" disabled={not study.can_open} on.click={study.open_latest()}>
         <Icon name={icons.search}/>"Study"
       </button>
       if game.is_at_peace {
@@ -33,14 +29,31 @@ pub view Controls() {
 // This takes the place of the other controls, which keep their room so that the slab stays put.
 view StudyBar() {
   <div class="study-bar" role="group" aria-label="Misses">
+    <p>"Why not here? Tap any spot to ask."</p>
     <button class="side-button" aria-disabled={not study.has_earlier} on.click={study.step_by(-1)}>
       "Earlier"
     </button>
     <button class="side-button" aria-disabled={not study.has_later} on.click={study.step_by(1)}>
       "Later"
     </button>
-    <button class="side-button" on.click={game.go_from_studied(); Window.focus("slab")}>"Go from here"</button>
-    <button class="primary main-button" on.click={study.close(); Window.focus("slab")}>"Done"</button>
+    <button
+      class="side-button"
+      on.click={
+        game.go_from_studied()
+        Window.focus("slab")
+      }
+    >
+      "Go from here"
+    </button>
+    <button
+      class="primary main-button"
+      on.click={
+        study.close()
+        Window.focus("slab")
+      }
+    >
+      "Done"
+    </button>
   </div>
 }
 

@@ -109,7 +109,13 @@ pub fn find(slab: Slab, scratch: Scratch, edge: Edge) -> List<Link>? {
 }
 
 // A crossing that takes this seam, and never visits a corner twice.
-pub spec fn is_way_through(slab: Slab, scratch: Scratch, edge: Edge, seam: Size, steps: [Link]) -> Bool {
+pub spec fn is_way_through(
+  slab: Slab,
+  scratch: Scratch,
+  edge: Edge,
+  seam: Size,
+  steps: [Link],
+) -> Bool {
   is_crossing(slab, scratch, edge, steps)
     and detours.visits_once(steps)
     and any step in steps { step.tag == seam }

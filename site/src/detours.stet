@@ -79,14 +79,15 @@ fn climb(survey: Survey, link: Link) -> Int {
 }
 
 fn is_fair(survey: Survey, network: Network) -> Bool {
-  claim result == (survey.heights.size == network.roles.size
-    and survey.tolls.size == network.roles.size
-    and (every toll in survey.tolls { toll >= 0 })
-    and (every link in network.links { is_gentle(survey, link) })
-    and every node, role in network.roles {
-      (role != :start or survey.heights[node] <= survey.start)
-        and (role != :goal or survey.heights[node] <= survey.goal)
-    })
+  claim result
+    == (survey.heights.size == network.roles.size
+      and survey.tolls.size == network.roles.size
+      and (every toll in survey.tolls { toll >= 0 })
+      and (every link in network.links { is_gentle(survey, link) })
+      and every node, role in network.roles {
+        (role != :start or survey.heights[node] <= survey.start)
+          and (role != :goal or survey.heights[node] <= survey.goal)
+      })
 
   size = network.roles.size
   if survey.heights.size != size or survey.tolls.size != size { return false }
@@ -109,7 +110,13 @@ spec fn tolls_on(links: [Link], tolls: [Int]) -> Int {
   tolls[links[0].from] + links.sum(link => tolls[link.to])
 }
 
-proof fn surveys_are_never_beaten(survey: Survey, network: Network, tag: Size, least: Int, links: [Link]) {
+proof fn surveys_are_never_beaten(
+  survey: Survey,
+  network: Network,
+  tag: Size,
+  least: Int,
+  links: [Link],
+) {
   require shows_at_least(survey, network, tag, least) and is_detour(network, tag, links)
   claim least <= total_cost(links)
 
@@ -123,10 +130,14 @@ proof fn surveys_are_never_beaten(survey: Survey, network: Network, tag: Size, l
 // One leg climbs from the chain's first node to the link at `at`, and the other from its last.
 proof fn legs_pay_for_climbing(survey: Survey, network: Network, links: [Link], at: Int) {
   require is_fair(survey, network) and is_chain(network, links) and 0 <= at < links.size
-  claim climb(survey, links[at]) - survey.heights[links[0].from] - survey.heights[links[links.size - 1].to]
+  claim climb(survey, links[at])
+      - survey.heights[links[0].from]
+      - survey.heights[links[links.size - 1].to]
     <= total_cost(links) + tolls_on(links, survey.tolls)
 
-  if links.size > 1 { legs_pay_for_climbing(survey, network, links[1..], max(at - 1, 0)) }
+  if links.size > 1 {
+    legs_pay_for_climbing(survey, network, links[1..], max(at - 1, 0))
+  }
 }
 
 proof fn each_toll_is_paid_once(links: [Link], tolls: [Int]) {

@@ -8,11 +8,11 @@ import ./study
 import ./vector { Vector }
 
 // The pin's place is in the slab's own terms. The offset is from the hand's angle to the slab's.
-type Grip = pin(at: Vector, before: Scratch) | ring(offset: F64)
+type Grip = pin(at: Vector, before: Scratch) | ring(offset: F64) | spot
 
 var grip: Grip? = none
 
-fn on_slab(point: Vector) -> Vector { point.turned(-edge.radians(game.round.turn)) }
+fn on_slab(point: Vector) -> Vector { point.turned(-edge.radians(game.shown_turn)) }
 
 // A scratch may start a little outside the rim, and anything further out is for turning.
 pub fn is_for_scratching(point: Vector) -> Bool {
@@ -22,8 +22,10 @@ pub fn is_for_scratching(point: Vector) -> Bool {
 pub fn take_hold(point: Vector) {
   let_go()
   put_aim_away()
-  if study.is_open { return }
-  if not game.round.is_whole() {
+  if study.is_open {
+    @grip = :spot
+    drag_to(point)
+  } else if not game.round.is_whole() {
     game.skip_to_verdict()
   } else if is_for_scratching(point) {
     @grip = :pin(on_slab(point), game.round.scratch)
@@ -36,6 +38,7 @@ pub fn drag_to(point: Vector) {
   held = @grip else return
   match held {
     :ring(offset) => game.click_into(edge.nearest(point.angle() + offset))
+    :spot => study.pick(on_slab(point))
     :pin(at, before) => {
       var pin = at
       game.drag_pin(edit pin, on_slab(point))
@@ -44,7 +47,8 @@ pub fn drag_to(point: Vector) {
   }
 }
 
-// With a keyboard, a player moves an aim about, and scratches straight lines from a mark to it.
+// With a keyboard, a player moves an aim about, and scratches straight lines from a mark to it. In
+// Study, the aim picks a spot instead.
 pub var aim: Vector? = none
 pub var mark: Vector? = none
 
@@ -58,11 +62,13 @@ pub fn move_aim(step: Vector) {
 }
 
 pub fn mark_or_scratch() {
-  if not game.round.is_whole() or study.is_open { return }
+  if not game.round.is_whole() { return }
   (from, to) = (copy @mark, @aim else Vector {})
   let_go()
   @aim = to
-  if from is some(start) {
+  if study.is_open {
+    study.pick(on_slab(to))
+  } else if from is some(start) {
     @grip = :pin(on_slab(start), game.round.scratch)
     drag_to(to)
     let_go()

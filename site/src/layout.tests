@@ -1,6 +1,6 @@
 // Where things are in the window, as a feud goes on.
 import test_tabs { BoundingBox, BrowserTab, css }
-import ./playing { board, open_feud, press_and_watch }
+import ./playing { board, drag, miss_at, note, open_feud, press_and_watch }
 
 with test_tabs
 
@@ -86,7 +86,7 @@ fn faults_in_view(tab: BrowserTab, width: Int, height: Int) -> List<Text> {
   if tab.bounding_box(board()).width < 260.0 { faults.push("the ring is small") }
   for part in [
     "#slab", ".note", ".neighbor li", ".portrait", ".mood", ".reading",
-    ".gauge, .controls button", ".masthead button",
+    ".gauge, .controls button, .study-bar p", ".masthead button",
   ] {
     for box in tab.bounding_boxes(css(part)) {
       if not holds(window, box) { faults.push("{part} is out of view") }
@@ -111,6 +111,28 @@ test "a phone shows the ring, the wishes, the faces, the note and the controls a
   tab.click("Try again")
   expect faults_in_view(tab, width, height) == []
   expect tab.texts(css(".neighbor small")).count(result => result.starts_with("Last try: ")) == 4
+}
+
+test "with each of Study's answers showing, everything is in view and the ring is where it was" {
+  (width, height) = each((360, 640), (844, 390), (1366, 768))
+  tab = open_feud(12)
+  tab.resize(width, height)
+  opened = tab.bounding_box(board())
+  for degrees in [0, 5] { miss_at(tab, degrees) }
+  tab.click("Study")
+  for (point, answer) in [
+    ((0, 110), "Press 2, at 5°."),
+    ((-5, -21), "Nuts never break."),
+    ((0, 44), "The crack went through here."),
+    ((70, -10), "No crack can go through here."),
+    ((2, -2), "Just as easy"),
+    ((30, 35), "This way is harder"),
+  ] {
+    drag(tab, [point])
+    expect note(tab).starts_with(answer)
+    expect faults_in_view(tab, width, height) == [] and tab.bounding_box(board()) == opened
+    expect tab.texts(css(".neighbor small, .study-bar button")).size == 8
+  }
 }
 
 const phones = [(844, 390), (360, 640), (932, 430), (390, 740)]

@@ -80,7 +80,10 @@ pub fn Round.restore(edit self, take earlier: Scratch) {
 // Sets the slab up as it was for one of the misses.
 pub fn Round.go_from(edit self, index: Size) {
   require index < @misses.size
-  claim if @is_whole() { identical(Answer { scratch: @scratch, turn: @turn }, @misses[index]) }
+  claim if @is_whole() {
+    identical(Answer { scratch: @scratch, turn: @turn }, @misses[index])
+  }
+
   claim identical(self, Round { ..old self, scratch: @scratch, turn: @turn })
 
   if not @is_whole() { return }

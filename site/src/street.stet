@@ -73,7 +73,7 @@ fn praise() -> Text {
 }
 
 fn advice() -> Text {
-  if study.shown is some(miss) { return miss.summary() }
+  if study.shown is some(miss) { return miss.explain(study.reason else return miss.summary()) }
   if game.is_judged { return bad_news() }
   match game.round.help {
     :shown_scratch if game.round.puzzle.answer.scratch.length() == 0 =>

@@ -2,9 +2,19 @@
 import ./game
 import ./hand
 import ./miss { Miss }
+import ./vector { Vector }
 
 pub var shown: Miss? = none
 pub live is_open = @shown is not none
+
+// The spot that the player is asking about, in the slab's own terms.
+pub var spot: Vector? = none
+
+pub live reason = if @shown is some(it) and @spot is some(point) {
+  it.reason_at(point)
+} else {
+  none
+}
 
 // A win leaves no misses.
 pub live can_open = not game.round.misses.is_empty() and not game.is_in_suspense
@@ -27,12 +37,16 @@ pub fn step_by(count: Int) {
 fn show(index: Int) {
   if @shown is some(it) and it.index == index { return }
   @shown = miss.recall(game.round, index) else return
+  @spot = none
   hand.let_go()
 }
+
+pub fn pick(point: Vector) { @spot = point }
 
 pub fn close() {
   if not @is_open { return }
   hand.let_go()
   hand.put_aim_away()
   @shown = none
+  @spot = none
 }

@@ -9,7 +9,8 @@ import ./looking { seen }
 import ./puzzle { Puzzle }
 import ./round { KeptTry }
 import ./playing {
-  color, drag, gauges, house, looks_scratched, move_to, open_feud, press_and_watch, take_both_hints, text,
+  color, drag, gauges, house, looks_scratched, move_to, open_feud, press_and_watch, take_both_hints,
+  text,
 }
 
 with test_tabs

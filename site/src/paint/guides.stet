@@ -72,6 +72,18 @@ pub fn paint_old_crack(pen: Pen, line: [Vector]) {
   stroke(pen, "#c4101c", 3.2)
 }
 
+// It's narrower than the crack, which shows on both sides where they run together.
+pub fn paint_other_way(pen: Pen, line: [Vector]) {
+  trace_line(pen, line)
+  dash(pen, "#0b46d8", 2.0, 3.0, 4.4)
+}
+
+pub fn paint_spot(pen: Pen, spot: Vector) {
+  trace_circle(pen, spot, 4.6)
+  stroke(pen, "#ffffff", 2.6)
+  stroke(pen, "#1c0c04", 1.3)
+}
+
 // The keyboard's crosshair, and the line that Space would scratch.
 pub fn paint_aim(pen: Pen, aim: Vector, mark: Vector?) {
   if mark is some(start) {

@@ -5,11 +5,12 @@ import ./guides
 import ./snapping
 import ./tools { Pen, apart }
 import ../borders
-import ../miss { Miss }
+import ../miss { Miss, Reason }
 import ../pieces { Break }
 import ../round { Round }
 import ../scratch { Scratch }
 import ../slab { Slab }
+import ../vector { Vector }
 
 pub const width = 260.0
 pub const height = 240.0
@@ -25,9 +26,17 @@ pub fn paint(pen: Pen, round: Round, angle: F64, seconds: F64) {
   }
 }
 
-pub fn paint_study(pen: Pen, miss: Miss, angle: F64) {
+pub fn paint_study(pen: Pen, miss: Miss, spot: Vector?, reason: Reason?, angle: F64) {
   clear(pen)
   paint_whole(pen, miss.puzzle.slab, miss.pressed.scratch, miss.broken, angle)
+  apart(pen, () => {
+    pen.rotate(angle)
+    if reason is some(:other_way(steps, _)) {
+      guides.paint_other_way(pen, borders.line_along(miss.puzzle.slab, steps))
+    }
+
+    if spot is some(point) { guides.paint_spot(pen, point) }
+  })
 }
 
 fn clear(pen: Pen) {
