@@ -281,7 +281,8 @@
 
 @keyframes bob { 50% { translate: 0 -6px } }
 
-.help { width: min(36rem, 94vw); max-width: none }
+.help { width: min(44rem, 94vw); max-width: none }
+.help h2 { outline: none }
 .game .help :is(h2, h3, p, ol, dl) { margin-block: 0 0.6rem }
 .help footer { margin-top: 0.8rem }
 

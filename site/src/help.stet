@@ -4,7 +4,8 @@ import ./keys
 
 pub view Help(on.close) {
   <Dialog class="help" aria-label="How to play" on.close={on.close()}>
-    <h2>"How to play"</h2>
+    // With the focus on its last button, a long dialog would open at its end.
+    <h2 tabindex="-1" autofocus>"How to play"</h2>
     <p>
       "Two neighbors will make up if the brittle breaks the way they both want. Each gets the piece on their own side."
     </p>
@@ -21,10 +22,17 @@ pub view Help(on.close) {
       "If two ways are just as easy, it takes the one toward the table."
     </p>
     <p>"Make peace in two presses for three stars, or in five for two. Every slab can be done."</p>
+    <h3>"Study a miss"</h3>
+    <p>
+      <b>"Study"</b> " shows your last ten misses, each with its crack in red, and costs no stars. "
+      "Tap or drag on the slab to ask why the crack didn’t go there. "
+      "The dashed blue line is the easiest way through that spot, and the note says how much harder it is. "
+      <b>"Go from here"</b> " takes up that miss’s scratch and angle, and " <b>"Done"</b> " goes back to your own."
+    </p>
     <h3>"Keys"</h3>
     <shortcuts.Sheet commands={keys.commands}/>
     <p>
-      "To scratch, Tab to the slab. The arrows aim, finely with Shift, and Space marks each end of a line."
+      "To scratch, Tab to the slab. The arrows aim, finely with Shift, and Space marks each end of a line. In Study, Space picks a spot."
     </p>
     <footer><button class="primary" on.click={on.close()}>"Got it"</button></footer>
   </Dialog>

@@ -237,3 +237,20 @@ test "a double click on Study or Done doesn't also hit the button that takes its
   tab.double_click("Done")
   expect tab.is_enabled("Angle") and tab.count(css("dialog")) == 0
 }
+
+test "How to play explains Study, and Escape closes it without ending Study" {
+  tab = open_feud(1)
+  miss_at(tab, 0)
+  tab.click("Study")
+  tab.resize(360, 640)
+  tab.click("How to play")
+  expect tab.bounding_box(css(".help h2")).y > 0.0
+  for words in ["Study a miss", "Go from here", "Study your last miss"] {
+    expect tab.has_text(css(".help"), words)
+  }
+
+  tab.press("escape")
+  expect tab.count(css(".help")) == 0 and note(tab) == "Press 1, at 0°."
+  tab.press("escape")
+  expect gauges(tab) == "80 mm | 0°"
+}
