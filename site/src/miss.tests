@@ -1,3 +1,4 @@
+import ./borders
 import ./lane { LaneNumber }
 import ./looking { on_slab }
 import ./samples { at }
@@ -37,4 +38,35 @@ test "the answers go by the angle of the press" {
   expect studied.summary() == "Press 1, at 5°. The crack used 40 of your 60 mm."
   expect answer(studied, 34.0, 13.0) == "This way is harder, by 58 mm of sugar."
   expect answer(studied, -20.0, 20.0) == "This way is harder, by 44 mm of sugar."
+}
+
+// The search's answer is checked on every call, and a bad one would panic.
+test "every seam of a crowded slab has an answer, and each way is drawn along its seams" {
+  set_time_limit(3m)
+  studied = missed(12, [(at(-30.0, -60.0), at(30.0, 20.0))], 7)
+  slab = studied.puzzle.slab
+  var ways = 0, dead_ends = 0
+  for number, seam in slab.mosaic.seams {
+    distance = Edge(7).overhang(seam.middle).abs()
+    match studied.reason_for(number) {
+      :other_way(steps, _) => {
+        ways += 1
+        expect distance <= 420 and passes(borders.line_along(slab, steps), seam.middle)
+      }
+      :impossible => if distance <= 420 { dead_ends += 1 }
+      else => {}
+    }
+  }
+
+  expect ways > 2000 and 0 < dead_ends < 300
+}
+
+fn passes(line: [Vector], point: Vector) -> Bool {
+  for index in 1..line.size {
+    (start, span) = (line[index - 1], line[index] - line[index - 1])
+    part = ((point - start).dot(span) / span.dot(span)).clamp(0.0, 1.0)
+    if point.is_within(1.5, start + span * part) { return true }
+  }
+
+  false
 }

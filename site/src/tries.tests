@@ -107,6 +107,10 @@ test "a stroke is kept even if the page closes in the middle of it" {
   expect gauges(open_feud(2)) == "80 mm | 0°"
 }
 
+fn with_earlier_miss(saved: Str, miss: Str) -> Text {
+  saved.replace(`"earlier_misses":[]`, `"earlier_misses":[` + miss + "]")
+}
+
 test "a saved try that's damaged or impossible starts blank, and costs nothing else" {
   set_time_limit(3m)
   tab = open_feud(1)
@@ -121,9 +125,12 @@ test "a saved try that's damaged or impossible starts blank, and costs nothing e
   var too_long = json.decode<KeptTry>(honest)
   too_long.setup.nicks += copy too_long.setup.nicks
   missed = `"last_press":{"nicks":[],"turn":0},"presses":`
+  pressed = honest.replace(`"presses":0`, "{missed}4")
   for (saved, shown) in [
-    (honest.replace(`"presses":0`, "{missed}4"), "30 mm | 5°"),
+    (pressed, "30 mm | 5°"),
     (honest.replace(`"presses":0`, "{missed}9007199254740991"), "70 mm | 0°"),
+    (with_earlier_miss(pressed, `{"nicks":[],"turn":3}`), "30 mm | 5°"),
+    (with_earlier_miss(pressed, `{"nicks":[{"x":500,"y":0}],"turn":3}`), "70 mm | 0°"),
     (honest.replace(`"turn":1`, `"turn":72`), "70 mm | 0°"),
     (honest.replace("unaided", "cheated"), "70 mm | 0°"),
     (Text(honest.first_bytes(100)), "70 mm | 0°"),
@@ -184,7 +191,7 @@ fn Place.puzzle(self) -> Puzzle {
 }
 
 type Move = scratch(x: Int, y: Int) | turn(Turn) | wipe | undo_a_stroke | hint | press
-type Absence = reload | closed_page | visit
+type Absence = reload | closed_page | visit | study
 
 fn draw_move(edit rng: Rng) -> Move {
   scratch = Move.scratch(rng.below(85) - 42, rng.below(85) - 42)
@@ -240,6 +247,14 @@ fn leave_and_return(edit tab: BrowserTab, place: Place, absence: Absence) {
       tab.click(house(3))
       tab.click("Turn left")
       tab.click(house(place.number))
+    }
+    :study => {
+      tab.press("s")
+      if not tab.is_visible("Done") { return carry_on(tab) }
+      if tab.is_enabled("Earlier") { tab.click("Earlier") }
+      drag(tab, [(-30, -40), (20, 30), (110, 0)])
+      for key in ["d", "p", "control+z"] { tab.press(key) }
+      tab.click("Done")
     }
   }
 }
@@ -301,6 +316,13 @@ test "every kind of move outlasts every kind of absence" {
   moves = [Move.scratch(20, 30), :undo_a_stroke, :turn(9), :press, :wipe, :hint, :hint]
   (place, absence) = each((Place.hedge, Absence.closed_page), (:cat, :reload), (:batch, :visit))
   expect_leaving_changes_nothing(place, moves.map(move => (move, absence)))
+}
+
+test "studying after every move changes no break and no stars" {
+  set_time_limit(3m)
+  moves = [Move.press, :scratch(20, 30), :turn(9), :press, :undo_a_stroke, :wipe, :hint]
+  (place, count) = each((Place.hedge, 1), (:cat, 3), (Place.batch, moves.size))
+  expect_leaving_changes_nothing(place, moves[..count].map(move => (move, Absence.study)))
 }
 
 test "the longest scratch outlasts a reload, with the miss that it made" {
