@@ -121,13 +121,27 @@ pub spec fn is_way_through(
     and any step in steps { step.tag == seam }
 }
 
+pub spec fn is_cheapest_through(
+  slab: Slab,
+  scratch: Scratch,
+  edge: Edge,
+  seam: Size,
+  steps: [Link],
+) -> Bool {
+  opaque
+
+  is_way_through(slab, scratch, edge, seam, steps) and every other: List<Link> {
+    if is_way_through(slab, scratch, edge, seam, other) {
+      routes.total_cost(steps) <= routes.total_cost(other)
+    }
+  }
+}
+
 // Returns none only if no crack could take the seam.
 pub fn find_through(slab: Slab, scratch: Scratch, edge: Edge, seam: Size) -> List<Link>? {
-  claim if result is some(steps) { is_way_through(slab, scratch, edge, seam, steps) }
-  claim every other: List<Link> {
-    if is_way_through(slab, scratch, edge, seam, other) {
-      result is some(steps) and routes.total_cost(steps) <= routes.total_cost(other)
-    }
+  claim if result is some(steps) { is_cheapest_through(slab, scratch, edge, seam, steps) }
+  claim if result is none {
+    every other: List<Link> { not is_way_through(slab, scratch, edge, seam, other) }
   }
 
   detours.cheapest(network(slab, scratch, edge), seam)

@@ -27,7 +27,10 @@ pub view Help(on.close) {
       <b>"Study"</b> " shows your last ten misses, each with its crack in red, and costs no stars. "
       "Tap or drag on the slab to ask why the crack didn’t go there. "
       "The dashed blue line is the easiest way through that spot, and the note says how much harder it is. "
-      <b>"Go from here"</b> " takes up that miss’s scratch and angle, and " <b>"Done"</b> " goes back to your own."
+      <b>"Go from here"</b>
+      " takes up that miss’s scratch and angle, and "
+      <b>"Done"</b>
+      " goes back to your own."
     </p>
     <h3>"Keys"</h3>
     <shortcuts.Sheet commands={keys.commands}/>

@@ -82,22 +82,21 @@ fn nearest_seam(slab: Slab, spot: Vector) -> Size {
   nearest
 }
 
-spec fn Miss.could_take(self, seam: Size, steps: [Link]) -> Bool {
-  crack.is_way_through(@puzzle.slab, @pressed.scratch, Edge(@pressed.turn), seam, steps)
-}
-
 fn Miss.reason_for(self, seam: Size) -> Reason {
+  spec slab = @puzzle.slab
+  spec groove = @pressed.scratch
+  spec turn = @pressed.turn
   claim (result is :taken) == any step in @broken.crack { step.tag == seam }
   claim result is not :off_slab and result is not :nut
   claim if result is :impossible {
-    every other: List<Link> { not @could_take(seam, other) }
+    every other: List<Link> {
+      not crack.is_way_through(slab, groove, Edge(turn), seam, other)
+    }
   }
 
   // The way is a real crack through the seam, and no other is cheaper, by the press's own costs.
   claim if result is :other_way(steps, _) {
-    @could_take(seam, steps) and every other: List<Link> {
-      if @could_take(seam, other) { total_cost(steps) <= total_cost(other) }
-    }
+    crack.is_cheapest_through(slab, groove, Edge(turn), seam, steps)
   }
 
   // The difference is rounded up, so a way is only called just as easy if it is.

@@ -195,15 +195,7 @@ pub fn resume(given: Puzzle, kept: KeptTry) -> Round? {
   if setups.size > min(kept.presses, most_misses) { return none }
 
   now = try kept.setup.answer_to(given)
-  var misses = List<Answer>(), previous: Break? = none
-  for setup in setups {
-    miss = try setup.answer_to(given)
-    broken = try pieces.snap(given.slab, miss.scratch, miss.turn)
-    if wishes.is_peace(given.wishes, broken.shares()) { return none }
-    misses.push(miss)
-    previous = broken
-  }
-
+  (misses, previous) = try press_again(given, setups)
   Round {
     ..Round(given),
     scratch: now.scratch,
@@ -213,6 +205,34 @@ pub fn resume(given: Puzzle, kept: KeptTry) -> Round? {
     previous,
     misses,
   }
+}
+
+// The misses that these were, and how the last one broke. Returns none unless they're all misses.
+fn press_again(given: Puzzle, setups: [Setup]) -> (List<Answer>, Break?)? {
+  claim (result is not none) == every setup in setups {
+    setup.answer_to(given) is some(miss) and is_miss(given, miss)
+  }
+
+  claim if result is some((misses, last_break)) {
+    misses.size == setups.size
+      and (every i, miss in misses { identical(setups[i].answer_to(given), some(miss)) })
+      and if misses.last() is some(last) {
+        last_break == pieces.snap(given.slab, last.scratch, last.turn)
+      } else {
+        last_break is none
+      }
+  }
+
+  var misses = List<Answer>(), last_break: Break? = none
+  for setup in setups {
+    miss = try setup.answer_to(given)
+    broken = try pieces.snap(given.slab, miss.scratch, miss.turn)
+    if wishes.is_peace(given.wishes, broken.shares()) { return none }
+    misses.push(miss)
+    last_break = broken
+  }
+
+  (misses, last_break)
 }
 
 fn Setup.answer_to(self, given: Puzzle) -> Answer? {
