@@ -148,7 +148,6 @@ proof fn each_toll_is_paid_once(links: [Link], tolls: [Int]) {
   claim tolls_on(links, tolls) <= tolls.sum()
 
   rest = tolls.with_item_at(links[0].from, 0)
-  sum_same(links, link => tolls[link.to], link => rest[link.to])
   if links.size > 1 { each_toll_is_paid_once(links[1..], rest) }
 }
 
