@@ -6,7 +6,7 @@ A puzzle game on a canvas. Two feuding neighbors will make up if a slab of nut b
 2. **Scratch** it, by dragging on the sugar. You only have a short length.
 3. **Press.** The pieces are weighed, their nuts are counted, and each scowl softens to suit.
 
-After a miss, the slab goes back together with your scratch still on it. Peace within two presses earns three stars, and within five earns two. One hint shows the angle and limits you to two stars, and a second shows the scratch and limits you to one. It can be played by keyboard too, and the **?** button says how.
+After a miss, the slab goes back together with your scratch still on it, and **Study** shows why the crack went where it did. Peace within two presses earns three stars, and within five earns two. One hint shows the angle and limits you to two stars, and a second shows the scratch and limits you to one. It can be played by keyboard too, and the **?** button says how.
 
 In a window of any one size, the whole slab keeps its place and size throughout a feud. A phone of 360×640 or 844×390 shows the whole ring, at least 220 pixels across, with the wishes and their results, the faces, the note and the controls, and doesn't scroll. The quotes go to make room. In a much smaller window, the page scrolls under the controls.
 
@@ -89,11 +89,20 @@ All of this goes by the middle of the seam, and distances are rounded to a tenth
 - Only tested: how large each grievance is, that a nearer miss gives a better mood and not just the same one, how many stars a win earns, that they're saved, and what the cards and faces show.
 
 **Leaving a feud before it's won changes neither the next break nor its stars.**
-- Proved: what's kept of a try that isn't won, with up to a billion presses, is always taken up again, with the same scratch, angle, presses, hints and last crack, and the slab whole. Nothing is kept of a win. Any try that's taken up is just the one that was kept, its scratch is within the allowance and on the sugar, and its last crack is a miss that its last press makes.
+- Proved: what's kept of a try that isn't won, with up to a billion presses, is always taken up again, with the same scratch, angle, presses, hints, misses and last crack, and the slab whole. Nothing is kept of a win. Any try that's taken up is just the one that was kept, its scratch is within the allowance and on the sugar, each of its misses is one that a player could have made, and its last crack is the one that its last press makes.
 - Only tested: that the page saves after every move and under the right feud, that the saved text reads back to the last digit, and what a damaged try, a full store or a second tab does. Two players make the same random moves, one of them leaves after each, and they have to see the same words and figures. That a nick is on the sugar goes by the same rule for a drag and for a saved try.
 
+**The way shown through a seam is a real crack, and none through that seam is cheaper.**
+- Checked on every call: the search hands over its way with evidence that nothing is cheaper, or that there's no way, and a check that fails is an error and not an answer. It's proved that a way that passes runs from rim to rim through the seam, never visits a corner twice, and costs no more than any other that does, by the costs of that miss's scratch and angle. It's also proved that a seam is only called impossible if there's no such way, that it's called taken just when the crack took it, and that "harder by" is the difference in cost, rounded up, which is 0 only for a tie.
+- Only tested: that the search always passes its check. That's tried against every route of small random networks, and for every seam of one crowded slab, where the dashed line also has to pass within 1.5 mm of the seam.
+- Only tested, against a plain model on the lane's slabs: which answer a spot gets, which seam is nearest, the wording, and how much of the scratch was used. Page tests read the mark, the red line and the dashed way off the canvas, for a few misses.
+
+**Studying is free.**
+- Proved: a miss joins the try's last ten, and the crack that Study recalls is the one that its scratch and angle make. Going from a miss gives the round that scratch and angle, and changes nothing else in it.
+- Only tested: that the rest of Study makes no move, the presses' numbers, the cards and Undo. Two players make the same moves, one of them studies after each, and they have to see the same words, figures and stars.
+
 **The slab stays put, and a phone shows everything.**
-- Only tested: the slab's place through four feuds in 14 windows, and the view through the whole lane and one batch on four phones. That's with the Liberation fonts. In a much wider font the slab still stays put, but words may spill onto its ring.
+- Only tested: the slab's place through four feuds in 14 windows, and the view through the whole lane and one batch on four phones, Study included. Each of Study's answers is tried in No. 12, in three windows. That's with the Liberation fonts. In a much wider font the slab still stays put, but words may spill onto its ring.
 
 No claim covers drawing or input. Page tests drive the pointer, fingers and keys, and read back the cards and the canvas. They know things by their colors, so a new palette means changing looking.tests and the tests that use it. They know the scales' figures by their shapes, which has been tried with the DejaVu and Liberation fonts. Nobody has listened to the sounds.
 
@@ -105,13 +114,14 @@ It's all in site/src.
 |-|-|
 | slab, honeycomb, recipe | What a slab is, and how one is poured |
 | scratch, edge, routes, crack, pieces | Where it breaks |
+| miss, detours, legs | Why it didn't break elsewhere |
 | share, wishes, puzzle, round, progress | Judging, hints, stars and what's kept of a try |
 | lane, batches, feud, neighbors | The puzzles and their stories |
-| game, tries, hand, keys, show, sounds | State, saving, input and timing |
+| game, tries, study, hand, keys, show, sounds | State, saving, input and timing |
 | app, board, cards, controls, street, portrait, help, party | Views |
 | borders, paint/ | The canvas |
 
-Among the tests, model.tests is the plain model of a crack, and weaknesses, snapping and scales compare the canvas with the rules.
+Among the tests, model.tests is the plain model of a crack and of Study's answers, and weaknesses, snapping and scales compare the canvas with the rules.
 
 Changing how a slab is poured, where a nick goes, what a seam costs or how a tie is settled changes the lane's slabs or cracks. lane.tests then says so, and the answers in lane.stet have to be found again. A saved try names its feud and not its slab, so it would then be taken up on the new slab if it fits.
 
