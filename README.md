@@ -6,7 +6,7 @@ A puzzle game on a canvas. Two feuding neighbors will make up if a slab of nut b
 2. **Scratch** it, by dragging on the sugar. You only have a short length.
 3. **Press.** The pieces are weighed, their nuts are counted, and each scowl softens to suit.
 
-After a miss, the slab goes back together with your scratch still on it, and **Study** shows why the crack went where it did. Peace within two presses earns three stars, and within five earns two. One hint shows the angle and limits you to two stars, and a second shows the scratch and limits you to one. It can be played by keyboard too, and the **?** button says how.
+After a miss, the slab goes back together with your scratch still on it, and **Study** shows why the crack went where it did. **Move** carries the scratch over, so that it needn't be drawn again. Peace within two presses earns three stars, and within five earns two. One hint shows the angle and limits you to two stars, and a second shows the scratch and limits you to one. It can be played by keyboard too, and the **?** button says how.
 
 In a window of any one size, the whole slab keeps its place and size throughout a feud. A phone of 360×640 or 844×390 shows the whole ring, at least 220 pixels across, with the wishes and their results, the faces, the note and the controls, and doesn't scroll. The quotes go to make room. In a much smaller window, the page scrolls under the controls.
 
@@ -17,6 +17,24 @@ It's written in Stet, whose pages are experimental. It has only been tried in Ch
     stet prove
     stet release        # writes the site to site/dist
 
+## An open question
+
+The ticket for Move carries the whole scratch as far as the pointer goes, and doesn't say what happens at a nut or the rim, where no nick can be. For now the scratch bends there, as below. Should it stop instead, or lose those nicks? Stopping would pin down most scratches that pass a nut, and losing nicks would wear a scratch away.
+
+## Moving a scratch
+
+**Move**, or the M key, is available whenever Wipe is, and looks pressed while it's on. Meanwhile:
+
+- A drag that would have scratched carries the whole scratch instead, the way the pointer goes and as far. It needn't start on the scratch.
+- The arrows move it 5 mm, or 1 mm with Shift, unless the slider has the focus. Choosing Move gives the focus to the slab, where Space then does nothing.
+- Directions are as they're seen on the screen, and the slab turns as it always does.
+- The scratch left stays the same, even if it's 0 mm.
+- Each drag or arrow that leaves the scratch somewhere new is one step for Undo. A key that acts in the middle of a drag ends the drag there.
+
+Choosing Move again turns it off. So do Escape, a press, a hint, Study, a reload, a visit elsewhere, and a Wipe or an Undo that leaves no scratch. A moved scratch is the player's scratch from then on, and the red line and the misses stay where they were.
+
+**At a nut or the rim, the scratch bends.** A scratch is always on the sugar, so a nick can't go just as far as the pointer if that's on a nut, within 2.4 mm of one, or off the slab. It's pushed straight out from the nut's center, or back toward the pivot as far as the rim. The other nicks go all the way, and none is lost. While Move stays on, the scratch gets its shape back as it comes clear. Once Move is off the bend stays, and only Undo takes it out.
+
 ## Studying a miss
 
 A try keeps its last ten misses. **Study**, or the S key, opens the latest, except during a press or after a win. From the plates, it first does what Try again does.
@@ -26,7 +44,7 @@ Study shows the whole slab as it was pressed, with that press's angle, scratch a
 - **Earlier** and **Later** step through the misses, and stop at each end. S goes back to the latest.
 - **Done**, Escape, a reload or a visit elsewhere returns to the scratch and angle that the player had.
 - **Go from here** returns with that miss's scratch and angle. One Undo brings back the player's scratch, and leaves the angle. It's a step for Undo even if the two scratches are the same. The presses, the hints and the last crack stay as they are.
-- Meanwhile nothing scratches, wipes, undoes, turns, hints or presses. Study's buttons take the place of the other controls.
+- Meanwhile nothing scratches, moves, wipes, undoes, turns, hints or presses. Study's buttons take the place of the other controls.
 
 **Why not here?** A tap, a drag, or the arrows and Space pick a spot, which is marked until the miss changes. The note gives the first answer that fits:
 
