@@ -86,3 +86,30 @@ pub fn traced(points: [Vector], allowance: Size, slab: Slab) -> Scratch {
   for point in points { scratch.drag(edit pin, point, slab) }
   scratch
 }
+
+// The same scratch, carried across the slab. It bends where it meets a nut or the rim.
+pub fn Scratch.moved(self, shift: Vector, slab: Slab) -> Scratch {
+  // Moving neither uses up any scratch nor gives any back.
+  claim result.allowance == @allowance and result.nicks.size == @nicks.size
+
+  // Each nick goes all the way, unless a pin couldn't leave one there.
+  claim every index, nick in @nicks {
+    if can_be_nicked(slab, nick + shift) { identical(result.nicks[index], nick + shift) }
+  }
+
+  claim if @lies_on(slab) { result.lies_on(slab) }
+
+  Scratch { allowance: @allowance, nicks: @nicks.map(nick => moved_nick(nick, shift, slab)) }
+}
+
+fn moved_nick(nick: Vector, shift: Vector, slab: Slab) -> Vector {
+  goal = nick + shift
+  if can_be_nicked(slab, goal) { return goal }
+  nearby = match slab.nuts.first_where(nut => nut.covers(goal, margin: groove_radius)) {
+    some(nut) => nut.pushed_aside(goal, groove_radius)
+    none => slab.outline.just_inside(goal.angle())
+  }
+
+  // There's sugar all around every nut, but no way is straight out from its very center.
+  if can_be_nicked(slab, nearby) { nearby } else { nick }
+}

@@ -2,7 +2,7 @@ import math { tau }
 import random
 import ./edge { Turn }
 import ./recipe { Shape }
-import ./samples { at, crowded_slab, disc, half_ring, nut }
+import ./samples { at, crowded_slab, disc, half_ring, nut, scribble }
 import ./slab { Seam }
 
 test "a scratch is as long as the drag, and weakens only what's under it" {
@@ -90,4 +90,52 @@ test "a crack can follow any stroke that stays on the sugar, however near to a n
 test "a crack can follow a stroke between a nut and the rim" {
   expect_strokes_are_followed(5536, :tray)
   expect_strokes_are_followed(1624, :triangle)
+}
+
+fn expect_nicks(groove: Scratch, places: [Vector]) {
+  expect groove.nicks.size == places.size
+  for index, nick in groove.nicks { expect nick.is_within(0.01, places[index]) }
+}
+
+test "a moved scratch keeps its shape on plain sugar, and bends at the rim" {
+  groove = traced([at(60.0, 0.0), at(66.0, 0.0)], 6, disc())
+  expect_nicks(groove.moved(at(-70.0, 9.0), disc()), [at(-8.0, 9.0), at(-6.0, 9.0), at(-4.0, 9.0)])
+  expect_nicks(groove.moved(at(17.0, 0.0), disc()), [at(79.0, 0.0), at(80.0, 0.0), at(80.0, 0.0)])
+}
+
+// The peanut reaches 6 mm up and down, and a nick keeps 2.4 mm from it.
+test "a nick that's moved onto a nut or close to one is pushed aside" {
+  slab = disc(nuts: [nut(:peanut, 0.0, 0.0)])
+  groove = of_nicks([-9.0, -7.0, -1.0, 3.0].map(y => at(30.0, y)), 8, slab) else panic("it fits")
+  expect_nicks(groove.moved(at(-30.0, 0.0), slab), [-9.0, -8.4, -8.4, 8.4].map(y => at(0.0, y)))
+
+  // The third has no side to go to, and stays where it was.
+  expect groove.moved(at(-30.0, 1.0), slab).nicks[2] == groove.nicks[2]
+}
+
+test "however a scratch is moved, each nick lands on the sugar where it was taken, or next to it" (
+  seed: u16,
+  shape: Shape,
+) {
+  set_time_limit(2m)
+  var rng = random.new(seed)
+  slab = crowded_slab(seed, shape)
+  groove = scribble(slab, 0, edit rng)
+  expect groove.moved(Vector {}, slab) == groove
+  for distance in [1.0, 5.0, 30.0, 90.0, 5000.0] {
+    shift = Vector.polar(distance, tau * rng.float())
+    moved = groove.moved(shift, slab)
+    expect moved.length() == groove.length() and moved.lies_on(slab)
+    for index, nick in moved.nicks {
+      goal = groove.nicks[index] + shift
+      if not slab.outline.covers(goal) {
+        expect not slab.outline.covers(nick, margin: 0.01)
+        expect (nick * (goal.length() / nick.length())).is_within(0.01, goal)
+      } else if slab.nuts.first_where(near => near.covers(goal, margin: 2.399)) is some(near) {
+        expect near.covers(nick, margin: 2.41) and (nick - goal).dot(goal - near.center) > 0.0
+      } else {
+        expect nick == goal
+      }
+    }
+  }
 }

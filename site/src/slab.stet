@@ -93,6 +93,11 @@ pub fn Outline.radius_at(self, angle: F64) -> F64 {
 
 pub fn Outline.point_at(self, angle: F64) -> Vector { Vector.polar(@radius_at(angle), angle) }
 
+// A float's last digits could put a point of the rim itself off the slab.
+pub fn Outline.just_inside(self, angle: F64) -> Vector {
+  Vector.polar(@radius_at(angle) - 0.001, angle)
+}
+
 // These go clockwise around the whole rim.
 pub fn Outline.points(self) -> List<Vector> {
   List.filled_by(180, step => @point_at(F64(step) * tau / 180.0))
