@@ -77,6 +77,7 @@
 .board .turning:active { cursor: grabbing }
 .board .scratching { cursor: crosshair }
 .board .scratching.used-up { cursor: not-allowed }
+.board #slab.scratching.moving { cursor: move }
 .board #slab.studying { cursor: help }
 
 /* The controls */
@@ -106,6 +107,13 @@
 .meter > div { height: 100%; border-radius: inherit; background: var(--caramel) }
 .gauge.used-up b { color: var(--bad) }
 .controls button.icon { background: var(--paper-shade) }
+
+.controls button.icon[aria-pressed="true"] {
+  background: var(--ink);
+  color: var(--paper);
+  box-shadow: inset 0 2px 4px #000;
+}
+
 .side-button { min-width: 6.2rem; min-height: 2.9rem; background: var(--paper-shade) }
 .main-button { min-width: 9.5rem; min-height: 2.9rem; font-size: 1.1rem; font-weight: 700 }
 .controls.studying > .tool { visibility: hidden }
@@ -377,8 +385,16 @@
   .stage { --note-height: 4.7rem }
 }
 
+/* Beside three buttons, the scratch's gauge takes two lines, in no more height than they have. */
+@media (max-width: 429px), (min-width: 560px) and (max-width: 739px) and (max-height: 599px) {
+  .scratcher .gauge > span { flex-direction: column; line-height: 1 }
+  .meter { margin-block: 0 }
+}
+
 @media (max-width: 359px) {
   .stage { --wrapped-lines: 1.9rem }
+  .controls .tool { flex-basis: 34% }
+  .controls .tool:first-child { flex-basis: 53% }
   .gauge > span { flex-direction: column; line-height: 1 }
 }
 

@@ -2,6 +2,7 @@
 import browser
 import ./game
 import ./hand
+import ./moving
 import ./paint/guides
 import ./paint/kitchen
 import ./paint/tools { Pen }
@@ -112,6 +113,7 @@ pub view Board() {
       on.blur={hand.put_aim_away()}
       class.turning={game.round.is_whole() and not @is_over_slab}
       class.scratching={game.round.is_whole() and @is_over_slab}
+      class.moving={moving.is_on}
       class.studying={study.is_open}
       class.used-up={game.round.scratch.is_used_up()}
       on.pointerdown={pointer_down(event)}

@@ -3,6 +3,7 @@ import icons { Icon }
 import widgets/dialog
 import ./edge
 import ./game
+import ./moving
 import ./study
 
 pub view Controls() {
@@ -60,7 +61,7 @@ view StudyBar() {
 view Scratcher() {
   live scratch = game.round.scratch
 
-  <div class="tool">
+  <div class="tool scratcher">
     <div class="gauge" class.used-up={@scratch.is_used_up()}>
       <span>"Scratch left " <b id="scratch-left">"{@scratch.length_left()} mm"</b></span>
       <div class="meter">
@@ -80,10 +81,20 @@ view Scratcher() {
       class="icon"
       aria-label="Wipe the scratch"
       data-tip="Wipe the scratch"
-      disabled={@scratch.length() == 0 or not game.round.is_whole()}
+      disabled={not game.can_wipe}
       on.click={game.wipe()}
     >
       <Icon name={icons.eraser}/>
+    </button>
+    <button
+      class="icon"
+      aria-label="Move"
+      data-tip="Move the scratch"
+      aria-pressed={moving.is_on}
+      disabled={not game.can_wipe}
+      on.click={moving.toggle()}
+    >
+      <Icon name={icons.move}/>
     </button>
   </div>
 }

@@ -7,6 +7,7 @@ import ./edge { Turn }
 import ./feud { Feud }
 import ./hand
 import ./lane { LaneNumber }
+import ./moving
 import ./pieces
 import ./progress { FeudNumber, Progress }
 import ./round { Round }
@@ -57,12 +58,15 @@ fn play(move: fn(edit Round)) {
 
 var history = History<Scratch>.new()
 pub live can_undo = @round.is_whole() and @history.can_undo()
+pub live can_wipe = @round.is_whole() and @round.scratch.length() > 0
 
 pub fn drag_pin(edit pin: Vector, toward: Vector) {
   length = @round.scratch.length()
   play(it => it.drag_pin(edit pin, toward))
   if @round.scratch.length() > length { sounds.scrape() }
 }
+
+pub fn move_scratch(shape: Scratch, shift: Vector) { play(it => it.move_scratch(shape, shift)) }
 
 // Makes one step for Undo, out of all that has changed since the scratch was like this.
 pub fn remember(before: Scratch) {
@@ -84,6 +88,7 @@ pub fn turn_by(notches: Int) { turn_to(edge.wrap(@round.turn + notches)) }
 
 pub fn wipe() {
   hand.let_go()
+  moving.turn_off()
   before = copy @round.scratch
   play(it => it.wipe())
   remember(before)
@@ -92,7 +97,9 @@ pub fn wipe() {
 pub fn undo_scratch() {
   hand.let_go()
   var scratch = @round.scratch
-  if @round.is_whole() and @history.undo(edit scratch) { play(it => it.restore(scratch)) }
+  if not (@round.is_whole() and @history.undo(edit scratch)) { return }
+  play(it => it.restore(scratch))
+  moving.follow_undo()
 }
 
 // One Undo has to bring back the player's scratch, so this is a step even if it's the same one.
@@ -147,6 +154,7 @@ task sound_verdict {
 
 fn press() {
   hand.let_go()
+  moving.turn_off()
   if not @round.is_whole() { return }
   play(it => it.press())
   @progress_before_press = @saved.value
@@ -169,6 +177,7 @@ pub fn go_on() {
 // A hint is most wanted just after a miss, so it puts the pieces back together first.
 pub fn hint() {
   hand.let_go()
+  moving.turn_off()
   try_again()
   before = copy @round.scratch
   play(it => it.hint())
@@ -185,6 +194,7 @@ fn feud_at(place: FeudNumber) -> Feud {
 
 pub fn open(chosen: FeudNumber) {
   hand.let_go()
+  moving.turn_off()
   study.close()
   opened = feud_at(chosen)
   @number = chosen

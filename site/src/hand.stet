@@ -2,13 +2,19 @@
 // screen, in millimeters from the pivot.
 import ./edge
 import ./game
+import ./moving
 import ./scratch { Scratch }
 import ./slab { max_radius }
 import ./study
 import ./vector { Vector }
 
 // The pin's place is in the slab's own terms. The offset is from the hand's angle to the slab's.
-type Grip = pin(at: Vector, before: Scratch) | ring(offset: F64) | spot
+// The whole scratch is carried from where the hand took hold, on the screen.
+type Grip =
+  | pin(at: Vector, before: Scratch)
+  | whole_scratch(from: Vector, before: Scratch)
+  | ring(offset: F64)
+  | spot
 
 var grip: Grip? = none
 
@@ -28,7 +34,11 @@ pub fn take_hold(point: Vector) {
   } else if not game.round.is_whole() {
     game.skip_to_verdict()
   } else if is_for_scratching(point) {
-    @grip = :pin(on_slab(point), game.round.scratch)
+    @grip = if moving.is_on {
+      :whole_scratch(point, game.round.scratch)
+    } else {
+      :pin(on_slab(point), game.round.scratch)
+    }
   } else {
     @grip = :ring(edge.radians(game.round.turn) - point.angle())
   }
@@ -39,6 +49,7 @@ pub fn drag_to(point: Vector) {
   match held {
     :ring(offset) => game.click_into(edge.nearest(point.angle() + offset))
     :spot => study.pick(on_slab(point))
+    :whole_scratch(from, _) => moving.carry(on_slab(point - from))
     :pin(at, before) => {
       var pin = at
       game.drag_pin(edit pin, on_slab(point))
@@ -62,7 +73,7 @@ pub fn move_aim(step: Vector) {
 }
 
 pub fn mark_or_scratch() {
-  if not game.round.is_whole() { return }
+  if not game.round.is_whole() or moving.is_on { return }
   (from, to) = (copy @mark, @aim else Vector {})
   let_go()
   @aim = to
@@ -84,5 +95,9 @@ pub fn put_aim_away() {
 
 pub fn let_go() {
   @mark = none
-  if @grip.take() is some(:pin(_, before)) { game.remember(before) }
+  match @grip.take() {
+    some(:pin(_, before)) => game.remember(before)
+    some(:whole_scratch(_, before)) => moving.put_down(before)
+    else => {}
+  }
 }

@@ -135,6 +135,17 @@ test "with each of Study's answers showing, everything is in view and the ring i
   }
 }
 
+test "with Move on, every control is in view and the ring is where it was" {
+  (width, height) = each((360, 640), (844, 390), (1366, 768))
+  tab = open_feud(12)
+  tab.resize(width, height)
+  opened = tab.bounding_box(board())
+  drag(tab, [(-25, 40), (-25, 61)])
+  tab.click("Move")
+  expect tab.attribute("Move", "aria-pressed") == some("true")
+  expect faults_in_view(tab, width, height) == [] and tab.bounding_box(board()) == opened
+}
+
 const phones = [(844, 390), (360, 640), (932, 430), (390, 740)]
 
 test "everything is in view on a phone throughout every feud" {

@@ -29,8 +29,10 @@ pub fn miss_at(tab: BrowserTab, degrees: Int) {
 }
 
 // In No. 1 at 0°, the crack ignores this scratch.
+pub fn make_the_long_scratch(tab: BrowserTab) { drag(tab, [(-25, -30), (-25, 11)]) }
+
 pub fn press_the_long_scratch(tab: BrowserTab) {
-  drag(tab, [(-25, -30), (-25, 11)])
+  make_the_long_scratch(tab)
   press_and_watch(tab)
 }
 

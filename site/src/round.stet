@@ -70,6 +70,15 @@ pub fn Round.wipe(edit self) {
   if @is_whole() { @scratch = @puzzle.blank_scratch() }
 }
 
+// Makes the scratch one from earlier in the round, carried this far.
+pub fn Round.move_scratch(edit self, shape: Scratch, shift: Vector) {
+  require is_playable(@puzzle, shape)
+  claim if @is_whole() { identical(@scratch, shape.moved(shift, @puzzle.slab)) }
+  claim identical(self, Round { ..old self, scratch: @scratch })
+
+  if @is_whole() { @scratch = shape.moved(shift, @puzzle.slab) }
+}
+
 // Brings back a scratch from earlier in the round.
 pub fn Round.restore(edit self, take earlier: Scratch) {
   require is_playable(@puzzle, earlier)

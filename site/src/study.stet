@@ -2,6 +2,7 @@
 import ./game
 import ./hand
 import ./miss { Miss }
+import ./moving
 import ./vector { Vector }
 
 pub var shown: Miss? = none
@@ -23,6 +24,7 @@ pub live has_later = @shown is some(it) and it.index < game.round.misses.size - 
 
 pub fn open_latest() {
   if not @can_open { return }
+  moving.turn_off()
   game.try_again()
   if not @is_open { hand.put_aim_away() }
   show(game.round.misses.size - 1)
