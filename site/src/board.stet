@@ -2,6 +2,7 @@
 import browser
 import ./game
 import ./hand
+import ./keys
 import ./moving
 import ./paint/guides
 import ./paint/kitchen
@@ -27,15 +28,10 @@ fn board_point(event: PointerEvent) -> Vector {
 
 fn press_key(event: KeyEvent) {
   if event.ctrl or event.alt or event.meta { return }
-  step = if event.shift { 1.0 } else { 5.0 }
   match event.key {
-    "ArrowLeft" => hand.move_aim(Vector { x: -step })
-    "ArrowRight" => hand.move_aim(Vector { x: step })
-    "ArrowUp" => hand.move_aim(Vector { y: -step })
-    "ArrowDown" => hand.move_aim(Vector { y: step })
     " " => if not event.repeat { hand.mark_or_scratch() }
     "Escape" => hand.put_aim_away()
-    else => return
+    else => hand.move_aim(keys.arrow_step(event) else return)
   }
 
   event.prevent_default()
@@ -47,6 +43,7 @@ pub view Board() {
   var is_over_slab = false
 
   live space_does = if study.is_open { "picks a spot" } else { "starts and ends a scratch" }
+  live arrows_do = if moving.is_on { "move the scratch" } else { "aim, and Space {@space_does}" }
 
   // Only the pointer that took hold counts, so a stray finger can't spoil a scratch.
   var pointer: Int? = none
@@ -107,7 +104,7 @@ pub view Board() {
     <canvas
       id="slab"
       role="application"
-      aria-label="The slab. The arrow keys aim, and Space {@space_does}."
+      aria-label="The slab. The arrow keys {@arrows_do}."
       tabindex="0"
       on.keydown={press_key(event)}
       on.blur={hand.put_aim_away()}

@@ -3,6 +3,7 @@ import icons { Icon }
 import widgets/dialog
 import ./edge
 import ./game
+import ./keys
 import ./moving
 import ./study
 
@@ -122,6 +123,8 @@ view Turner() {
         step={edge.degrees_per_notch}
         value={@degrees}
         on.input={game.turn_to(edge.wrap(value / edge.degrees_per_notch))}
+        // The slider keeps its arrows, even while Move is on.
+        on.keydown={if keys.arrow_step(event) is not none { event.stop_propagation() }}
       />
     </label>
     <button

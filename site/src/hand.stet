@@ -58,13 +58,20 @@ pub fn drag_to(point: Vector) {
   }
 }
 
+pub fn nudge_scratch(step: Vector) {
+  let_go()
+  @grip = :whole_scratch(Vector {}, game.round.scratch)
+  drag_to(step)
+  let_go()
+}
+
 // With a keyboard, a player moves an aim about, and scratches straight lines from a mark to it. In
 // Study, the aim picks a spot instead.
 pub var aim: Vector? = none
 pub var mark: Vector? = none
 
 pub fn move_aim(step: Vector) {
-  if not game.round.is_whole() { return }
+  if not game.round.is_whole() or moving.is_on { return }
   moved = (@aim else Vector {}) + step
   @aim = Vector {
     x: moved.x.clamp(-max_radius, max_radius),

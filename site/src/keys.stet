@@ -1,35 +1,65 @@
 // The shortcuts that work anywhere on the page.
 import widgets/shortcuts { Command, Listener }
 import ./game
+import ./hand
+import ./moving
 import ./study
+import ./vector { Vector }
 
-pub type Move = turn_left | turn_right | undo | go_on | study | end_study
+pub type Move = turn_left | turn_right | move | undo | go_on | study | leave
 
 const open_study = Command { id: Move.study, label: "Study your last miss", keys: "s" }
-const end_study = Command { id: Move.end_study, label: "Leave Study", keys: "escape" }
+const leave = Command { id: Move.leave, label: "Leave Study or Move", keys: "escape" }
 
 const play_commands: List<Command<Move>> = [
   Command { id: :turn_left, label: "Turn left", keys: "a" },
   Command { id: :turn_right, label: "Turn right", keys: "d" },
-  Command { id: :undo, label: "Undo a scratch", keys: "mod+z" },
+  Command { id: :move, label: "Move the scratch", keys: "m" },
+  Command { id: :undo, label: "Undo a scratch or a move", keys: "mod+z" },
   Command { id: :go_on, label: "Press, or go on", keys: "p" },
   open_study,
 ]
 
-const study_commands: List<Command<Move>> = [open_study, end_study]
-pub const commands = play_commands + [end_study]
+const study_commands: List<Command<Move>> = [open_study, leave]
+pub const commands = play_commands + [leave]
 
 var listener = Listener()
 
+// How far an arrow goes on the screen, in millimeters. It's none for any other key.
+pub fn arrow_step(event: KeyEvent) -> Vector? {
+  if event.ctrl or event.alt or event.meta { return none }
+  step = if event.shift { 1.0 } else { 5.0 }
+  match event.key {
+    "ArrowLeft" => Vector { x: -step }
+    "ArrowRight" => Vector { x: step }
+    "ArrowUp" => Vector { y: -step }
+    "ArrowDown" => Vector { y: step }
+    else => none
+  }
+}
+
 pub fn press(event: KeyEvent) {
-  chosen =
-    @listener.press(event, if study.is_open { study_commands } else { play_commands }) else return
+  if moving.is_on and arrow_step(event) is some(step) {
+    hand.nudge_scratch(step)
+    return event.prevent_default()
+  }
+
+  offered = if study.is_open {
+    study_commands
+  } else if moving.is_on {
+    commands
+  } else {
+    play_commands
+  }
+
+  chosen = @listener.press(event, offered) else return
   match chosen {
     :turn_left => game.turn_by(-1)
     :turn_right => game.turn_by(1)
+    :move => if not event.repeat { moving.toggle() }
     :undo => game.undo_scratch()
     :go_on => if not event.repeat { game.go_on() }
     :study => study.open_latest()
-    :end_study => study.close()
+    :leave => if study.is_open { study.close() } else { moving.turn_off() }
   }
 }

@@ -1,10 +1,12 @@
 // Moving a scratch without redrawing it.
+import json
 import test_tabs { BrowserTab, css, wait }
-import ./looking { is_red }
+import ./looking { is_red, seen }
 import ./playing {
-  color, drag, gauges, house, looks_scratched, make_the_long_scratch, miss_at, move_to, note,
+  board, color, drag, gauges, house, looks_scratched, make_the_long_scratch, miss_at, move_to, note,
   open_feud, press_and_watch,
 }
+import ./round { KeptTry }
 
 with test_tabs
 
@@ -149,4 +151,142 @@ test "turning, a hint that's turned down and How to play all leave Move on" {
   }
 
   expect is_moving(tab) and gauges(tab) == "40 mm | 5°"
+}
+
+fn press_keys(tab: BrowserTab, keys: [Text]) {
+  for key in keys { tab.press(key) }
+}
+
+test "an arrow moves the scratch 5 mm, or 1 mm with Shift, and each is a step for Undo" {
+  tab = open_feud(1)
+  make_the_long_scratch(tab)
+  press_keys(tab, ["m", "right", "right", "shift+right"])
+  expect weigh(tab) == "107.5 119.9"
+  tab.click("Try again")
+  expect not is_moving(tab)
+  tab.click("Undo")
+  expect weigh(tab) == "106.2 121.2"
+  for step in ["Try again", "Undo", "Undo"] { tab.click(step) }
+  expect looks_scratched(tab, (-25, -10)) and gauges(tab) == "40 mm | 0°"
+}
+
+test "the ring still turns the slab, and after Escape a drag scratches again" {
+  tab = open_moving()
+  drag(tab, [(0, 0)])
+  drag(tab, [(105, 0), (0, 105)])
+  expect gauges(tab) == "40 mm | 90°" and is_moving(tab)
+  tab.press("escape")
+  drag(tab, [(0, -10), (0, 11)])
+  expect gauges(tab) == "20 mm | 90°"
+  for step in ["Move", "Undo", "Undo"] { tab.click(step) }
+  expect gauges(tab) == "80 mm | 90°" and not is_moving(tab) and tab.is_disabled("Move")
+}
+
+fn saved_nicks(tab: BrowserTab) -> List<Vector> { json.decode<KeptTry>(saved_try(tab)).setup.nicks }
+
+test "the arrows go the way that they point on the screen, however the slab is turned" {
+  tab = open_feud(1)
+  drag(tab, [(-25, -12), (-25, -7)])
+  tab.type("Angle", "115")
+  tab.press("m")
+  for (key, x, y) in [
+    ("up", 0.0, -5.0), ("shift+left", -1.0, 0.0), ("shift+down", 0.0, 1.0), ("right", 5.0, 0.0),
+    ("control+right", 0.0, 0.0),
+  ] {
+    before = saved_nicks(tab)
+    tab.press(key)
+    expect before.size == 2 and gauges(tab) == "76 mm | 115°"
+    for index, nick in saved_nicks(tab) {
+      expect seen(nick - before[index], 23).is_within(0.001, Vector { x, y })
+    }
+  }
+}
+
+test "the arrows move the scratch from any control but the slider, which keeps them" {
+  tab = open_feud(1)
+  make_the_long_scratch(tab)
+  drawn = saved_nicks(tab)
+  tab.reload()
+  for step in ["Move", "Turn right"] { tab.click(step) }
+  tab.press("left")
+  expect saved_nicks(tab) != drawn
+
+  // Undo is then disabled, with the focus on it.
+  tab.click("Undo")
+  expect tab.is_disabled("Undo") and saved_nicks(tab) == drawn
+  tab.press("left")
+  moved = saved_nicks(tab)
+  tab.press_in("Angle", "right")
+  expect moved != drawn and saved_nicks(tab) == moved and gauges(tab) == "40 mm | 10°"
+  tab.press("escape")
+  expect not is_moving(tab)
+}
+
+test "Space does nothing while Move is on, and a mark from before is forgotten" {
+  tab = open_feud(1)
+  make_the_long_scratch(tab)
+  drawn = saved_try(tab)
+  tab.focus(board())
+  press_keys(tab, ["space", "down", "down", "m", "space", "down", "down", "space", "up", "up"])
+  expect saved_try(tab) == drawn and is_moving(tab)
+  press_keys(tab, ["m", "down", "space"])
+  expect saved_try(tab) == drawn and not is_moving(tab)
+  press_keys(tab, ["down", "down", "space"])
+  expect gauges(tab) == "30 mm | 0°"
+}
+
+test "M does nothing with no scratch, during a press, on the plates or in Study" {
+  tab = open_feud(1)
+  tab.press("m")
+  make_the_long_scratch(tab)
+  expect gauges(tab) == "40 mm | 0°"
+  press_keys(tab, ["p", "m"])
+  wait(4s)
+  pressed = saved_try(tab)
+  press_keys(tab, ["m", "right", "s", "m", "right", "escape"])
+  expect not is_moving(tab) and saved_try(tab) == pressed
+}
+
+test "a key in the middle of a move ends it there, as one step for Undo" {
+  set_time_limit(2m)
+  tab = open_moving()
+  tab.set_reduced_motion(true)
+  drawn = saved_nicks(tab)
+  for keys in ["d a", "m", "escape", "p p", "s escape", "left control+z"] {
+    if not is_moving(tab) { tab.press("m") }
+    move_to(tab, (0, 0))
+    tab.pointer_down()
+    move_to(tab, (-5, 0))
+    moved = saved_nicks(tab)
+    for key in keys.words() { tab.press(key) }
+    move_to(tab, (-20, 20))
+    tab.pointer_up()
+    expect saved_nicks(tab) == moved and moved != drawn
+    tab.press("control+z")
+    expect saved_nicks(tab) == drawn
+  }
+}
+
+// A peanut lies at (16, -18), and the rim is under 100 mm from the pivot.
+test "a scratch gets its shape back after a nut or the rim, even with an Undo on the way" {
+  (forth, back, count) = each(("right", "left", 8), ("up", "down", 16))
+  tab = open_moving()
+  drawn = saved_nicks(tab)
+  for _ in 0..=count { tab.press(forth) }
+  tab.press("control+z")
+  bent = saved_nicks(tab)
+  expect gauges(tab) == "40 mm | 0°"
+  expect any i in 1..20 { not (bent[i] - bent[0]).is_within(1.0, drawn[i] - drawn[0]) }
+  for _ in 0..count { tab.press(back) }
+  expect saved_nicks(tab) == drawn
+}
+
+test "a scratch that's moved onto a nut or off the slab outlasts a reload, with its press" {
+  tab = open_moving()
+  drag(tab, [(0, 0), each((41, 0), (-20, -100))])
+  weights = weigh(tab)
+  tab.reload()
+  expect gauges(tab) == "40 mm | 0°" and weigh(tab) == weights
+  tab.click("Study")
+  expect note(tab).starts_with("Press 2, ")
 }
