@@ -14,6 +14,12 @@ pub view Help(on.close) {
       <li><b>"Scratch"</b> " it by dragging on the sugar. You only have so much scratch."</li>
       <li><b>"Press."</b> " If it goes wrong, try again from where you were."</li>
     </ol>
+    <p>
+      "Nearly had it? Choose "
+      <b>"Move"</b>
+      ", and drag anywhere on the slab to carry your whole scratch over, which uses none of it up. "
+      "It bends at a nut or the rim. Choose Move again to go on scratching."
+    </p>
     <h3>"How it cracks"</h3>
     <p>
       "There’s no luck in it. The crack takes the cheapest way from rim to rim, along the honeycomb between the dotted lines. "
@@ -35,7 +41,7 @@ pub view Help(on.close) {
     <h3>"Keys"</h3>
     <shortcuts.Sheet commands={keys.commands}/>
     <p>
-      "To scratch, Tab to the slab. The arrows aim, finely with Shift, and Space marks each end of a line. In Study, Space picks a spot."
+      "To scratch, Tab to the slab. The arrows aim, finely with Shift, and Space marks each end of a line. In Study, Space picks a spot. With Move on, the arrows move the scratch."
     </p>
     <footer><button class="primary" on.click={on.close()}>"Got it"</button></footer>
   </Dialog>

@@ -290,3 +290,12 @@ test "a scratch that's moved onto a nut or off the slab outlasts a reload, with 
   tab.click("Study")
   expect note(tab).starts_with("Press 2, ")
 }
+
+test "How to play explains Move, and Escape closes it without turning Move off" {
+  tab = open_moving()
+  drawn = saved_try(tab)
+  tab.click("How to play")
+  for words in ["Choose Move", "Move the scratch"] { expect tab.has_text(css(".help"), words) }
+  press_keys(tab, ["right", "escape"])
+  expect tab.count(css(".help")) == 0 and is_moving(tab) and saved_try(tab) == drawn
+}
