@@ -48,6 +48,7 @@ test "a broken slab can't be changed, and mending it keeps the scratch and the a
 
   round.turn_to(9)
   round.drag_pin(edit pin, at(40.0, 40.0))
+  round.move_scratch(before.scratch, at(5.0, 0.0))
   round.wipe()
   round.hint()
   round.press()

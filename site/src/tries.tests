@@ -190,7 +190,15 @@ fn Place.puzzle(self) -> Puzzle {
   (if self == :batch { batches.open(1) } else { lane.open(lane.LaneNumber(@number)) }).puzzle
 }
 
-type Move = scratch(x: Int, y: Int) | turn(Turn) | wipe | undo_a_stroke | hint | press
+type Move =
+  | scratch(x: Int, y: Int)
+  | carry(x: Int, y: Int)
+  | turn(Turn)
+  | wipe
+  | undo_a_stroke
+  | hint
+  | press
+
 type Absence = reload | closed_page | visit | study
 
 fn draw_move(edit rng: Rng) -> Move {
@@ -210,6 +218,11 @@ fn draw_move(edit rng: Rng) -> Move {
 fn make(tab: BrowserTab, move: Move) {
   match move {
     :scratch(x, y) => drag(tab, [(0, -20), (x, y)])
+    :carry(x, y) => {
+      tab.click("Move")
+      drag(tab, [(0, 0), (x, y)])
+      tab.click("Move")
+    }
     :turn(turn) => tab.type("Angle", "{5 * turn}")
     :wipe => if tab.is_enabled("Wipe the scratch") { tab.click("Wipe the scratch") }
     :undo_a_stroke => {
@@ -315,6 +328,13 @@ test "every kind of move outlasts every kind of absence" {
   set_time_limit(3m)
   moves = [Move.scratch(20, 30), :undo_a_stroke, :turn(9), :press, :wipe, :hint, :hint]
   (place, absence) = each((Place.hedge, Absence.closed_page), (:cat, :reload), (:batch, :visit))
+  expect_leaving_changes_nothing(place, moves.map(move => (move, absence)))
+}
+
+test "a scratch that's moved among the nuts and past the rim outlasts every kind of absence" {
+  set_time_limit(3m)
+  moves = [Move.scratch(20, 30), :hint, :carry(12, -9), :press, :carry(-20, 90)]
+  (place, absence) = each((Place.cat, Absence.closed_page), (:batch, :visit))
   expect_leaving_changes_nothing(place, moves.map(move => (move, absence)))
 }
 

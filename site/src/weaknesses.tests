@@ -177,19 +177,36 @@ test "any dabs and strokes are painted just where they weaken the sugar" {
   expect weak > 15 and strong > 10
 }
 
-// Makes these drags, and expects the picture to change at just the points that they weaken. Returns
-// how many weak and strong points could be seen.
+test "a scratch that's been moved onto a nut is painted just where it weakens the sugar" {
+  set_time_limit(2m)
+  var rng = random.new(1)
+  made = lane.open(1).puzzle
+  strokes: List<List<(Int, Int)>> = [[(-25, -40), (-25, 21)]]
+  moved = scratch_from(strokes, made, 0).moved(at(39.0, 0.0), made.slab)
+  expect moved.nicks.count(nick => (nick.x - 14.0).abs() > 1.0) > 5
+  (weak, strong) = expect_band_is_true(1, 0, strokes, telling_points(moved, edit rng), right: 39)
+  expect weak > 40 and strong > 10
+}
+
+// Makes these drags, moves the scratch to the right if asked to, and expects the picture to change
+// at just the points that it weakens. Returns how many weak and strong points could be seen.
 fn expect_band_is_true(
   number: LaneNumber,
   turn: Turn,
   strokes: [List<(Int, Int)>],
   points: [Vector],
+  right: Int = 0,
 ) -> (Int, Int) {
   (made, picture) = (lane.open(number).puzzle, open_picture(number, turn))
-  groove = scratch_from(strokes, made, turn)
+  groove = scratch_from(strokes, made, turn).moved(on_slab(at(F64(right), 0.0), turn), made.slab)
   clear = points.filter(point => is_plain(made.slab, point) and not is_on_boundary(groove, point))
   before = clear.map(point => picture.color(seen(point, turn)))
   for stroke in strokes { drag(picture.tab, stroke) }
+  if right != 0 {
+    picture.tab.click("Move")
+    drag(picture.tab, [(0, 0), (right, 0)])
+  }
+
   wait(1s)
 
   for index, point in clear {
