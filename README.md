@@ -29,11 +29,11 @@ The ticket for Move carries the whole scratch as far as the pointer goes, and do
 - The arrows move it 5 mm, or 1 mm with Shift, unless the slider has the focus. Choosing Move gives the focus to the slab, where Space then does nothing.
 - Directions are as they're seen on the screen, and the slab turns as it always does.
 - The scratch left stays the same, even if it's 0 mm.
-- Each drag or arrow that leaves the scratch somewhere new is one step for Undo. A key that acts in the middle of a drag ends the drag there.
+- Each drag or arrow that leaves the scratch somewhere new is one step for Undo. An arrow or a shortcut in the middle of a drag ends the drag there.
 
 Choosing Move again turns it off. So do Escape, a press, a hint, Study, a reload, a visit elsewhere, and a Wipe or an Undo that leaves no scratch. A moved scratch is the player's scratch from then on, and the red line and the misses stay where they were.
 
-**At a nut or the rim, the scratch bends.** A scratch is always on the sugar, so a nick can't go just as far as the pointer if that's on a nut, within 2.4 mm of one, or off the slab. It's pushed straight out from the nut's center, or back toward the pivot as far as the rim. The other nicks go all the way, and none is lost. While Move stays on, the scratch gets its shape back as it comes clear. Once Move is off the bend stays, and only Undo takes it out.
+**At a nut or the rim, the scratch bends.** A scratch is always on the sugar, so a nick can't go just as far as the pointer if that's on a nut, within 2.4 mm of one, or off the slab. It's pushed straight out from the nut's center, or back toward the pivot as far as the rim. The other nicks go all the way, and none is lost. While Move stays on, the scratch gets its shape back as it comes clear. Once Move is off, the bend is part of the scratch, though Undo still takes the move back.
 
 ## Studying a miss
 
@@ -115,12 +115,17 @@ All of this goes by the middle of the seam, and distances are rounded to a tenth
 - Only tested: that the search always passes its check. That's tried against every route of small random networks, and for every seam of one crowded slab, where the dashed line also has to pass within 1.5 mm of the seam.
 - Only tested, against a plain model on the lane's slabs: which answer a spot gets, which seam is nearest, the wording, and how much of the scratch was used. Page tests read the mark, the red line and the dashed way off the canvas, for a few misses.
 
+**Moving changes nothing but the scratch, and one Undo puts it back.**
+- Proved: a move leaves the rest of the round as it was, with its angle, presses, hints, misses and last crack. The moved scratch is as long as the one that was picked up, and is all on the sugar. Each nick goes just as far as it's taken, if a pin could leave one there. Bringing back an earlier scratch gives exactly that scratch, and changes nothing else.
+- Only tested: where the other nicks go, on generated slabs. One that's taken to a nut's very center has no way out, and goes back to where it was picked up. Which places a pin can reach is only tested too.
+- Only tested, on the page: which scratch is picked up, how far a drag or an arrow takes it, what turns Move off, and that Undo gets the scratch from just before the move, to the last digit. One scratch that's bent around a nut is read off the canvas.
+
 **Studying is free.**
 - Proved: a miss joins the try's last ten, and the crack that Study recalls is the one that its scratch and angle make. Going from a miss gives the round that scratch and angle, and changes nothing else in it.
 - Only tested: that the rest of Study makes no move, the presses' numbers, the cards and Undo. Two players make the same moves, one of them studies after each, and they have to see the same words, figures and stars.
 
 **The slab stays put, and a phone shows everything.**
-- Only tested: the slab's place through four feuds in 14 windows, and the view through the whole lane and one batch on four phones, Study included. Each of Study's answers is tried in No. 12, in three windows. That's with the Liberation fonts. In a much wider font the slab still stays put, but words may spill onto its ring.
+- Only tested: the slab's place through four feuds in 14 windows, and the view through the whole lane and one batch on four phones, Study included. Move, and each of Study's answers, is tried in No. 12, in three windows. That's with the Liberation fonts. In a much wider font the slab still stays put, but words may spill onto its ring.
 
 No claim covers drawing or input. Page tests drive the pointer, fingers and keys, and read back the cards and the canvas. They know things by their colors, so a new palette means changing looking.tests and the tests that use it. They know the scales' figures by their shapes, which has been tried with the DejaVu and Liberation fonts. Nobody has listened to the sounds.
 
@@ -135,7 +140,7 @@ It's all in site/src.
 | miss, detours, legs | Why it didn't break elsewhere |
 | share, wishes, puzzle, round, progress | Judging, hints, stars and what's kept of a try |
 | lane, batches, feud, neighbors | The puzzles and their stories |
-| game, tries, study, hand, keys, show, sounds | State, saving, input and timing |
+| game, tries, study, moving, hand, keys, show, sounds | State, saving, input and timing |
 | app, board, cards, controls, street, portrait, help, party | Views |
 | borders, paint/ | The canvas |
 

@@ -82,6 +82,7 @@ pub fn Round.move_scratch(edit self, shape: Scratch, shift: Vector) {
 // Brings back a scratch from earlier in the round.
 pub fn Round.restore(edit self, take earlier: Scratch) {
   require is_playable(@puzzle, earlier)
+  claim if @is_whole() { identical(self, Round { ..old self, scratch: earlier }) }
 
   if @is_whole() { @scratch = earlier }
 }
