@@ -82,16 +82,19 @@ All of this goes by the middle of the seam, and distances are rounded to a tenth
 
 ## The rules, and how they're kept
 
+Several of these say that a nick is *on the sugar*, which means on the slab and at least 2.4 mm from any nut. The proofs take the code's word for which places those are, and that's only tested.
+
 **The crack takes a least-cost path, with no luck.**
-- Proved: no other way across, along seams within reach of the edge, costs less, and one that costs the same loses by the rule for ties. The search always ends, and finds a crack whenever there is one. A seam that's under a scratch or a bubble is always cheaper than plain sugar. The pieces in play are always those that the current scratch and angle make. The compiler lets nothing but the sounds draw an unseeded random number.
+- Proved: no other way from rim to rim, within reach of the edge, costs less. Any that costs the same loses by the rule for ties. The search always ends, and finds a crack whenever there is one. A seam that's under a scratch or a bubble always costs less than it would as plain sugar. The pieces in play are always those that the current scratch and angle make. The compiler lets nothing but the sounds draw an unseeded random number.
 - Those proofs take the costs, the reach and the seams' places on the screen from the code. These are only tested, against a plain model of the section above, on scribbled slabs at every angle.
 - Also only tested: that every poured slab has a way across, and that no two seams are level both ways, so the rule for ties leaves no choice. Discs that look the same on the screen crack the same when their honeycombs are 60° apart. At any angle, a plain disc cracks within a grain of the edge, and a lone nut that's 2 mm to one side goes to that side.
 
 **The weaknesses that it follows are visible.**
-- Proved: the seams that count as bubbles, and the grains that count as nuts, come from just the lists that the painter is given. A drag keeps the nicks before it, and adds none on a nut or off the slab. The shapes of a bubble, a nut and the slab are only tested.
+- Proved: a seam counts as a bubble just when it's in one of the slab's bubbles. Each of the slab's nuts is one grain, and no other grain counts as a nut. Scratching keeps the earlier nicks, and adds none on a nut or off the slab.
+- Only tested: that a nut's grain is where the nut is, so that the crack goes around it, and the shapes of a bubble, a nut and the slab.
 - Only tested, by reading the canvas: every bubble and nut on the lane is painted in its place, and each bubble at its size. In a sample from each of those slabs, just the seams within the crack's reach are painted. On one slab each, plain grains show nothing that isn't there, the dotted lines are 42 mm from the edge, and the running crack follows the seams that break.
 - Only tested, by reading the canvas: the painted scratch shows just the sugar that's weakened, to within half a millimeter. That's tried for solid strokes, for a row of dabs, and for random dabs and short strokes on four slabs.
-- Only tested, on generated slabs and strokes: that a drag makes any nicks at all, and the same ones at every angle. A stroke that passes close to a nut weakens an unbroken chain of seams, and every nut has sugar all around it for a crack to pass through.
+- Only tested, on generated slabs and strokes: that a drag makes any nicks at all, and the same ones at every angle. A stroke that's drawn close to a nut weakens an unbroken chain of seams, and every nut has sugar all around it for a crack to pass through.
 
 **Every grain and every nut ends up in exactly one piece.**
 - Proved: just that, and that each piece's weight and nut counts are those of its grains. The weights add up to all the grains', and the counts to the slab's nuts of each kind. Two grains only part where the crack runs between them.
@@ -99,30 +102,34 @@ All of this goes by the middle of the seam, and distances are rounded to a tenth
 - Only tested: the drawn crack smooths the seams a little, but each grain's center and each whole nut is inside the outline of the piece that it's weighed with. That's tried for the lane's answers, for scribbles on its slabs at every angle, and on generated slabs. For one scratch the plates are read off the canvas too, and for two breaks so are the weights and tallies on the scales.
 
 **Each slab comes with a tested scratch and angle that satisfy both neighbors.**
-- Checked on every call: a puzzle is only made by tracing one stroke with the pin, and snapping its slab. A fresh batch is only served if that stroke also works 1.5 mm off, in each of eight directions. It's proved that there's no way around either check, that the player is allowed as many nicks as the answer was and can't make more, and that the second hint sets up a winning press.
+- Checked on every call: a puzzle is only made by tracing one stroke with the pin, and snapping its slab. A fresh batch is only served if that stroke also works 1.5 mm off, in each of eight directions.
+- Proved: there's no way around either check. The player gets as much scratch as the answer was allowed, and can't use more. The second hint sets up a winning press.
 - Only tested: that the lane's twelve answers pass the first check, in a browser too, and still work 1.5 mm off in those eight directions, and that all but the first need a scratch. Thirty fresh batches are tested likewise, and one is won in a browser. Nothing proves that the search for a batch ends.
 
 **Each scowl softens according to the result.**
-- Proved: a neighbor's grievance is zero just when all their wishes are granted, and only then is their mood a full smile. Any piece softens a scowl a little, and a smaller grievance never gives a worse mood. A round earns a star just when it's won, and recording a replay never loses one.
+- Proved: a neighbor is delighted just when all their wishes are granted. Otherwise their mood goes by their grievance, which is a score for how far off their piece is. Any piece softens a scowl a little, and a smaller grievance never gives a worse mood. A try earns stars just when it's won, and a replay never lowers any feud's stars.
 - Only tested: how large each grievance is, that a nearer miss gives a better mood and not just the same one, how many stars a win earns, that they're saved, and what the cards and faces show.
 
 **Leaving a feud before it's won changes neither the next break nor its stars.**
-- Proved: what's kept of a try that isn't won, with up to a billion presses, is always taken up again, with the same scratch, angle, presses, hints, misses and last crack, and the slab whole. Nothing is kept of a win. Any try that's taken up is just the one that was kept, its scratch is within the allowance and on the sugar, each of its misses is one that a player could have made, and its last crack is the one that its last press makes.
-- Only tested: that the page saves after every move and under the right feud, that the saved text reads back to the last digit, and what a damaged try, a full store or a second tab does. Two players make the same random moves, one of them leaves after each, and they have to see the same words and figures. That a nick is on the sugar goes by the same rule for a drag and for a saved try.
+- Proved: what's kept of a try that isn't won, with up to a billion presses, is always taken up again, with the same scratch, angle, presses, hints, misses and last crack, and the slab whole. Nothing is kept of a win. A try that's taken up is just the one that was kept. Its scratch is within the allowance and on the sugar, each of its misses is one that a player could have made, and its last crack is the one that its last press makes.
+- Only tested: that the page saves after every move and under the right feud, that the saved text reads back to the last digit, and what a damaged try, a full store or a second tab does. Two players make the same random moves, one of them leaves after each, and they have to see the same words and figures.
+- A try can still be lost to a second tab or a full store, as "What's saved" says.
 
 **The way shown through a seam is a real crack, and none through that seam is cheaper.**
-- Checked on every call: the search hands over its way with evidence that nothing is cheaper, or that there's no way, and a check that fails is an error and not an answer. It's proved that a way that passes runs from rim to rim through the seam, never visits a corner twice, and costs no more than any other that does, by the costs of that miss's scratch and angle. It's also proved that a seam is only called impossible if there's no such way, that it's called taken just when the crack took it, and that "harder by" is the difference in cost, rounded up, which is 0 only for a tie.
+- Checked on every call: Study checks what its search finds. If the check fails, the player gets an error and not an answer.
+- Proved: a way that passes the check runs from rim to rim through the seam, and never visits a corner twice. No other such way is cheaper, with that miss's scratch and angle. A seam is only called impossible if there's no such way, and is called taken just when the crack took it. "Harder by" is the difference in cost, rounded up, and only a tie is called just as easy.
 - Only tested: that the search always passes its check. That's tried against every route of small random networks, and for every seam of one crowded slab, where the dashed line also has to pass within 1.5 mm of the seam.
 - Only tested, against a plain model on the lane's slabs: which answer a spot gets, which seam is nearest, the wording, and how much of the scratch was used. Page tests read the mark, the red line and the dashed way off the canvas, for a few misses.
 
 **Moving changes nothing but the scratch, and one Undo puts it back.**
-- Proved: a move leaves the rest of the round as it was, with its angle, presses, hints, misses and last crack. The moved scratch is as long as the one that was picked up, and is all on the sugar. Each nick goes just as far as it's taken, if a pin could leave one there. Bringing back an earlier scratch gives exactly that scratch, and changes nothing else.
-- Only tested: where the other nicks go, on generated slabs. One that's taken to a nut's very center has no way out, and goes back to where it was picked up. Which places a pin can reach is only tested too.
+- Proved: a move leaves the angle, presses, hints, misses and last crack as they were. The moved scratch has as many nicks as the one that was picked up, so the scratch left is the same, and they're all on the sugar. A nick that's carried to a place on the sugar lands exactly there. Bringing back an earlier scratch gives exactly that scratch, and changes nothing else.
+- Neither proved nor tested: that a stroke stays in one piece, or keeps its length on the slab. Today it can tear at a nut, and shrink to a dot at the rim (see REVIEWS.md).
+- Only tested, on generated slabs: where a nick goes if it's carried to a nut or off the slab. One that's carried to a nut's very center goes back to where it was picked up.
 - Only tested, on the page: which scratch is picked up, how far a drag or an arrow takes it, what turns Move off, and that Undo gets the scratch from just before the move, to the last digit. One scratch that's bent around a nut is read off the canvas.
 
 **Studying is free.**
-- Proved: a miss joins the try's last ten, and the crack that Study recalls is the one that its scratch and angle make. Going from a miss gives the round that scratch and angle, and changes nothing else in it.
-- Only tested: that the rest of Study makes no move, the presses' numbers, the cards and Undo. Two players make the same moves, one of them studies after each, and they have to see the same words, figures and stars.
+- Proved: a miss joins the try's last ten, and the crack that Study recalls is the one that its scratch and angle make. Go from here gives the player that miss's scratch and angle, and changes nothing else in the try.
+- Only tested: that nothing else in Study changes the try, how the presses are numbered, what the cards show, and Undo. Two players make the same moves, one of them studies after each, and they have to see the same words, figures and stars.
 
 **The slab stays put, and a phone shows everything.**
 - Only tested: the slab's place through four feuds in 14 windows, and the view through the whole lane and one batch on four phones, Study included. Move, and each of Study's answers, is tried in No. 12, in three windows. That's with the Liberation fonts. In a much wider font the slab still stays put, but words may spill onto its ring.
