@@ -7,6 +7,7 @@ import ./playing {
   open_feud, press_and_watch,
 }
 import ./round { KeptTry }
+import ./vector { Vector }
 
 with test_tabs
 
@@ -279,6 +280,80 @@ test "a scratch gets its shape back after a nut or the rim, even with an Undo on
   expect any i in 1..20 { not (bent[i] - bent[0]).is_within(1.0, drawn[i] - drawn[0]) }
   for _ in 0..count { tab.press(back) }
   expect saved_nicks(tab) == drawn
+}
+
+test "a winning stroke that's pressed on a pistachio and moved back still wins" {
+  steps: List<Text> = each(
+    ["reload"],
+    ["Try again"],
+    ["Try again", "Wipe the scratch", "reload", "Study", "Go from here"],
+  )
+
+  tab = open_feud(7)
+  tab.type("Angle", "255")
+  drag(tab, [(-6, -23), (-26, -8), (-25, 7), (-18, 22)])
+  press_keys(tab, ["m", "right", "right"])
+  expect weigh(tab) == "86.3 102.5"
+  for step in steps {
+    if step == "reload" { tab.reload() } else { tab.click(step) }
+    wait(1s)
+  }
+
+  press_keys(tab, ["m", "left", "left"])
+  expect weigh(tab) == "81.5 107.3" and note(tab) == "3 stars, for 2 presses."
+}
+
+// Even the pale band beside a groove has far more blue in it than the sugar has.
+fn is_pale(tab: BrowserTab, point: (Int, Int)) -> Bool { color(tab, point).b > 130 }
+
+fn has_groove(tab: BrowserTab, x: Int, top: Int, bottom: Int) -> Bool {
+  List.filled_by(bottom - top + 1, step => top + step).all(y => is_pale(tab, (x, y)))
+}
+
+test "a stroke that's drawn while another lies across a peanut keeps its place beside that one" {
+  tab = open_moving()
+  drag(tab, [(0, 0), (41, 0)])
+  tab.click("Move")
+  drag(tab, [(40, -60), (40, -39)])
+  for step in [house(2), house(1), "Move"] { tab.click(step) }
+  drag(tab, [(0, 0), (-41, 0)])
+  expect has_groove(tab, -25, -28, 10) and has_groove(tab, -1, -58, -40)
+  expect gauges(tab) == "20 mm | 0°"
+}
+
+// The rim is 96 mm below the pivot. This looks beside the edge's dashes, which hide the groove.
+test "a drag over the rim stops there, and the scratch comes back at its full length" {
+  tab = open_feud(1)
+  tab.resize(1600, 1100)
+  drag(tab, [(0, 40), (0, 81)])
+  tab.click("Move")
+  drag(tab, [(0, 0), (0, 60)])
+  expect has_groove(tab, 1, 63, 95) and not is_pale(tab, (1, 57))
+  tab.reload()
+  tab.click("Move")
+  drag(tab, [(0, 0), (0, -21)])
+  expect has_groove(tab, 1, 42, 80) and not is_pale(tab, (1, 86))
+}
+
+test "the arrows stop at the rim, and the next one starts from there" {
+  tab = open_moving()
+  for _ in 0..60 { tab.press("up") }
+  expect saved_nicks(tab)[19].is_within(0.01, Vector { x: -25.0, y: -63.0 })
+  tab.press("down")
+  expect saved_nicks(tab)[19].is_within(0.01, Vector { x: -25.0, y: -58.0 })
+
+  // Those that went nowhere weren't steps for Undo.
+  for _ in 0..2 { tab.press("control+z") }
+  expect saved_nicks(tab)[19].is_within(0.01, Vector { x: -25.0, y: -60.0 })
+}
+
+test "after a tap and an Undo, a drag starts from where the scratch lies" {
+  tab = open_moving()
+  drag(tab, [(0, 0), (-5, 0)])
+  drag(tab, [(0, 0)])
+  tab.click("Undo")
+  drag(tab, [(0, 0), (10, 0)])
+  expect looks_scratched(tab, (-15, -10)) and not looks_scratched(tab, (-20, -10))
 }
 
 test "a scratch that's moved onto a nut or off the slab outlasts a reload, with its press" {
