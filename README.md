@@ -17,10 +17,6 @@ It's written in Stet, whose pages are experimental. It has only been tried in Ch
     stet prove
     stet release        # writes the site to site/dist
 
-## An open question
-
-The ticket for Move carries the whole scratch as far as the pointer goes, and doesn't say what happens at a nut or the rim, where no nick can be. For now the scratch bends there, as below. Should it stop instead, or lose those nicks? Stopping would pin down most scratches that pass a nut, and losing nicks would wear a scratch away.
-
 ## Moving a scratch
 
 **Move**, or the M key, is available whenever Wipe is, and looks pressed while it's on. Meanwhile:
@@ -33,7 +29,11 @@ The ticket for Move carries the whole scratch as far as the pointer goes, and do
 
 Choosing Move again turns it off. So do Escape, a press, a hint, Study, a reload, a visit elsewhere, and a Wipe or an Undo that leaves no scratch. A moved scratch is the player's scratch from then on, and the red line and the misses stay where they were.
 
-**At a nut or the rim, the scratch bends.** A scratch is always on the sugar, so a nick can't go just as far as the pointer if that's on a nut, within 2.4 mm of one, or off the slab. It's pushed straight out from the nut's center, or back toward the pivot as far as the rim. The other nicks go all the way, and none is lost. While Move stays on, the scratch gets its shape back as it comes clear. Once Move is off, the bend is part of the scratch, though Undo still takes the move back.
+**A scratch keeps the shape that it was drawn in.** Moved away and back to the same place, it's the same scratch, even after a press, more strokes, Undo, Go from here, a reload or a visit elsewhere. A stroke that's drawn across a nut or close beside one has that gap or bend as part of its shape.
+
+**A nut or the rim pushes it aside while it lies there.** A scratch is always on the sugar, so a nick that's carried onto a nut or within 2.4 mm of one is pushed straight out from the nut's center, and the stroke may part there. One that's carried off the slab is pushed back toward the pivot as far as the rim. The other nicks lie where they were carried, and none is lost.
+
+**The rim pushes no nick back by more than 5 mm.** A drag or an arrow that would end with more takes the whole scratch as many whole millimeters that way as it can. The next one starts from there.
 
 ## Studying a miss
 
@@ -58,13 +58,13 @@ Of equally near seams, or equally cheap ways, it's always the same one.
 
 ## What's saved
 
-The browser keeps the stars, and each feud's try, fresh batches too. A try is the scratch, the angle, the presses, the hints, the last ten misses, and the last crack with its "Last try" results. It outlasts a reload, a closed page or a visit elsewhere, but Undo doesn't reach back past the return.
+The browser keeps the stars, and each feud's try, fresh batches too. A try is the scratch with the shape that it was drawn in, the angle, the presses, the hints, the last ten misses, and the last crack with its "Last try" results. It outlasts a reload, a closed page or a visit elsewhere, but Undo doesn't reach back past the return.
 
 - A press counts as soon as it's made. A player who leaves during a miss or after it comes back to the whole slab, as Try again would leave it.
 - A win ends the try, misses and all. Replay, or opening that feud again, starts a blank one, which can earn three stars and is saved like any other.
 - Fresh batches leads to the first batch that isn't won. So the replay of a won batch outlasts a reload, but nothing leads back to it after a visit elsewhere.
-- A try that was saved before there was Study carries on, with its last press as its only miss.
-- A saved try starts blank if it can't be read, or if no player could have made it on its slab. That's one with too long a scratch or a nick where a pin leaves none, on the slab or in any miss. It's also one with a miss that wins, presses without a miss, more misses than presses or than ten, or over a billion presses. It costs no stars, and no other feud's try.
+- A try that was saved before there was Study carries on, with its last press as its only miss. In one that was saved before scratches kept their shapes, each counts as drawn where it lies.
+- A saved try starts blank if it can't be read, or if no player could have made it on its slab. That's one with too long a scratch, a nick where a pin leaves none, or a moved nick that no move could have put there, on the slab or in any miss. It's also one with a miss that wins, presses without a miss, more misses than presses or than ten, or over a billion presses. It costs no stars, and no other feud's try.
 - If the browser can't save, play goes on. Tries then last as long as the page, and are saved at the first move after there's room.
 - Two tabs on the same feud needn't agree. Each plays its own try, and the one that moved last is saved.
 
@@ -122,10 +122,13 @@ Several of these say that a nick is *on the sugar*, which means on the slab and 
 - Only tested, against a plain model on the lane's slabs: which answer a spot gets, which seam is nearest, the wording, and how much of the scratch was used. Page tests read the mark, the red line and the dashed way off the canvas, for a few misses.
 
 **Moving changes nothing but the scratch, and one Undo puts it back.**
-- Proved: a move leaves the angle, presses, hints, misses and last crack as they were. The moved scratch has as many nicks as the one that was picked up, so the scratch left is the same, and they're all on the sugar. A nick that's carried to a place on the sugar lands exactly there. Bringing back an earlier scratch gives exactly that scratch, and changes nothing else.
-- Neither proved nor tested: that a stroke stays in one piece, or keeps its length on the slab. Today it can tear at a nut, and shrink to a dot at the rim (see REVIEWS.md).
-- Only tested, on generated slabs: where a nick goes if it's carried to a nut or off the slab. One that's carried to a nut's very center goes back to where it was picked up.
-- Only tested, on the page: which scratch is picked up, how far a drag or an arrow takes it, what turns Move off, and that Undo gets the scratch from just before the move, to the last digit. One scratch that's bent around a nut is read off the canvas.
+- Proved: a move leaves the angle, presses, hints, misses and last crack as they were. The moved scratch has as many nicks as the one that was picked up, so the scratch left is the same, and they're all on the sugar. Bringing back an earlier scratch gives exactly that scratch, and changes nothing else.
+- Only tested, on the page: which scratch is picked up, how far a drag or an arrow asks it to go, what turns Move off, and that Undo gets the scratch from just before the move, to the last digit. One scratch that's bent around a nut is read off the canvas.
+
+**Moving a scratch away and back gives the same scratch.**
+- Proved: a move never changes where a nick was drawn, and carries them all equally far, which is the whole way if the rim allows. In any try, and any of its misses, where a moved nick lies depends only on where it was drawn and how far it has been carried in all. A move lays it just there if that's on the sugar, and the rim pushes it back by 5 mm at most.
+- Only tested: that the distances of a trip away and back add up to nothing. They're floats, so the total is rounded to a ten-thousandth of a millimeter. Random trips on the lane's slabs, with presses and reloads, come back the same to the last digit.
+- Only tested, on generated slabs and against a plain model: which way a nut or the rim pushes a nick, and that a scratch stops within 1 mm of where it has to. A nick that's carried to a nut's very center lies where it was drawn.
 
 **Studying is free.**
 - Proved: a miss joins the try's last ten, and the crack that Study recalls is the one that its scratch and angle make. Go from here gives the player that miss's scratch and angle, and changes nothing else in the try.
@@ -151,7 +154,7 @@ It's all in site/src.
 | app, board, cards, controls, street, portrait, help, party | Views |
 | borders, paint/ | The canvas |
 
-Among the tests, model.tests is the plain model of a crack and of Study's answers, and weaknesses, snapping and scales compare the canvas with the rules.
+Among the tests, model.tests is the plain model of a crack and of Study's answers, shape.tests is that of a moved scratch, and weaknesses, snapping and scales compare the canvas with the rules.
 
 Changing how a slab is poured, where a nick goes, what a seam costs or how a tie is settled changes the lane's slabs or cracks. lane.tests then says so, and the answers in lane.stet have to be found again. A saved try names its feud and not its slab, so it would then be taken up on the new slab if it fits.
 

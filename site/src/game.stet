@@ -66,7 +66,7 @@ pub fn drag_pin(edit pin: Vector, toward: Vector) {
   if @round.scratch.length() > length { sounds.scrape() }
 }
 
-pub fn move_scratch(shape: Scratch, shift: Vector) { play(it => it.move_scratch(shape, shift)) }
+pub fn move_scratch(earlier: Scratch, distance: Vector) { play(it => it.move_scratch(earlier, distance)) }
 
 // Makes one step for Undo, out of all that has changed since the scratch was like this.
 pub fn remember(before: Scratch) {
@@ -99,7 +99,7 @@ pub fn undo_scratch() {
   var scratch = @round.scratch
   if not (@round.is_whole() and @history.undo(edit scratch)) { return }
   play(it => it.restore(scratch))
-  moving.follow_undo()
+  if not @can_wipe { moving.turn_off() }
 }
 
 // One Undo has to bring back the player's scratch, so this is a step even if it's the same one.

@@ -49,7 +49,7 @@ pub fn drag_to(point: Vector) {
   match held {
     :ring(offset) => game.click_into(edge.nearest(point.angle() + offset))
     :spot => study.pick(on_slab(point))
-    :whole_scratch(from, _) => moving.carry(on_slab(point - from))
+    :whole_scratch(from, before) => game.move_scratch(before, on_slab(point - from))
     :pin(at, before) => {
       var pin = at
       game.drag_pin(edit pin, on_slab(point))
@@ -103,8 +103,7 @@ pub fn put_aim_away() {
 pub fn let_go() {
   @mark = none
   match @grip.take() {
-    some(:pin(_, before)) => game.remember(before)
-    some(:whole_scratch(_, before)) => moving.put_down(before)
+    some(:pin(_, before)) | some(:whole_scratch(_, before)) => game.remember(before)
     else => {}
   }
 }

@@ -18,7 +18,8 @@ pub view Help(on.close) {
       "Nearly had it? Choose "
       <b>"Move"</b>
       ", and drag anywhere on the slab to carry your whole scratch over, which uses none of it up. "
-      "It bends at a nut or the rim. Choose Move again to go on scratching."
+      "While it lies across a nut it may part there, and the rim bends it a little and then stops it. "
+      "Moved clear, it has its shape again. Choose Move again to go on scratching."
     </p>
     <h3>"How it cracks"</h3>
     <p>

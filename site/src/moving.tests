@@ -226,12 +226,12 @@ test "the arrows move the scratch from any control but the slider, which keeps t
 test "Space does nothing while Move is on, and a mark from before is forgotten" {
   tab = open_feud(1)
   make_the_long_scratch(tab)
-  drawn = saved_try(tab)
+  drawn = saved_nicks(tab)
   tab.focus(board())
   press_keys(tab, ["space", "down", "down", "m", "space", "down", "down", "space", "up", "up"])
-  expect saved_try(tab) == drawn and is_moving(tab)
+  expect saved_nicks(tab) == drawn and is_moving(tab)
   press_keys(tab, ["m", "down", "space"])
-  expect saved_try(tab) == drawn and not is_moving(tab)
+  expect saved_nicks(tab) == drawn and not is_moving(tab)
   press_keys(tab, ["down", "down", "space"])
   expect gauges(tab) == "30 mm | 0°"
 }
@@ -270,7 +270,7 @@ test "a key in the middle of a move ends it there, as one step for Undo" {
 
 // A peanut lies at (16, -18), and the rim is under 100 mm from the pivot.
 test "a scratch gets its shape back after a nut or the rim, even with an Undo on the way" {
-  (forth, back, count) = each(("right", "left", 8), ("up", "down", 16))
+  (forth, back, count) = each(("right", "left", 8), ("up", "down", 14))
   tab = open_moving()
   drawn = saved_nicks(tab)
   for _ in 0..=count { tab.press(forth) }
@@ -370,7 +370,10 @@ test "How to play explains Move, and Escape closes it without turning Move off" 
   tab = open_moving()
   drawn = saved_try(tab)
   tab.click("How to play")
-  for words in ["Choose Move", "Move the scratch"] { expect tab.has_text(css(".help"), words) }
+  for words in ["Choose Move", "across a nut it may part there", "Move the scratch"] {
+    expect tab.has_text(css(".help"), words)
+  }
+
   press_keys(tab, ["right", "escape"])
   expect tab.count(css(".help")) == 0 and is_moving(tab) and saved_try(tab) == drawn
 }

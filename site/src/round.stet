@@ -3,7 +3,7 @@ import json { Json }
 import ./edge { Turn }
 import ./pieces { Break }
 import ./puzzle { Answer, Puzzle }
-import ./scratch { Scratch }
+import ./scratch { Origin, Scratch }
 import ./vector { Vector }
 import ./wishes
 
@@ -70,13 +70,13 @@ pub fn Round.wipe(edit self) {
   if @is_whole() { @scratch = @puzzle.blank_scratch() }
 }
 
-// Makes the scratch one from earlier in the round, carried this far.
-pub fn Round.move_scratch(edit self, shape: Scratch, shift: Vector) {
-  require is_playable(@puzzle, shape)
-  claim if @is_whole() { identical(@scratch, shape.moved(shift, @puzzle.slab)) }
+// Makes the scratch one from earlier in the round, carried this far if the rim allows.
+pub fn Round.move_scratch(edit self, earlier: Scratch, distance: Vector) {
+  require is_playable(@puzzle, earlier)
+  claim if @is_whole() { identical(@scratch, earlier.moved(distance, @puzzle.slab)) }
   claim identical(self, Round { ..old self, scratch: @scratch })
 
-  if @is_whole() { @scratch = shape.moved(shift, @puzzle.slab) }
+  if @is_whole() { @scratch = earlier.moved(distance, @puzzle.slab) }
 }
 
 // Brings back a scratch from earlier in the round.
@@ -172,18 +172,23 @@ pub data KeptTry {
 
 pub KeptTry is Json { is_saved = true }
 
-pub data Setup { nicks: List<Vector>, turn: Turn }
+// A scratch that was saved with no origins counts as drawn where it lies.
+pub data Setup { nicks: List<Vector>, turn: Turn, origins: List<Origin> = [] }
 pub Setup is Json
+
+fn Setup.new(groove: Scratch, turn: Turn) -> Setup {
+  Setup { nicks: groove.nicks, turn, origins: groove.origins }
+}
 
 // A win ends the try, so there's then nothing to keep.
 pub fn Round.kept(self) -> KeptTry? {
   claim (result is none) == @is_won()
 
   if @is_won() { return none }
-  var misses = @misses.map(miss => Setup { nicks: miss.scratch.nicks, turn: miss.turn })
+  var misses = @misses.map(miss => Setup(miss.scratch, miss.turn))
   last_press = misses.pop()
   KeptTry {
-    setup: Setup { nicks: @scratch.nicks, turn: @turn },
+    setup: Setup(@scratch, @turn),
     help: @help,
     presses: @presses,
     last_press,
@@ -246,7 +251,8 @@ fn press_again(given: Puzzle, setups: [Setup]) -> (List<Answer>, Break?)? {
 }
 
 fn Setup.answer_to(self, given: Puzzle) -> Answer? {
-  groove = try scratch.of_nicks(@nicks, given.answer.scratch.allowance, given.slab)
+  groove =
+    try scratch.of_nicks(@nicks, given.answer.scratch.allowance, given.slab, origins: @origins)
   Answer { scratch: groove, turn: @turn }
 }
 

@@ -89,6 +89,36 @@ test "a try from before Study has its last press as its only miss" {
   expect round.presses == 4 and round.misses.map(miss => miss.turn) == [2, 4]
 }
 
+test "a scratch that was saved with no origins counts as drawn where it lies" {
+  saved =
+    `{"setup":{"nicks":[{"x":0,"y":-60},{"x":9,"y":-60}],"turn":4},"help":"unaided","presses":0}`
+  var round = resume(bagpipes().puzzle, json.decode<KeptTry>(saved)) else panic("it's honest")
+  round.move_scratch(copy round.scratch, at(0.0, -2.0))
+  expect round.scratch.nicks == [at(0.0, -62.0), at(9.0, -62.0)]
+}
+
+test "a saved scratch is refused unless a player could have carried it from its origins" {
+  given = lane.open(2).puzzle
+  (here, rim) = (at(0.0, -60.0), given.slab.outline.just_inside(0.0))
+  inside = at(rim.x - 2.0, 0.0)
+  honest = Origin { drawn: at(0.0, -62.0), carried: at(0.0, 2.0) }
+  cases: List<(Vector, List<Origin>, Bool)> = [
+    (here, [honest], true),
+    (here, [honest, honest], false),
+    (here, [Origin { ..honest, carried: at(0.0, 3.0) }], false),
+    (rim, [Origin { drawn: inside, carried: at(6.9, 0.0) }], true),
+    (rim, [Origin { drawn: inside, carried: at(7.1, 0.0) }], false),
+    (here, [Origin { drawn: at(0.0, -160.0), carried: at(0.0, 100.0) }], false),
+    (here, [Origin { drawn: here, carried: at(1e308, -1e308) }], false),
+  ]
+
+  for (nick, origins, is_possible) in cases {
+    setup = Setup { nicks: [nick], turn: 0, origins }
+    kept = KeptTry { setup, help: :unaided, presses: 0, last_press: none }
+    expect (resume(given, kept) is not none) == is_possible
+  }
+}
+
 fn scratch_through(edit round: Round, points: [Vector]) {
   var pin = copy points[0]
   for point in points { round.drag_pin(edit pin, point) }

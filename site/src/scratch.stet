@@ -1,6 +1,7 @@
 // A scratch is a row of nicks. Each uses the same length of the allowance, even if it stands by
 // itself.
-import ./slab { Slab }
+import json { Json }
+import ./slab { Slab, max_radius }
 import ./vector { Vector }
 
 // In millimeters.
@@ -9,8 +10,21 @@ pub const nick_length = 2
 // A nick weakens the seams that are this close to it, which is as wide as the groove is drawn.
 pub const groove_radius = 2.4
 
-pub type Scratch { pub readonly allowance: Size, pub readonly nicks: List<Vector> = [] }
-  claim @nicks.size * nick_length <= @allowance
+// The rim pushes no nick back by more than this.
+const most_push = 5.0
+
+// Where a nick was drawn, and how far it has been carried since, over all its moves.
+pub data Origin { drawn: Vector, carried: Vector = Vector {} }
+pub Origin is Json
+
+pub type Scratch {
+  pub readonly allowance: Size,
+  // Where the nicks lie now.
+  pub readonly nicks: List<Vector> = [],
+  // One for each nick that there was at the last move. Any later nicks lie where they were drawn.
+  pub readonly origins: List<Origin> = [],
+}
+  claim @nicks.size * nick_length <= @allowance and @origins.size <= @nicks.size
 
 pub fn Scratch.new(allowance: Size) -> Scratch {
   claim result.allowance == allowance and result.nicks.is_empty()
@@ -35,12 +49,17 @@ fn can_be_nicked(slab: Slab, point: Vector) -> Bool {
     )
 }
 
-pub fn Scratch.lies_on(self, slab: Slab) -> Bool { @nicks.all(nick => can_be_nicked(slab, nick)) }
+// Every nick is on the sugar, and each that has been moved is just where its origin puts it.
+pub fn Scratch.lies_on(self, slab: Slab) -> Bool {
+  @nicks.all(nick => can_be_nicked(slab, nick))
+    and @origins.all(origin => can_be_nicked(slab, origin.drawn) and origin.is_allowed(slab))
+    and @origins.map(origin => origin.laid(slab)) == @nicks[..@origins.size]
+}
 
 // Returns none unless a player could have made these nicks.
-pub fn of_nicks(nicks: [Vector], allowance: Size, slab: Slab) -> Scratch? {
-  if nicks.size * nick_length > allowance { return none }
-  made = Scratch { allowance, nicks }
+pub fn of_nicks(nicks: [Vector], allowance: Size, slab: Slab, origins: [Origin] = []) -> Scratch? {
+  if nicks.size * nick_length > allowance or origins.size > nicks.size { return none }
+  made = Scratch { allowance, nicks, origins }
   if made.lies_on(slab) { made } else { none }
 }
 
@@ -87,23 +106,87 @@ pub fn traced(points: [Vector], allowance: Size, slab: Slab) -> Scratch {
   scratch
 }
 
-// The same scratch, carried across the slab. It bends where it meets a nut or the rim.
-pub fn Scratch.moved(self, shift: Vector, slab: Slab) -> Scratch {
+// The same scratch, carried this far, or else as many whole millimeters as the rim allows.
+pub fn Scratch.moved(self, distance: Vector, slab: Slab) -> Scratch {
   // Moving neither uses up any scratch nor gives any back.
   claim result.allowance == @allowance and result.nicks.size == @nicks.size
-
-  // Each nick goes all the way, unless a pin couldn't leave one there.
-  claim every index, nick in @nicks {
-    if can_be_nicked(slab, nick + shift) { identical(result.nicks[index], nick + shift) }
-  }
-
   claim if @lies_on(slab) { result.lies_on(slab) }
 
-  Scratch { allowance: @allowance, nicks: @nicks.map(nick => moved_nick(nick, shift, slab)) }
+  // No move changes the shape that it was drawn in.
+  claim every index in 0..@nicks.size {
+    identical(result.origin(index).drawn, @origin(index).drawn)
+  }
+
+  // Every nick is carried equally far.
+  spec allowed = @reach(distance, slab)
+  claim if allowed == Vector {} { identical(result, self) } else {
+    result.origins.size == @nicks.size and every index, origin in result.origins {
+      identical(origin.carried, @origin(index).carried + allowed)
+    }
+  }
+
+  // A nick lands just where that takes it, unless a pin couldn't leave one there. The rim pushes
+  // none back by more than 5 mm.
+  claim if allowed != Vector {} {
+    every index, origin in result.origins {
+      (nick, goal) = (result.nicks[index], origin.goal())
+      (if can_be_nicked(slab, goal) { identical(nick, goal) })
+        and (slab.outline.covers(goal) or nick.is_within(5.0, goal))
+    }
+  }
+
+  gone = @reach(distance, slab)
+  if gone == Vector {} { return self }
+  origins = @carried(gone)
+  prove every origin in origins { origin.is_allowed(slab) }
+  prove if @lies_on(slab) { every origin in origins { can_be_nicked(slab, origin.drawn) } }
+  Scratch { allowance: @allowance, nicks: origins.map(origin => origin.laid(slab)), origins }
 }
 
-fn moved_nick(nick: Vector, shift: Vector, slab: Slab) -> Vector {
-  goal = nick + shift
+fn Scratch.reach(self, distance: Vector, slab: Slab) -> Vector {
+  claim if @can_go(distance, slab) { identical(result, distance) }
+  claim result == Vector {} or @can_go(result, slab)
+
+  if @can_go(distance, slab) { return distance }
+
+  // No nick can go further than across the whole slab.
+  longest = min(distance.length(), 2.0 * (max_radius + most_push))
+  for whole in reverse 1..=longest.to_int_clamped() {
+    part = distance * (F64(whole) / distance.length())
+    if @can_go(part, slab) { return part }
+  }
+
+  Vector {}
+}
+
+fn Scratch.can_go(self, distance: Vector, slab: Slab) -> Bool {
+  @carried(distance).all(origin => origin.is_allowed(slab))
+}
+
+fn Scratch.carried(self, distance: Vector) -> List<Origin> {
+  List.filled_by(@nicks.size, index => {
+    origin = @origin(index)
+    Origin { ..origin, carried: origin.carried + distance }
+  })
+}
+
+fn Scratch.origin(self, index: Size) -> Origin {
+  if index < @origins.size { @origins[index] } else { Origin { drawn: @nicks[index] } }
+}
+
+// Where the nick would lie if there were no nuts and no rim. Two ways to the same place may add up
+// to different last digits, so the distance is rounded to a ten-thousandth of a millimeter.
+fn Origin.goal(self) -> Vector {
+  @drawn + Vector { x: (@carried.x * 1e4).round(), y: (@carried.y * 1e4).round() } / 1e4
+}
+
+fn Origin.is_allowed(self, slab: Slab) -> Bool {
+  slab.outline.covers(@goal()) or @laid(slab).is_within(most_push, @goal())
+}
+
+// Where the nick does lie, once a nut or the rim has pushed it aside.
+fn Origin.laid(self, slab: Slab) -> Vector {
+  goal = @goal()
   if can_be_nicked(slab, goal) { return goal }
   nearby = match slab.nuts.first_where(nut => nut.covers(goal, margin: groove_radius)) {
     some(nut) => nut.pushed_aside(goal, groove_radius)
@@ -111,5 +194,5 @@ fn moved_nick(nick: Vector, shift: Vector, slab: Slab) -> Vector {
   }
 
   // There's sugar all around every nut, but no way is straight out from its very center.
-  if can_be_nicked(slab, nearby) { nearby } else { nick }
+  if can_be_nicked(slab, nearby) { nearby } else { @drawn }
 }

@@ -103,13 +103,21 @@ test "a moved scratch keeps its shape on plain sugar, and bends at the rim" {
   expect_nicks(groove.moved(at(17.0, 0.0), disc()), [at(79.0, 0.0), at(80.0, 0.0), at(80.0, 0.0)])
 }
 
+test "the rim stops a scratch before it would push any of it back by over 5 mm" {
+  groove = traced([at(60.5, 0.0), at(70.5, 0.0)], 10, disc())
+  stopped = groove.moved(at(90.0, 0.0), disc())
+  expect_nicks(stopped, [76.5, 78.5, 80.0, 80.0, 80.0].map(x => at(x, 0.0)))
+  expect stopped.moved(at(5.0, 0.0), disc()) == stopped
+  expect stopped.moved(at(-14.0, 0.0), disc()).nicks == groove.nicks
+}
+
 // The peanut reaches 6 mm up and down, and a nick keeps 2.4 mm from it.
 test "a nick that's moved onto a nut or close to one is pushed aside" {
   slab = disc(nuts: [nut(:peanut, 0.0, 0.0)])
   groove = of_nicks([-9.0, -7.0, -1.0, 3.0].map(y => at(30.0, y)), 8, slab) else panic("it fits")
   expect_nicks(groove.moved(at(-30.0, 0.0), slab), [-9.0, -8.4, -8.4, 8.4].map(y => at(0.0, y)))
 
-  // The third has no side to go to, and stays where it was.
+  // The third has no side to go to, and stays where it was drawn.
   expect groove.moved(at(-30.0, 1.0), slab).nicks[2] == groove.nicks[2]
 }
 
@@ -126,15 +134,23 @@ test "however a scratch is moved, each nick lands on the sugar where it was take
     shift = Vector.polar(distance, tau * rng.float())
     moved = groove.moved(shift, slab)
     expect moved.length() == groove.length() and moved.lies_on(slab)
+    gone = moved.origins.first()?.carried else Vector {}
+    if gone != shift and not groove.nicks.is_empty() {
+      further = shift * (min(gone.length() + 1.0, distance) / distance)
+      expect gone.is_within(0.001, shift * (gone.length() / distance))
+      expect groove.nicks.any(nick => not slab.outline.covers(nick + further, margin: -4.998))
+    }
+
     for index, nick in moved.nicks {
-      goal = groove.nicks[index] + shift
+      goal = groove.nicks[index] + gone
       if not slab.outline.covers(goal) {
+        expect nick.is_within(5.0001, goal)
         expect not slab.outline.covers(nick, margin: 0.01)
         expect (nick * (goal.length() / nick.length())).is_within(0.01, goal)
       } else if slab.nuts.first_where(near => near.covers(goal, margin: 2.399)) is some(near) {
         expect near.covers(nick, margin: 2.41) and (nick - goal).dot(goal - near.center) > 0.0
       } else {
-        expect nick == goal
+        expect nick.is_within(0.0001, goal)
       }
     }
   }
