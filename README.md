@@ -13,7 +13,7 @@ In a window of any one size, the whole slab keeps its place and size throughout 
 It's written in Stet, whose pages are experimental. It has only been tried in Chromium.
 
     stet run --watch    # serves it at http://127.0.0.1:8080
-    stet test           # needs Node 22.15 or later, and Chromium
+    stet test --scripts # needs Node 22.15 or later, and Chromium
     stet prove
     stet release        # writes the site to site/dist
 
@@ -65,7 +65,7 @@ The browser keeps the stars, and each feud's try, fresh batches too. A try is th
 - Fresh batches leads to the first batch that isn't won. So the replay of a won batch outlasts a reload, but nothing leads back to it after a visit elsewhere.
 - A try that was saved before there was Study carries on, with its last press as its only miss. In one that was saved before scratches kept their shapes, each counts as drawn where it lies.
 - A saved try starts blank if it can't be read, or if no player could have made it on its slab. That's one with too long a scratch, a nick where a pin leaves none, or a moved nick that no move could have put there, on the slab or in any miss. It's also one with a miss that wins, presses without a miss, more misses than presses or than ten, or over a billion presses. It costs no stars, and no other feud's try.
-- If the browser can't save, play goes on. Tries then last as long as the page, and are saved at the first move after there's room.
+- If the browser can't save, play goes on. The stars, the open feud, the tries and Mute then last as long as the page, and are saved at the first move after there's room. Stars that another tab has saved meanwhile are kept too. No move is saved ahead of a star, even one that would fit.
 - Two tabs on the same feud needn't agree. Each plays its own try, and the one that moved last is saved.
 
 ## How a slab cracks
@@ -114,6 +114,10 @@ Several of these say that a nick is *on the sugar*, which means on the slab and 
 - Proved: what's kept of a try that isn't won, with up to a billion presses, is always taken up again, with the same scratch, angle, presses, hints, misses and last crack, and the slab whole. Nothing is kept of a win. A try that's taken up is just the one that was kept. Its scratch is within the allowance and on the sugar, each of its misses is one that a player could have made, and its last crack is the one that its last press makes.
 - Only tested: that the page saves after every move and under the right feud, that the saved text reads back to the last digit, and what a damaged try, a full store or a second tab does. Two players make the same random moves, one of them leaves after each, and they have to see the same words and figures.
 - A try can still be lost to a second tab or a full store, as "What's saved" says.
+
+**A star is saved whenever a later move is, and no saved star is lost.**
+- Proved: when a page's stars are merged with those in the store, each feud gets the better of the two.
+- Only tested: when that's done, and that a move waits for a star. Two tabs play at random while the store fills and empties, and one plays with a store that's full to its last character.
 
 **The way shown through a seam is a real crack, and none through that seam is cheaper.**
 - Checked on every call: Study checks what its search finds. If the check fails, the player gets an error and not an answer.

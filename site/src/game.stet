@@ -1,5 +1,6 @@
 // The state of play, and the moves that change it. Each move lets go of the slab first, so that a
 // gesture never outlives the slab or the angle that it began with.
+import json
 import storage
 import extra/undo { History }
 import ./batches
@@ -18,7 +19,22 @@ import ./study
 import ./tries
 import ./vector { Vector }
 
-live saved = storage.slot("progress", Progress {})
+const progress_key = "progress"
+live saved = storage.slot(progress_key, Progress {})
+
+fn stored_progress() -> Progress {
+  text = Storage.get(:local, progress_key) else return Progress {}
+  json.try_decode<Progress>(text) else Progress {}
+}
+
+// A slot keeps a value that the browser refused, but doesn't try it again, or take in what other
+// tabs save meanwhile.
+fn save_refused_progress() {
+  if not @saved.has_failed { return }
+  var merged = Progress { ..@saved.value, current: @number }
+  merged.add_stars_of(stored_progress())
+  @saved.set(merged)
+}
 
 // A win is saved at once, but it isn't given away until the pieces have been weighed.
 var progress_before_press = Progress {}
@@ -53,7 +69,13 @@ fn play(move: fn(edit Round)) {
   if study.is_open { return }
   before = @round.kept()
   move(edit @round)
-  if @round.kept() != before { tries.keep(@number, @round) }
+  if @round.kept() == before { return }
+
+  // The stars get any room first, and no move is saved ahead of one.
+  save_refused_progress()
+  is_star_waiting = @saved.has_failed and not stored_progress().has_stars_of(@saved.value)
+  tries.keep(@number, @round, must_wait: is_star_waiting)
+  sounds.save_refused_choice()
 }
 
 var history = History<Scratch>.new()
@@ -159,7 +181,11 @@ fn press() {
   play(it => it.press())
   @progress_before_press = @saved.value
   (played, stars) = (@number, @round.stars())
-  if stars > 0 { @saved.change(it => it.record(played, stars)) }
+  if stars > 0 {
+    @saved.change(it => it.record(played, stars))
+    save_refused_progress()
+  }
+
   @seconds = if Window.matches_media("(prefers-reduced-motion: reduce)") {
     show.length
   } else {
@@ -203,6 +229,7 @@ pub fn open(chosen: FeudNumber) {
   @angle = edge.radians(@round.turn)
   @history.clear()
   @saved.change(it => it.current = chosen)
+  save_refused_progress()
 }
 
 // Picking the feud that's already open changes nothing.

@@ -19,6 +19,18 @@ pub fn Progress.record(edit self, number: Int, stars: Stars) {
   if stars > @stars(number) { @best[number] = stars }
 }
 
+pub fn Progress.add_stars_of(edit self, other: Progress) {
+  claim every number: Int { @stars(number) == max(other.stars(number), (old self).stars(number)) }
+
+  for number, stars in other.best { @record(number, stars) }
+}
+
+pub fn Progress.has_stars_of(self, other: Progress) -> Bool {
+  claim result == every number: Int { @stars(number) >= other.stars(number) }
+
+  other.best.all((number, stars) => @stars(number) >= stars)
+}
+
 pub fn Progress.lane_stars(self) -> Int {
   var total = 0
   for number in 1..=lane.feud_count { total += @stars(number) }

@@ -8,6 +8,10 @@ pub live is_muted = @muted.value
 
 pub fn toggle() { @muted.set(not @is_muted) }
 
+pub fn save_refused_choice() {
+  if @muted.has_failed { @muted.set(@is_muted) }
+}
+
 data Speaker { context: AudioContext, hiss: AudioBuffer }
 
 // A browser allows sound only after a click or a key press, so this is made for the first noise.

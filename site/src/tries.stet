@@ -11,9 +11,11 @@ var unsaved = Map<Int, Text?>()
 
 fn key(number: Int) -> Text { "try/{number}" }
 
-pub fn keep(number: FeudNumber, played: Round) {
+// A try that has ended never has to wait, since removing it only makes room.
+pub fn keep(number: FeudNumber, played: Round, must_wait: Bool = false) {
   @unsaved[number] = played.kept().map(kept => json.encode(kept))
   for waiting, text in copy @unsaved {
+    if must_wait and text is not none { continue }
     if Storage.set(:local, key(waiting), text) { _ = @unsaved.swap_remove(waiting) }
   }
 }
