@@ -46,4 +46,16 @@ await withChromium(flags, async (open, sendToBrowser) => {
   await tab.drag([-25, -30], [-25, 11])
   assert.equal(await tab.text("#scratch-left"), "40 mm")
   await expectSameAfterReset("scratched")
+  await tab.press("ArrowUp", " ", "ArrowRight")
+  await expectSameAfterReset("aiming")
+  await tab.click("Press")
+  await expectSameAfterReset("on the plates")
+  await tab.click("Try again")
+  await expectSameAfterReset("mended")
+  await tab.click("Study")
+  await tab.drag([-25, -10])
+  assert.match(await tab.text(".note p"), /^This way is harder/)
+  await expectSameAfterReset("in Study")
+  await tab.click("No. 12,")
+  await expectSameAfterReset("in another feud")
 })
