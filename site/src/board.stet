@@ -11,13 +11,20 @@ import ./paint/scene
 import ./study
 import ./vector { Vector }
 
+// A browser that resets its graphics gives each canvas back blank.
+fn keep_kitchen_painted(canvas: HTMLCanvasElement) {
+  pen = canvas.get_context("2d") else return
+  kitchen.paint(pen)
+  canvas.on_contextrestored(_ => kitchen.paint(pen))
+}
+
 pub view Kitchen() {
   <canvas
     class="kitchen"
     width="2200"
     height="1200"
     aria-hidden="true"
-    on.mount={if element.get_context("2d") is some(pen) { kitchen.paint(pen) }}
+    on.mount={keep_kitchen_painted(element)}
   ></canvas>
 }
 
@@ -40,6 +47,7 @@ fn press_key(event: KeyEvent) {
 pub view Board() {
   var pen: Pen? = none
   var pixel_width = 0
+  var graphics_resets = 0
   var is_over_slab = false
 
   live space_does = if study.is_open { "picks a spot" } else { "starts and ends a scratch" }
@@ -51,6 +59,7 @@ pub view Board() {
   // The canvas has a pixel for each of the screen's, however large it's shown.
   fn attach(canvas: HTMLCanvasElement) {
     @pen = canvas.get_context("2d")
+    canvas.on_contextrestored(_ => @graphics_resets += 1)
     ResizeObserver(_ => {
       pixels = (F64(canvas.client_width) * window.device_pixel_ratio).to_int_clamped(1, 2400)
       if pixels == @pixel_width { return }
@@ -79,6 +88,7 @@ pub view Board() {
 
   task repaint {
     restart on @pixel_width,
+      @graphics_resets,
       game.number,
       game.round.presses,
       hand.aim,

@@ -88,7 +88,9 @@ pub fn drag_pin(edit pin: Vector, toward: Vector) {
   if @round.scratch.length() > length { sounds.scrape() }
 }
 
-pub fn move_scratch(earlier: Scratch, distance: Vector) { play(it => it.move_scratch(earlier, distance)) }
+pub fn move_scratch(earlier: Scratch, distance: Vector) {
+  play(it => it.move_scratch(earlier, distance))
+}
 
 // Makes one step for Undo, out of all that has changed since the scratch was like this.
 pub fn remember(before: Scratch) {

@@ -20,7 +20,9 @@ pub fn Progress.record(edit self, number: Int, stars: Stars) {
 }
 
 pub fn Progress.add_stars_of(edit self, other: Progress) {
-  claim every number: Int { @stars(number) == max(other.stars(number), (old self).stars(number)) }
+  claim every number: Int {
+    @stars(number) == max(other.stars(number), (old self).stars(number))
+  }
 
   for number, stars in other.best { @record(number, stars) }
 }

@@ -119,7 +119,9 @@ pub fn Scratch.moved(self, distance: Vector, slab: Slab) -> Scratch {
 
   // Every nick is carried equally far.
   spec allowed = @reach(distance, slab)
-  claim if allowed == Vector {} { identical(result, self) } else {
+  claim if allowed == Vector {} {
+    identical(result, self)
+  } else {
     result.origins.size == @nicks.size and every index, origin in result.origins {
       identical(origin.carried, @origin(index).carried + allowed)
     }
@@ -139,7 +141,10 @@ pub fn Scratch.moved(self, distance: Vector, slab: Slab) -> Scratch {
   if gone == Vector {} { return self }
   origins = @carried(gone)
   prove every origin in origins { origin.is_allowed(slab) }
-  prove if @lies_on(slab) { every origin in origins { can_be_nicked(slab, origin.drawn) } }
+  prove if @lies_on(slab) {
+    every origin in origins { can_be_nicked(slab, origin.drawn) }
+  }
+
   Scratch { allowance: @allowance, nicks: origins.map(origin => origin.laid(slab)), origins }
 }
 
