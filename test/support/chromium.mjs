@@ -6,8 +6,9 @@ import { mkdtemp, readFile, rm } from "node:fs/promises"
 import { createServer } from "node:http"
 import { tmpdir } from "node:os"
 import { extname, join } from "node:path"
+import { setTimeout as wait } from "node:timers/promises"
 
-export { setTimeout as wait } from "node:timers/promises"
+export { wait }
 
 const types = { ".html": "text/html", ".js": "text/javascript", ".svg": "image/svg+xml" }
 
@@ -159,11 +160,19 @@ class Tab {
   async click(...labels) {
     for (const label of labels) {
       await this.mouse([await this.buttonPixel(label)])
-      await new Promise(done => setTimeout(done, 550))
+      await wait(550)
     }
   }
 
   async drag(...points) { await this.mouse(await Promise.all(points.map(point => this.slabPixel(point)))) }
+
+  async touch(pixels) {
+    const send = (type, ...touchPoints) => this.send("Input.dispatchTouchEvent", { type, touchPoints })
+    await send("touchStart", pixels[0])
+    for (const pixel of pixels.slice(1)) await send("touchMove", pixel)
+    await send("touchEnd")
+    await this.drawn()
+  }
 
   async press(...keys) {
     for (const key of keys) {
