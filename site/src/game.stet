@@ -85,7 +85,7 @@ pub live can_wipe = @round.is_whole() and @round.scratch.length() > 0
 pub fn drag_pin(edit pin: Vector, toward: Vector) {
   length = @round.scratch.length()
   play(it => it.drag_pin(edit pin, toward))
-  if @round.scratch.length() > length { sounds.scrape() }
+  if @round.scratch.length() > length { sounds.play(:scrape) }
 }
 
 pub fn move_scratch(earlier: Scratch, distance: Vector) {
@@ -104,7 +104,7 @@ pub fn turn_to(turn: Turn) {
 
 // Turns the slab without letting go of it.
 pub fn click_into(turn: Turn) {
-  if @round.is_whole() and turn != @round.turn { sounds.notch() }
+  if @round.is_whole() and turn != @round.turn { sounds.play(:notch) }
   play(it => it.turn_to(turn))
 }
 
@@ -166,14 +166,14 @@ task sound_crack {
   run while not @round.is_whole() and @seconds >= show.Act.cracking.start
 
   if @is_in_suspense {
-    sounds.crack(show.Act.cracking.end - show.Act.cracking.start)
+    sounds.play(:crack(show.Act.cracking.end - show.Act.cracking.start))
   }
 }
 
 task sound_verdict {
   run while @is_judged
 
-  if @is_at_peace { sounds.cheer() } else { sounds.grumble() }
+  sounds.play(if @is_at_peace { :cheer } else { :grumble })
 }
 
 fn press() {
