@@ -29,7 +29,10 @@ function inspect() {
 
   if (document.documentElement.scrollWidth > innerWidth) faults.add("the page scrolls sideways")
 
-  for (const part of all("button, input, .gauge b, .note > *, .neighbor :is(h2, p, q, li)")) {
+  const needed = document.querySelector("dialog[open]")
+    ? "dialog button"
+    : "button, input, .gauge b, .note > *, .neighbor :is(h2, p, q, li)"
+  for (const part of all(needed)) {
     const canBeSeen = ["center", "start"].some(block => {
       part.scrollIntoView({ block })
       const { x, y, width, height } = box(part)
@@ -44,8 +47,19 @@ function inspect() {
   return { slab: [slab.x, slab.y, slab.width, slab.height].join(), faults: [...faults] }
 }
 
-const views = [[1366, 657], [1280, 632], [1366, 768], [844, 390], [360, 640]]
-  .map(([width, height]) => ({ font: 24, width, height }))
+const screens = [
+  [1366, 657], [1280, 632], [1366, 768], [844, 390], [360, 640],
+  [320, 568], [390, 800], [667, 375], [768, 1024], [1024, 600], [1920, 950],
+]
+
+// Each layout is tightest at the least width that it's given. These are in ems.
+const leastWidths = [21, 22.5, 28, 35, 46.25, 50.1, 55, 68.8]
+
+const views = [
+  ...[20, 24].flatMap(font => screens.map(([width, height]) => ({ font, width, height }))),
+  ...[17, 24].flatMap(font => leastWidths.flatMap(ems =>
+    [320, 600, 40 * font].map(height => ({ font, width: Math.ceil(ems * font), height })))),
+]
 
 // Each state is reached from the one before.
 const states = {
@@ -53,6 +67,10 @@ const states = {
   missed: ["Press"],
   mended: ["Try again"],
   studied: ["Study"],
+  asked: ["Done", "Hint"],
+  hinted: ["Show the angle"],
+  won: ["Hint", "Show the scratch", "Press"],
+  helped: ["How to play"],
 }
 
 async function show(tab, { font, width, height }) {
@@ -62,6 +80,8 @@ async function show(tab, { font, width, height }) {
 
 await withChromium([], async open => {
   const faults = []
+
+  // The first feud has the longest tip, and the last has the most wishes.
   for (const feud of [1, 12]) {
     const tab = await open(), slabs = new Map()
     await tab.click(`No. ${feud},`)
