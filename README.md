@@ -10,6 +10,8 @@ After a miss, the slab goes back together with your scratch still on it, and **S
 
 In a window of any one size, the whole slab keeps its place and size throughout a feud. A phone of 360×640 or 844×390 shows the whole ring, at least 220 pixels across, with the wishes and their results, the faces, the note and the controls, and doesn't scroll. The quotes go to make room. In a much smaller window, the page scrolls under the controls.
 
+That's with the browser's usual font of 16 pixels. With a larger one, up to 24, the words grow, and the page scrolls under the controls if they need more room. On a narrow phone the note and the cards then go under the slab, one below another.
+
 It's written in Stet, whose pages are experimental. It has only been tried in Chromium.
 
     stet run --watch    # serves it at http://127.0.0.1:8080
@@ -140,6 +142,7 @@ Several of these say that a nick is *on the sugar*, which means on the slab and 
 
 **The slab stays put, and a phone shows everything.**
 - Only tested: the slab's place through four feuds in 14 windows, and the view through the whole lane and one batch on four phones, Study included. Move, and each of Study's answers, is tried in No. 12, in three windows. That's with the Liberation fonts. In a much wider font the slab still stays put, but words may spill onto its ring.
+- Only tested, with fonts of 17, 20 and 24 pixels: in No. 1 and No. 12, from opening to a win, nothing overlaps, everything can be scrolled to, and the slab stays put. That's in 70 pairs of a font and a window, none smaller than 320 pixels either way.
 
 No claim covers drawing or input. Page tests drive the pointer, fingers and keys, and read back the cards and the canvas. They know things by their colors, so a new palette means changing looking.tests and the tests that use it. They know the scales' figures by their shapes, which has been tried with the DejaVu and Liberation fonts. Nobody has listened to the sounds.
 

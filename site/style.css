@@ -14,11 +14,13 @@
   --bad: #b02c1c;
 }
 
+/* Whatever has to hold words is measured in rems or ems, so that it grows with the browser's font.
+   Pixels only choose the kind of screen, and the page scrolls if large text needs more room. */
 .game {
   display: grid;
   grid-template: auto minmax(0, 1fr) auto / minmax(0, 1fr);
   height: 100dvh;
-  min-height: 600px;
+  min-height: 37.5rem;
   background: var(--paper);
   color: var(--ink);
 }
@@ -41,13 +43,14 @@
   /* No row is sized by its words, or the slab would move when they change. Each has room for its
      longest, and in a wider font the words spill toward the slab. */
   --note-height: 4.6rem;
+  --card-width: clamp(11.875rem, 22vw, 19.375rem);
 
   position: relative;
   display: grid;
   grid-template:
     "left story right" var(--note-height)
     "left board right" minmax(0, 1fr)
-    / clamp(190px, 22vw, 310px) minmax(0, 900px) clamp(190px, 22vw, 310px);
+    / var(--card-width) minmax(0, 900px) var(--card-width);
   justify-content: center;
   gap: 0.3rem 1rem;
   padding: 0.6rem 1.25rem;
@@ -157,7 +160,7 @@
 .neighbor ul { display: grid; gap: 0.4rem; list-style: none }
 
 .portrait {
-  width: clamp(70px, 45vh - 190px, 170px);
+  width: clamp(70px, 45vh - 11.875rem, 170px);
   border-radius: 50%;
   background: #f3cdb4;
   transition: background 0.6s;
@@ -294,7 +297,7 @@
 .game .help :is(h2, h3, p, ol, dl) { margin-block: 0 0.6rem }
 .help footer { margin-top: 0.8rem }
 
-@media (max-width: 1100px) {
+@media (max-width: 68.75em) {
   .controls { column-gap: 0.9rem }
   .side-button { min-width: 5.4rem; padding-inline: 0.4rem }
   .main-button { min-width: 7rem; padding-inline: 0.4rem }
@@ -303,7 +306,7 @@
 }
 
 /* On a small screen the neighbors go under the slab, and the controls stay in reach. */
-@media (max-width: 860px), (max-height: 599px) {
+@media (max-width: 860px), (max-width: 50em), (max-height: 599px) {
   .game { grid-template-rows: auto 1fr auto; height: auto; min-height: 100dvh }
   .masthead { flex-wrap: wrap; gap: 0; padding: 0.15rem 0.5rem 0.3rem }
   .masthead h1 { font-size: 1.2rem }
@@ -381,17 +384,17 @@
   .study-bar button { flex: 1 1 auto; min-width: 0; max-width: 9rem; white-space: nowrap }
 }
 
-@media (max-width: 559px) {
+@media (width < 35em) {
   .stage { --note-height: 4.7rem }
 }
 
 /* Beside three buttons, the scratch's gauge takes two lines, in no more height than they have. */
-@media (max-width: 429px), (min-width: 560px) and (max-width: 739px) and (max-height: 599px) {
+@media (width < 26.875em), (35em <= width < 46.25em) and (max-height: 599px) {
   .scratcher .gauge > span { flex-direction: column; line-height: 1 }
   .meter { margin-block: 0 }
 }
 
-@media (max-width: 359px) {
+@media (width < 22.5em) {
   .stage { --wrapped-lines: 1.9rem }
   .controls .tool { flex-basis: 34% }
   .controls .tool:first-child { flex-basis: 53% }
@@ -416,7 +419,7 @@
 }
 
 /* Held sideways, the neighbors stand beside the slab, and each bar is one row. */
-@media (min-width: 560px) and (max-height: 599px) {
+@media (min-width: 35em) and (max-height: 599px) {
   .masthead { flex-wrap: nowrap; column-gap: 0.5rem; padding-block: 0.15rem }
   .street { order: 0 }
   .house { flex-basis: 1.9rem }
@@ -447,6 +450,87 @@
   .main-button { min-width: 0; padding-inline: 0; font-size: 1rem; white-space: nowrap }
 }
 
-@media (min-width: 560px) and (max-width: 739px) and (max-height: 599px) {
+@media (35em <= width < 46.25em) and (max-height: 599px) {
   .side-button svg { display: none }
+}
+
+/* Large text. No window passes this first test unless the browser's font is over 16 pixels. */
+@media (width < calc((1em - 16px) * 10000)) {
+  /* The browser mustn't scroll the slab away to follow a card whose words have changed. */
+  html { overflow-anchor: none }
+
+  /* On a laptop the cards run on below, while the slab and the controls stay in view. */
+  @media (min-width: 861px) and (width > 50em) and (min-height: 600px) and ((height < 40em) or (width < 55em)) {
+    html { overflow-y: scroll }
+    .game { grid-template-rows: auto 1fr auto; height: auto; min-height: 100dvh }
+    .stage { --tallest-board: max(100svh - var(--note-height) - 9.5rem, 12rem) }
+    .board { height: var(--tallest-board) }
+    .neighbor { align-self: start }
+
+    .controls {
+      position: sticky;
+      bottom: 0;
+      column-gap: 0.6rem;
+      padding-inline: 0.25rem;
+      background: var(--paper);
+    }
+
+    .controls .tool { gap: 0.3rem }
+  }
+
+  /* They do so too on a phone that's held sideways. */
+  @media (min-width: 35em) and (max-height: 599px) {
+    html { overflow-y: scroll }
+    .stage { contain: none }
+    .board { height: max(var(--least-board), 100svh - 8.6rem) }
+    .neighbor { align-self: start }
+  }
+
+  /* Words wrap a little sooner, since there may be a scroll bar. */
+  @media (width < 28em) {
+    .stage { --wrapped-lines: 1.9rem }
+    .scratcher .gauge > span { flex-direction: column; line-height: 1 }
+    .meter { margin-block: 0 }
+  }
+
+  /* On a phone little fits side by side. The note goes under the slab, so that it and the cards can
+     be as tall as their words. */
+  @media (width < 21em) {
+    html { overflow-y: scroll }
+    .masthead h1 { flex: 1; white-space: normal }
+    .street { flex-wrap: wrap }
+    .house { flex-basis: 14% }
+
+    .stage {
+      --tallest-board: calc(100svh - 8rem);
+
+      grid-template:
+        "board" min(88vw, var(--tallest-board))
+        "story" minmax(var(--note-height), auto)
+        "left" auto
+        "right" auto
+        / minmax(0, 1fr);
+      align-content: start;
+    }
+
+    /* Each card still leans toward its own side of the edge. */
+    .neighbor.on_table { margin-right: 12% }
+    .neighbor.overhang { margin-left: 12% }
+    .controls { row-gap: 0.2rem }
+    .controls .tool, .controls .tool:first-child { flex-basis: 100% }
+    .controls button.icon { height: 1.9rem }
+    label.gauge > span { flex-direction: row; line-height: 1 }
+    .gauge input { height: 1rem }
+
+    .controls :is(.side-button, .main-button) {
+      flex: 1 1 auto;
+      min-width: 0;
+      min-height: 2rem;
+      font-size: 0.85rem;
+      white-space: nowrap;
+    }
+
+    .side-button svg { display: none }
+    .controls .study-bar button { flex-basis: 40% }
+  }
 }
