@@ -144,11 +144,17 @@ Several of these say that a nick is *on the sugar*, which means on the slab and 
 - Only tested: the slab's place through four feuds in 14 windows, and the view through the whole lane and one batch on four phones, Study included. Move, and each of Study's answers, is tried in No. 12, in three windows. That's with the Liberation fonts. In a much wider font the slab still stays put, but words may spill onto its ring.
 - Only tested, with fonts of 17, 20 and 24 pixels: in No. 1 and No. 12, from opening to a win, nothing overlaps, everything can be scrolled to, and the slab stays put. That's in 70 pairs of a font and a window, none smaller than 320 pixels either way.
 
+**After a graphics reset the picture comes back by itself.**
+- Only tested: Chromium's GPU process is crashed in six scenes, and both canvases have to look just as they did.
+
+**A sound is played when it's due, or never.** The browser gets a tenth of a second to start its sound. So a finger's first drag is silent, since a browser allows no sound until a finger has been lifted.
+- Only tested, by measuring what's sent to the speaker: that drag, each kind of sound while the browser has stopped its sound, and a cheer that's cut off.
+
 No claim covers drawing or input. Page tests drive the pointer, fingers and keys, and read back the cards and the canvas. They know things by their colors, so a new palette means changing looking.tests and the tests that use it. They know the scales' figures by their shapes, which has been tried with the DejaVu and Liberation fonts. Nobody has listened to the sounds.
 
 ## The code
 
-It's all in site/src.
+The game is all in site/src.
 
 | Files | What they hold |
 |-|-|
@@ -161,7 +167,7 @@ It's all in site/src.
 | app, board, cards, controls, street, portrait, help, party | Views |
 | borders, paint/ | The canvas |
 
-Among the tests, model.tests is the plain model of a crack and of Study's answers, shape.tests is that of a moved scratch, and weaknesses, snapping and scales compare the canvas with the rules.
+Among the tests, model.tests is the plain model of a crack and of Study's answers, shape.tests is that of a moved scratch, and weaknesses, snapping and scales compare the canvas with the rules. The scripts in test/ drive the built site in Chromium, for what a page test can't set up: a font size, a graphics reset, refused sound and a store that's really full.
 
 Changing how a slab is poured, where a nick goes, what a seam costs or how a tie is settled changes the lane's slabs or cracks. lane.tests then says so, and the answers in lane.stet have to be found again. A saved try names its feud and not its slab, so it would then be taken up on the new slab if it fits.
 
