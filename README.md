@@ -132,9 +132,9 @@ Several of these say that a nick is *on the sugar*, which means on the slab and 
 - Only tested, on the page: which scratch is picked up, how far a drag or an arrow asks it to go, what turns Move off, and that Undo gets the scratch from just before the move, to the last digit. One scratch that's bent around a nut is read off the canvas.
 
 **Moving a scratch away and back gives the same scratch.**
-- Proved: a move never changes where a nick was drawn, and carries them all equally far, which is the whole way if the rim allows. In any try, and any of its misses, where a moved nick lies depends only on where it was drawn and how far it has been carried in all. A move lays it just there if that's on the sugar, and the rim pushes it back by 5 mm at most.
+- Proved: a move never changes where a nick was drawn, and carries them all equally far, which is the whole way if the rim allows. In any try, and any of its misses, where a moved nick lies depends only on where it was drawn and how far it has been carried in all. A move lays it at the place that those give if that's on the sugar, and the rim pushes it back from there by 5 mm at most.
 - Only tested: that the distances of a trip away and back add up to nothing. They're floats, so the total is rounded to a ten-thousandth of a millimeter. Random trips on the lane's slabs, with presses and reloads, come back the same to the last digit.
-- Only tested, on generated slabs and against a plain model: which way a nut or the rim pushes a nick, and that a scratch stops within 1 mm of where it has to. A nick that's carried to a nut's very center lies where it was drawn.
+- Only tested, on generated slabs and against a plain model: that this place is the right one, which way a nut or the rim pushes a nick, and that a scratch only stops for the rim, within 1 mm of where it has to. A nick that's carried to a nut's very center lies where it was drawn.
 
 **Studying is free.**
 - Proved: a miss joins the try's last ten, and the crack that Study recalls is the one that its scratch and angle make. Go from here gives the player that miss's scratch and angle, and changes nothing else in the try.
