@@ -68,10 +68,7 @@ async function playedSoFar(tab) {
   return tab.run(() => played.splice(0))
 }
 
-async function scratchByFinger(tab, x) {
-  const points = [-30, -20, -10, 0, 11].map(y => tab.slabPixel([x, y]))
-  await tab.touch(await Promise.all(points))
-}
+const scratchByFinger = (tab, x) => tab.swipe([-30, -20, -10, 0, 11].map(y => [x, y]))
 
 await withChromium(["--autoplay-policy=document-user-activation-required"], async open => {
   const openWith = script => open(async tab => {
@@ -84,7 +81,7 @@ await withChromium(["--autoplay-policy=document-user-activation-required"], asyn
   await scratchByFinger(tab, -25)
   assert.equal(await tab.text("#scratch-left"), "40 mm")
   await wait(500)
-  await tab.touch([await tab.buttonPixel("Turn right")])
+  await tab.tap("Turn right")
   assert.equal(await tab.text("#angle"), "5°")
   assert.match((await playedSoFar(tab)).join(), /^(click)?$/)
   await scratchByFinger(tab, -15)

@@ -166,13 +166,23 @@ class Tab {
 
   async drag(...points) { await this.mouse(await Promise.all(points.map(point => this.slabPixel(point)))) }
 
-  async touch(pixels) {
-    const send = (type, ...touchPoints) => this.send("Input.dispatchTouchEvent", { type, touchPoints })
-    await send("touchStart", pixels[0])
-    for (const pixel of pixels.slice(1)) await send("touchMove", pixel)
-    await send("touchEnd")
+  // The finger takes `gap` ms from each pixel to the next. The browser gets its speed from the
+  // events' stamps, so that's the same on any machine.
+  async touch(pixels, gap = 16) {
+    const steps = [["touchStart", pixels[0]], ...pixels.slice(1).map(pixel => ["touchMove", pixel]), ["touchEnd"]]
+    const start = Date.now()
+    for (const [index, [type, ...touchPoints]] of steps.entries()) {
+      const due = start + index * gap
+      await wait(Math.max(0, due - Date.now()))
+      await this.send("Input.dispatchTouchEvent", { type, touchPoints, timestamp: due / 1000 })
+    }
+
     await this.drawn()
   }
+
+  async tap(label) { await this.touch([await this.buttonPixel(label)]) }
+
+  async swipe(points, gap) { await this.touch(await Promise.all(points.map(point => this.slabPixel(point))), gap) }
 
   async press(...keys) {
     for (const key of keys) {
