@@ -150,6 +150,9 @@ Several of these say that a nick is *on the sugar*, which means on the slab and 
 **A sound is played when it's due, or never.** The browser gets a tenth of a second to start its sound. So a finger's first drag is silent, since a browser allows no sound until a finger has been lifted.
 - Only tested, by measuring what's sent to the speaker: that drag, each kind of sound while the browser has stopped its sound, and a cheer that's cut off.
 
+**A tap after a drag counts, however quick the drag was.** So a finger on the board or the angle's slider never scrolls the page.
+- Only tested, with Chromium's emulated touch: a tap after each of six kinds of drag, at three speeds.
+
 No claim covers drawing or input. Page tests drive the pointer, fingers and keys, and read back the cards and the canvas. They know things by their colors, so a new palette means changing looking.tests and the tests that use it. They know the scales' figures by their shapes, which has been tried with the DejaVu and Liberation fonts. Nobody has listened to the sounds.
 
 ## The code
@@ -167,7 +170,7 @@ The game is all in site/src.
 | app, board, cards, controls, street, portrait, help, party | Views |
 | borders, paint/ | The canvas |
 
-Among the tests, model.tests is the plain model of a crack and of Study's answers, shape.tests is that of a moved scratch, and weaknesses, snapping and scales compare the canvas with the rules. The scripts in test/ drive the built site in Chromium, for what a page test can't set up: a font size, a graphics reset, refused sound and a store that's really full.
+Among the tests, model.tests is the plain model of a crack and of Study's answers, shape.tests is that of a moved scratch, and weaknesses, snapping and scales compare the canvas with the rules. The scripts in test/ drive the built site in Chromium, for what a page test can't set up: a font size, a graphics reset, refused sound, a flick and a store that's really full.
 
 Changing how a slab is poured, where a nick goes, what a seam costs or how a tie is settled changes the lane's slabs or cracks. lane.tests then says so, and the answers in lane.stet have to be found again. A saved try names its feud and not its slab, so it would then be taken up on the new slab if it fits.
 

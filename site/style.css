@@ -98,7 +98,9 @@
 .gauge { display: grid; gap: 0.15rem; width: 10.5rem; font-size: 0.85rem; font-weight: 400 }
 .gauge > span { display: flex; justify-content: space-between }
 .gauge b { font-variant-numeric: tabular-nums }
-.gauge input { margin: 0; height: 1.2rem; min-height: 0 }
+
+/* If the browser may pan from the slider, a flick of it costs the next tap. */
+.gauge input { margin: 0; height: 1.2rem; min-height: 0; touch-action: none }
 
 .meter {
   height: 0.5rem;

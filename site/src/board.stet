@@ -128,6 +128,9 @@ pub view Board() {
       on.pointerup={pointer_up(event)}
       on.pointercancel={pointer_up(event)}
       on.lostpointercapture={pointer_up(event)}
+      // Else Chromium takes a flick for a fling, though nothing scrolls, and the next tap only
+      // stops it.
+      on.touchmove={event.prevent_default()}
       on.mount={attach(element)}
     ></canvas>
   </div>
