@@ -2,7 +2,7 @@
 import test_tabs { BrowserTab, wait }
 import ./playing {
   board, color, drag, gauges, looks_scratched, miss_at, move_to, note, open_feud, pixel,
-  press_and_watch, press_the_long_scratch,
+  press_and_watch, press_keys, press_the_long_scratch,
 }
 
 with test_tabs
@@ -129,6 +129,6 @@ test "a spot is picked on the slab as it was pressed, by pointer or by keyboard"
 
 test "the arrows and Space work as soon as Study opens" {
   tab = study_the_long_scratch()
-  for key in ["right", "right", "right", "up", "up", "up", "up", "space"] { tab.press(key) }
+  press_keys(tab, ["right", "right", "right", "up", "up", "up", "up", "space"])
   expect note(tab) == "Nuts never break."
 }

@@ -1,5 +1,5 @@
 import test_tabs { wait }
-import ./playing { board, forget_tries, looks_scratched, move_to, open_feud, text }
+import ./playing { board, forget_tries, looks_scratched, move_to, open_feud, press_keys, text }
 
 with test_tabs
 
@@ -8,7 +8,7 @@ test "a feud can be settled with the keyboard alone" {
   tab = open_feud(2)
   tab.set_frame_rate(2)
   tab.type("Angle", "150")
-  for key in ["d", "d", "a"] { tab.press(key) }
+  press_keys(tab, ["d", "d", "a"])
   tab.focus(board())
 
   // This marks (-20, -20), and scratches to (-25, 20) and on to (0, 50).
@@ -30,16 +30,16 @@ test "the same keys make the same length of scratch, however the slab is turned"
   tab = open_feud(1)
   tab.focus(board())
   for _ in 0..3 {
-    for key in ["space", "down", "down", "space"] { tab.press(key) }
+    press_keys(tab, ["space", "down", "down", "space"])
     expect text(tab, "#scratch-left") == "70 mm"
-    for key in ["control+z", "escape", "d"] { tab.press(key) }
+    press_keys(tab, ["control+z", "escape", "d"])
   }
 }
 
 test "a mark is forgotten if the slab turns, or on Escape" {
   tab = open_feud(2)
   tab.focus(board())
-  for key in ["space", "down", "down", "d", "space", "escape", "up", "space"] { tab.press(key) }
+  press_keys(tab, ["space", "down", "down", "d", "space", "escape", "up", "space"])
   expect text(tab, "#scratch-left") == "100 mm"
 }
 

@@ -1,6 +1,8 @@
 // Where things are in the window, as a feud goes on.
 import test_tabs { BoundingBox, BrowserTab, css }
-import ./playing { board, drag, miss_at, note, open_feud, press_and_watch }
+import ./playing {
+  board, drag, miss_at, note, open_feud, press_and_watch, show_the_angle, show_the_scratch,
+}
 
 with test_tabs
 
@@ -12,11 +14,10 @@ test "the ring stays put after a miss and after each hint" {
   press_and_watch(tab)
   tab.click("Try again")
   expect tab.bounding_box(board()) == opened
-  for choice in ["Show the angle", "Show the scratch"] {
-    tab.click("Hint")
-    tab.click(choice)
-    expect tab.bounding_box(board()) == opened
-  }
+  show_the_angle(tab)
+  expect tab.bounding_box(board()) == opened
+  show_the_scratch(tab)
+  expect tab.bounding_box(board()) == opened
 }
 
 // Plays a feud through every state that has its own words, and looks at each.
@@ -29,12 +30,10 @@ fn play_through(tab: BrowserTab, look: fn(Str)) {
   tab.click("Study")
   look("studied")
   tab.click("Done")
-  for choice in ["Show the angle", "Show the scratch"] {
-    tab.click("Hint")
-    tab.click(choice)
-    look(choice)
-  }
-
+  show_the_angle(tab)
+  look("shown the angle")
+  show_the_scratch(tab)
+  look("shown the scratch")
   press_and_watch(tab)
   look("won")
 }

@@ -4,7 +4,7 @@ import test_tabs { BrowserTab, css, wait }
 import ./looking { is_red, seen }
 import ./playing {
   board, color, drag, gauges, house, looks_scratched, make_the_long_scratch, miss_at, move_to, note,
-  open_feud, press_and_watch,
+  open_feud, press_and_watch, press_keys,
 }
 import ./round { KeptTry }
 import ./vector { Vector }
@@ -154,10 +154,6 @@ test "turning, a hint that's turned down and How to play all leave Move on" {
   expect is_moving(tab) and gauges(tab) == "40 mm | 5°"
 }
 
-fn press_keys(tab: BrowserTab, keys: [Text]) {
-  for key in keys { tab.press(key) }
-}
-
 test "an arrow moves the scratch 5 mm, or 1 mm with Shift, and each is a step for Undo" {
   tab = open_feud(1)
   make_the_long_scratch(tab)
@@ -253,13 +249,21 @@ test "a key in the middle of a move ends it there, as one step for Undo" {
   tab = open_moving()
   tab.set_reduced_motion(true)
   drawn = saved_nicks(tab)
-  for keys in ["d a", "m", "escape", "p p", "s escape", "left control+z"] {
+  interruptions: List<List<Text>> = [
+    ["d", "a"],
+    ["m"],
+    ["escape"],
+    ["p", "p"],
+    ["s", "escape"],
+    ["left", "control+z"],
+  ]
+  for keys in interruptions {
     if not is_moving(tab) { tab.press("m") }
     move_to(tab, (0, 0))
     tab.pointer_down()
     move_to(tab, (-5, 0))
     moved = saved_nicks(tab)
-    for key in keys.words() { tab.press(key) }
+    press_keys(tab, keys)
     move_to(tab, (-20, 20))
     tab.pointer_up()
     expect saved_nicks(tab) == moved and moved != drawn

@@ -36,11 +36,23 @@ pub fn press_the_long_scratch(tab: BrowserTab) {
   press_and_watch(tab)
 }
 
+pub fn show_the_angle(tab: BrowserTab) {
+  tab.click("Hint")
+  tab.click("Show the angle")
+}
+
+pub fn show_the_scratch(tab: BrowserTab) {
+  tab.click("Hint")
+  tab.click("Show the scratch")
+}
+
 pub fn take_both_hints(tab: BrowserTab) {
-  for choice in ["Show the angle", "Show the scratch"] {
-    tab.click("Hint")
-    tab.click(choice)
-  }
+  show_the_angle(tab)
+  show_the_scratch(tab)
+}
+
+pub fn press_keys(tab: BrowserTab, keys: [Text]) {
+  for key in keys { tab.press(key) }
 }
 
 pub fn board() -> Text { css("#slab") }
@@ -74,3 +86,7 @@ pub fn looks_scratched(tab: BrowserTab, point: (Int, Int)) -> Bool { color(tab, 
 pub fn text(tab: BrowserTab, selector: Str) -> Text { tab.texts(css(selector)).join(" | ") }
 pub fn note(tab: BrowserTab) -> Text { text(tab, ".note p") }
 pub fn gauges(tab: BrowserTab) -> Text { text(tab, "#scratch-left, #angle") }
+
+pub fn stars_at(tab: BrowserTab, number: Int) -> Int {
+  tab.count(css(".house:nth-child({number}) .earned"))
+}

@@ -1,9 +1,9 @@
 // What's saved once a full store has room again.
 import json
 import random
-import test_tabs { BrowserTab, css }
+import test_tabs { BrowserTab }
 import ./playing {
-  gauges, house, make_the_long_scratch, open_feud, press_and_watch, take_both_hints, text,
+  gauges, house, make_the_long_scratch, open_feud, press_and_watch, stars_at, take_both_hints, text,
 }
 import ./progress { Progress }
 
@@ -12,10 +12,6 @@ with test_tabs
 fn win_the_hedge(tab: BrowserTab) {
   tab.type("Angle", "90")
   press_and_watch(tab)
-}
-
-fn stars_at(tab: BrowserTab, number: Int) -> Int {
-  tab.count(css(".house:nth-child({number}) .earned"))
 }
 
 test "the first move after there's room saves the stars and the open feud" {

@@ -1,7 +1,7 @@
 import test_tabs { BrowserTab, css, open_tab, wait }
 import ./playing {
-  board, drag, forget_tries, house, looks_scratched, move_to, open_feud, press_and_watch,
-  take_both_hints, text,
+  board, drag, forget_tries, house, looks_scratched, move_to, note, open_feud, press_and_watch,
+  show_the_angle, take_both_hints, text,
 }
 
 with test_tabs
@@ -17,7 +17,7 @@ test "settling a feud earns stars, which last, and leads to the next one" {
   wait(1s)
   expect house_label(tab, 1) == "No. 1, The Hedge"
   wait(3s)
-  expect text(tab, ".note p") == "3 stars, for 1 press." and tab.count(css(".note .earned")) == 3
+  expect note(tab) == "3 stars, for 1 press." and tab.count(css(".note .earned")) == 3
   expect house_label(tab, 1) == "No. 1, The Hedge, 3 stars"
 
   tab.double_click("Next feud")
@@ -38,9 +38,9 @@ test "a win is kept even if the player leaves before it's shown, and a worse rep
 
   tab.click(house(1))
   take_both_hints(tab)
-  expect text(tab, ".note p") == "The answer is at 115°, with no scratch at all."
+  expect note(tab) == "The answer is at 115°, with no scratch at all."
   press_and_watch(tab)
-  expect text(tab, ".note p") == "1 star, for 1 press and both hints."
+  expect note(tab) == "1 star, for 1 press and both hints."
   expect house_label(tab, 1) == "No. 1, The Hedge, 3 stars"
   tab.click("Replay")
   expect text(tab, "#angle") == "0°" and text(tab, ".mood") == "Scowling | Scowling"
@@ -64,8 +64,7 @@ test "the note says who is still unhappy" {
   tab = open_feud(3)
   tab.type("Angle", "335")
   press_and_watch(tab)
-  expect text(tab, ".note p")
-    == "Colonel Dunmore is delighted, but Ms. Castellano isn’t satisfied yet."
+  expect note(tab) == "Colonel Dunmore is delighted, but Ms. Castellano isn’t satisfied yet."
 }
 
 test "another feud starts with a clean slab, and picking the same one changes nothing" {
@@ -126,8 +125,7 @@ test "two tabs that win at once both keep their stars" {
 test "a hint can be taken straight after a miss, and the miss still counts" {
   tab = open_feud(1)
   press_and_watch(tab)
-  tab.click("Hint")
-  tab.click("Show the angle")
+  show_the_angle(tab)
   press_and_watch(tab)
-  expect text(tab, ".note p") == "2 stars, for 2 presses and one hint."
+  expect note(tab) == "2 stars, for 2 presses and one hint."
 }

@@ -3,7 +3,7 @@ import test_tabs { BrowserTab, css, open_blank_tab, wait }
 import ./looking { is_red }
 import ./playing {
   board, color, drag, gauges, house, looks_scratched, miss_at, move_to, note, open_feud,
-  press_and_watch, press_the_long_scratch, text,
+  press_and_watch, press_keys, press_the_long_scratch, stars_at, text,
 }
 
 with test_tabs
@@ -163,7 +163,7 @@ test "a try that was saved before there was Study carries on" {
   )
   tab.visit("/")
   tab.set_frame_rate(5)
-  expect tab.count(css(".house:first-child .earned")) == 3 and gauges(tab) == "100 mm | 20°"
+  expect stars_at(tab, 1) == 3 and gauges(tab) == "100 mm | 20°"
   tab.click("Study")
   expect note(tab) == "Press 3, at 10°." and tab.is_disabled("Earlier")
 
@@ -209,10 +209,8 @@ test "in Study, nothing scratches, wipes, undoes, turns, hints or presses" {
 
   drag(tab, [(10, 20), (10, 60)])
   drag(tab, [(0, -110), (110, 0)])
-  for key in ["a", "d", "d", "p", "control+z", "space", "down", "down", "space"] {
-    tab.press_in(board(), key)
-  }
-
+  tab.focus(board())
+  press_keys(tab, ["a", "d", "d", "p", "control+z", "space", "down", "down", "space"])
   expect tab.texts(css(".controls button, .controls input"))
     == ["Earlier", "Later", "Go from here", "Done"]
 

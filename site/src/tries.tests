@@ -9,16 +9,11 @@ import ./looking { seen }
 import ./puzzle { Puzzle }
 import ./round { KeptTry }
 import ./playing {
-  color, drag, gauges, house, looks_scratched, move_to, open_feud, press_and_watch, take_both_hints,
-  text,
+  color, drag, gauges, house, looks_scratched, move_to, note, open_feud, press_and_watch,
+  press_keys, show_the_angle, stars_at, take_both_hints, text,
 }
 
 with test_tabs
-
-fn show_the_angle(tab: BrowserTab) {
-  tab.click("Hint")
-  tab.click("Show the angle")
-}
 
 fn scratch_the_cat(tab: BrowserTab) {
   tab.click(house(8))
@@ -48,7 +43,7 @@ test "a reload doesn't forgive a hint" {
   expect tab.is_visible("Show the scratch too?")
   tab.click("Cancel")
   press_and_watch(tab)
-  expect text(tab, ".note p") == "2 stars, for 1 press and one hint."
+  expect note(tab) == "2 stars, for 1 press and one hint."
 }
 
 // The sugar has plenty of green in it, and the red line has little.
@@ -71,7 +66,7 @@ test "a press counts even if the player leaves while the crack is running" {
   tab.click(house(1))
   tab.type("Angle", "115")
   press_and_watch(tab)
-  expect text(tab, ".note p") == "2 stars, for 3 presses."
+  expect note(tab) == "2 stars, for 3 presses."
 }
 
 test "the hint's scratch outlasts a reload, and a win ends the try" {
@@ -80,7 +75,7 @@ test "the hint's scratch outlasts a reload, and a win ends the try" {
   tab.reload()
   expect gauges(tab) == "6 mm | 155°"
   press_and_watch(tab)
-  expect text(tab, ".note p") == "1 star, for 1 press and both hints."
+  expect note(tab) == "1 star, for 1 press and both hints."
   tab.reload()
   expect gauges(tab) == "100 mm | 0°"
   expect tab.attribute(house(2), "aria-label") == some("No. 2, The Bagpipes, 1 star")
@@ -95,7 +90,7 @@ test "a replay starts blank, is saved like any other try, and can earn three sta
   tab.type("Angle", "115")
   tab.reload()
   press_and_watch(tab)
-  expect text(tab, ".note p") == "3 stars, for 1 press."
+  expect note(tab) == "3 stars, for 1 press."
 }
 
 test "a stroke is kept even if the page closes in the middle of it" {
@@ -138,7 +133,7 @@ test "a saved try that's damaged or impossible starts blank, and costs nothing e
   ] {
     tab.store(:local, "try/8", saved)
     tab.reload()
-    expect gauges(tab) == shown and tab.count(css(".house:first-child .earned")) == 3
+    expect gauges(tab) == shown and stars_at(tab, 1) == 3
   }
 
   tab.click("Fresh batches")
@@ -157,7 +152,7 @@ test "if the browser can't save, a try still outlasts a visit, and is saved when
   tab.click(house(1))
   tab.press("p")
   wait(4s)
-  expect text(tab, ".note p") == "2 stars, for 1 press and one hint."
+  expect note(tab) == "2 stars, for 1 press and one hint."
   tab.click(house(2))
   tab.click(house(1))
   expect gauges(tab) == "80 mm | 0°" and tab.count(css(".street .earned")) == 2
@@ -266,7 +261,7 @@ fn leave_and_return(edit tab: BrowserTab, place: Place, absence: Absence) {
       if not tab.is_visible("Done") { return carry_on(tab) }
       if tab.is_enabled("Earlier") { tab.click("Earlier") }
       drag(tab, [(-30, -40), (20, 30), (110, 0)])
-      for key in ["d", "p", "control+z"] { tab.press(key) }
+      press_keys(tab, ["d", "p", "control+z"])
       tab.click("Done")
     }
   }
