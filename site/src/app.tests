@@ -1,5 +1,6 @@
 import test_tabs { css, open_tab }
-import ./playing { board, color, open_feud }
+import ./looking { color }
+import ./playing { board, open_feud }
 
 with test_tabs
 

@@ -1,8 +1,9 @@
 // Asking "Why not here?" in Study.
 import test_tabs { BrowserTab, wait }
+import ./looking { color, looks_scratched }
 import ./playing {
-  board, color, drag, gauges, looks_scratched, miss_at, move_to, note, open_feud, pixel,
-  press_and_watch, press_keys, press_the_long_scratch,
+  board, drag, gauges, miss_at, move_to, note, open_feud, pixel, press_and_watch, press_keys,
+  press_the_long_scratch,
 }
 
 with test_tabs

@@ -1,8 +1,6 @@
 import test_tabs { BrowserTab, wait }
-import ./looking { is_red }
-import ./playing {
-  open_feud, board, color, drag, looks_scratched, move_to, pixel, press_and_watch, text,
-}
+import ./looking { color, column, has_red_line, is_on_red_line, looks_scratched, row }
+import ./playing { board, drag, miss_at, move_to, open_feud, pixel, press_and_watch, text }
 
 with test_tabs
 
@@ -117,20 +115,19 @@ test "a nut is drawn where it lies, and then on the plate of the neighbor who ge
   expect is_green(tab, (-75, -28)) and not is_green(tab, (75, -24))
 }
 
-// The sugar has plenty of green in it, and the red line has little.
-fn has_old_crack(tab: BrowserTab, points: [(Int, Int)]) -> Bool {
-  points.any(point => color(tab, point).g < 135)
-}
-
 test "the last crack is drawn where it ran, and turns with the slab" {
   tab = open_feud(2)
   tab.resize(1600, 1100)
-  press_and_watch(tab)
-  tab.click("Try again")
   tab.type("Angle", "90")
   wait(1s)
-  expect has_old_crack(tab, [(30, -2), (30, -1), (30, 0), (30, 1), (30, 2)])
-  expect not has_old_crack(tab, [(30, -12), (30, -11), (30, -10), (30, -9), (30, -8)])
+  beside = column(30, -12, -8)
+  uncracked = beside.map(point => color(tab, point))
+
+  miss_at(tab, 0)
+  tab.type("Angle", "90")
+  wait(1s)
+  expect has_red_line(tab, column(30, -2, 2)) and not has_red_line(tab, beside)
+  expect beside.map(point => color(tab, point)) == uncracked
 }
 
 test "on a phone the last crack is bold, and a scratch that it followed still shows" {
@@ -141,11 +138,11 @@ test "on a phone the last crack is bold, and a scratch that it followed still sh
   press_and_watch(tab)
   tab.click("Try again")
   for y in [50, 60, 70] {
-    expect List.filled_by(41, x => color(tab, (x - 20, y))).count(is_red) >= 2
+    expect row(-20, 20, y).count(point => is_on_red_line(tab, point)) >= 2
   }
 
   for y in [-25, -15, -5, 5] {
-    row = List.filled_by(9, x => color(tab, (x - 29, y)))
-    expect row.any(is_red) and row.any(pixel => pixel.b > 160)
+    across = row(-29, -21, y)
+    expect has_red_line(tab, across) and across.any(point => looks_scratched(tab, point))
   }
 }

@@ -1,5 +1,5 @@
 import test_tabs { wait }
-import ./playing { board, forget_tries, looks_scratched, move_to, open_feud, press_keys, text }
+import ./playing { board, forget_tries, move_to, open_feud, press_keys, text }
 
 with test_tabs
 

@@ -1,10 +1,10 @@
 // Moving a scratch without redrawing it.
 import json
 import test_tabs { BrowserTab, css, wait }
-import ./looking { is_red, seen }
+import ./looking { column, is_on_red_line, looks_scratched, row, seen, surface }
 import ./playing {
-  board, color, drag, gauges, house, looks_scratched, make_the_long_scratch, miss_at, move_to, note,
-  open_feud, press_and_watch, press_keys,
+  board, drag, gauges, house, make_the_long_scratch, miss_at, move_to, note, open_feud,
+  press_and_watch, press_keys,
 }
 import ./round { KeptTry }
 import ./vector { Vector }
@@ -30,20 +30,18 @@ fn open_moving() -> BrowserTab {
   tab
 }
 
-fn red_line(tab: BrowserTab) -> List<Bool> {
-  [-40, 0, 40].flat_map(y => List.filled_by(21, x => is_red(color(tab, (x - 10, y)))))
-}
-
 test "a scratch that the crack ignored is taken 3 mm nearer, and the miss stays as it was" {
   tab = open_feud(1)
   expect tab.is_disabled("Move")
   make_the_long_scratch(tab)
   expect weigh(tab) == "113.2 114.2" and tab.is_disabled("Move")
   tab.click("Try again")
-  line = red_line(tab)
+  near_the_edge = [-40, 0, 40].flat_map(y => row(-10, 10, y))
+  line = near_the_edge.filter(point => is_on_red_line(tab, point))
   tab.click("Move")
   drag(tab, [(-55, -35), (-52, -35)])
-  expect gauges(tab) == "40 mm | 0°" and red_line(tab) == line and line.has(true)
+  expect gauges(tab) == "40 mm | 0°" and not line.is_empty()
+  expect near_the_edge.filter(point => is_on_red_line(tab, point)) == line
   expect weigh(tab) == "102.2 125.2"
   tab.click("Study")
   expect note(tab) == "Press 2, at 0°. The crack used 38 of your 40 mm."
@@ -307,13 +305,6 @@ test "a winning stroke that's pressed on a pistachio and moved back still wins" 
   expect weigh(tab) == "81.5 107.3" and note(tab) == "3 stars, for 2 presses."
 }
 
-// Even the pale band beside a groove has far more blue in it than the sugar has.
-fn is_pale(tab: BrowserTab, point: (Int, Int)) -> Bool { color(tab, point).b > 130 }
-
-fn has_groove(tab: BrowserTab, x: Int, top: Int, bottom: Int) -> Bool {
-  List.filled_by(bottom - top + 1, step => top + step).all(y => is_pale(tab, (x, y)))
-}
-
 test "a stroke that's drawn while another lies across a peanut keeps its place beside that one" {
   tab = open_moving()
   drag(tab, [(0, 0), (41, 0)])
@@ -321,7 +312,7 @@ test "a stroke that's drawn while another lies across a peanut keeps its place b
   drag(tab, [(40, -60), (40, -39)])
   for step in [house(2), house(1), "Move"] { tab.click(step) }
   drag(tab, [(0, 0), (-41, 0)])
-  expect has_groove(tab, -25, -28, 10) and has_groove(tab, -1, -58, -40)
+  expect (column(-25, -28, 10) + column(-1, -58, -40)).all(point => looks_scratched(tab, point))
   expect gauges(tab) == "20 mm | 0°"
 }
 
@@ -332,11 +323,13 @@ test "a drag over the rim stops there, and the scratch comes back at its full le
   drag(tab, [(0, 40), (0, 81)])
   tab.click("Move")
   drag(tab, [(0, 0), (0, 60)])
-  expect has_groove(tab, 1, 63, 95) and not is_pale(tab, (1, 57))
+  expect column(1, 63, 95).all(point => surface(tab, point) != :sugar)
+  expect surface(tab, (1, 57)) == :sugar
   tab.reload()
   tab.click("Move")
   drag(tab, [(0, 0), (0, -21)])
-  expect has_groove(tab, 1, 42, 80) and not is_pale(tab, (1, 86))
+  expect column(1, 42, 80).all(point => surface(tab, point) != :sugar)
+  expect surface(tab, (1, 86)) == :sugar
 }
 
 test "the arrows stop at the rim, and the next one starts from there" {

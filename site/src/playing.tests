@@ -1,5 +1,6 @@
 // Steps for page tests. Points are in millimeters from the pivot, as they're seen on the screen.
-import test_tabs { BrowserTab, TestColor, css, open_tab, wait }
+import test_tabs { BoundingBox, BrowserTab, css, open_tab, wait }
+import ./vector { Vector }
 
 pub fn house(number: Int) -> Text { css(".house:nth-child({number})") }
 
@@ -57,10 +58,16 @@ pub fn press_keys(tab: BrowserTab, keys: [Text]) {
 
 pub fn board() -> Text { css("#slab") }
 
+pub fn vector_of(point: (Int, Int)) -> Vector { Vector { x: F64(point.0), y: F64(point.1) } }
+
+// The canvas is 260 mm wide, with the pivot in the middle.
+pub fn pixel_in(canvas: BoundingBox, point: Vector) -> (F64, F64) {
+  scale = canvas.width / 260.0
+  (canvas.width / 2.0 + point.x * scale, canvas.height / 2.0 + point.y * scale)
+}
+
 pub fn pixel(tab: BrowserTab, point: (Int, Int)) -> (F64, F64) {
-  box = tab.bounding_box(board())
-  scale = box.width / 260.0
-  (box.width / 2.0 + F64(point.0) * scale, box.height / 2.0 + F64(point.1) * scale)
+  pixel_in(tab.bounding_box(board()), vector_of(point))
 }
 
 pub fn move_to(tab: BrowserTab, point: (Int, Int)) {
@@ -74,14 +81,6 @@ pub fn drag(tab: BrowserTab, points: [(Int, Int)]) {
   for point in points[1..] { move_to(tab, point) }
   tab.pointer_up()
 }
-
-pub fn color(tab: BrowserTab, point: (Int, Int)) -> TestColor {
-  (x, y) = pixel(tab, point)
-  tab.color_at(board(), x, y)
-}
-
-// The sugar has little blue in it, and a scratch is nearly white.
-pub fn looks_scratched(tab: BrowserTab, point: (Int, Int)) -> Bool { color(tab, point).b > 160 }
 
 pub fn text(tab: BrowserTab, selector: Str) -> Text { tab.texts(css(selector)).join(" | ") }
 pub fn note(tab: BrowserTab) -> Text { text(tab, ".note p") }

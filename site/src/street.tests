@@ -1,7 +1,8 @@
 import test_tabs { BrowserTab, css, open_tab, wait }
+import ./looking { looks_scratched }
 import ./playing {
-  board, drag, forget_tries, house, looks_scratched, move_to, note, open_feud, press_and_watch,
-  show_the_angle, take_both_hints, text,
+  board, drag, forget_tries, house, move_to, note, open_feud, press_and_watch, show_the_angle,
+  take_both_hints, text,
 }
 
 with test_tabs

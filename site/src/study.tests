@@ -1,9 +1,9 @@
 // Looking back over a try's misses.
 import test_tabs { BrowserTab, css, open_blank_tab, wait }
-import ./looking { is_red }
+import ./looking { has_red_line, looks_scratched, row }
 import ./playing {
-  board, color, drag, gauges, house, looks_scratched, miss_at, move_to, note, open_feud,
-  press_and_watch, press_keys, press_the_long_scratch, stars_at, text,
+  board, drag, gauges, house, miss_at, move_to, note, open_feud, press_and_watch, press_keys,
+  press_the_long_scratch, stars_at, text,
 }
 
 with test_tabs
@@ -27,11 +27,8 @@ test "Study says how much of the scratch the crack used" {
   expect text(tab, ".overhang .reading").starts_with("Got 127.2 g")
 }
 
-fn has_crack_near(tab: BrowserTab, point: (Int, Int)) -> Bool {
-  [-3, -2, -1, 0, 1, 2, 3].any(x => is_red(color(tab, (point.0 + x, point.1))))
-}
-
 test "each miss is drawn with its own angle, scratch and crack" {
+  (across_the_scratch, across_the_edge) = (row(-28, -22, -10), row(-5, 1, 0))
   tab = open_feud(1)
   press_the_long_scratch(tab)
   tab.click("Try again")
@@ -40,11 +37,11 @@ test "each miss is drawn with its own angle, scratch and crack" {
   tab.type("Angle", "90")
   tab.press("s")
   wait(1s)
-  expect has_crack_near(tab, (-25, -10)) and not has_crack_near(tab, (-2, 0))
+  expect has_red_line(tab, across_the_scratch) and not has_red_line(tab, across_the_edge)
   expect looks_scratched(tab, (-25, -10)) and looks_scratched(tab, (-15, -40))
 
   tab.click("Earlier")
-  expect has_crack_near(tab, (-2, 0)) and not has_crack_near(tab, (-25, -10))
+  expect has_red_line(tab, across_the_edge) and not has_red_line(tab, across_the_scratch)
   expect looks_scratched(tab, (-25, -10)) and not looks_scratched(tab, (-15, -40))
 
   tab.click("Done")

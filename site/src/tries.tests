@@ -5,12 +5,12 @@ import test_tabs { BrowserTab, css, open_blank_tab, wait }
 import ./batches
 import ./edge { Turn }
 import ./lane
-import ./looking { seen }
+import ./looking { column, has_red_line, looks_scratched, seen }
 import ./puzzle { Puzzle }
 import ./round { KeptTry }
 import ./playing {
-  color, drag, gauges, house, looks_scratched, move_to, note, open_feud, press_and_watch,
-  press_keys, show_the_angle, stars_at, take_both_hints, text,
+  drag, gauges, house, move_to, note, open_feud, press_and_watch, press_keys, show_the_angle,
+  stars_at, take_both_hints, text,
 }
 
 with test_tabs
@@ -46,19 +46,15 @@ test "a reload doesn't forgive a hint" {
   expect note(tab) == "2 stars, for 1 press and one hint."
 }
 
-// The sugar has plenty of green in it, and the red line has little.
-fn has_red_line(tab: BrowserTab) -> Bool {
-  [-2, -1, 1, 2].any(x => [-12, -11, -10, -9].any(y => color(tab, (x, y)).g < 135))
-}
-
 test "a press counts even if the player leaves while the crack is running" {
   tab = open_feud(1)
   tab.resize(1600, 1100)
-  expect not has_red_line(tab)
+  beside_the_edge = [-2, -1, 1, 2].flat_map(x => column(x, -12, -9))
+  expect not has_red_line(tab, beside_the_edge)
   tab.click("Press")
   wait(600ms)
   tab.reload()
-  expect tab.is_enabled("Angle") and has_red_line(tab)
+  expect tab.is_enabled("Angle") and has_red_line(tab, beside_the_edge)
   expect text(tab, ".missed") == "Last try: 2 too few | Last try: 2 too few"
 
   press_and_watch(tab)

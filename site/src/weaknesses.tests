@@ -8,6 +8,7 @@ import ./edge { Turn }
 import ./lane { LaneNumber }
 import ./looking {
   Picture, difference, is_under_guide, nut_of, on_slab, open_picture, scratch_from, seen, spots_on,
+  surface_of,
 }
 import ./playing { drag, text }
 import ./samples { at }
@@ -133,7 +134,10 @@ test "three dabs are painted as three pale spots" {
   before = points.map(point => picture.color(point))
   for y in [-30, -20, -10] { drag(picture.tab, [(-20, y), (-20, y + 3)]) }
   expect text(picture.tab, "#scratch-left") == "74 mm"
-  for dab in [0, 2, 4] { expect before[dab].b < 160 < picture.color(points[dab]).b }
+  for dab in [0, 2, 4] {
+    expect surface_of(before[dab]) == :sugar and surface_of(picture.color(points[dab])) == :groove
+  }
+
   for gap in [1, 3] { expect picture.color(points[gap]) == before[gap] }
 }
 
