@@ -2,7 +2,7 @@
 // are worked out from, both ways: nothing that counts is hidden, and nothing that shows is false.
 import math { tau }
 import random { Rng }
-import test_tabs { wait }
+import test_tabs { BrowserTab, wait }
 import ./crack
 import ./edge { Turn }
 import ./lane { LaneNumber }
@@ -124,7 +124,7 @@ test "a scratch's pale band covers the seams that it weakens, and no others" {
     .map(seam => seam.middle)
     .filter(middle => { groove.nicks.any(nick => middle.is_within(12.0, nick)) })
 
-  (weak, strong) = expect_band_is_true(3, 7, strokes, middles)
+  (weak, strong) = expect_band_is_true(3, 7, groove, middles, tab => drag_each(tab, strokes))
   expect weak > 60 and strong > 3 * weak
 }
 
@@ -175,9 +175,9 @@ test "any dabs and strokes are painted just where they weaken the sugar" {
   var rng = random.new(number)
   (made, turn) = (lane.open(number).puzzle, edge.wrap(rng.below(edge.notch_count)))
   strokes = draw_dabs(edit rng)
-  points = telling_points(scratch_from(strokes, made, turn), edit rng)
-    .filter(point => not is_under_guide(seen(point, turn)))
-  (weak, strong) = expect_band_is_true(number, turn, strokes, points)
+  groove = scratch_from(strokes, made, turn)
+  points = telling_points(groove, edit rng).filter(point => not is_under_guide(seen(point, turn)))
+  (weak, strong) = expect_band_is_true(number, turn, groove, points, tab => drag_each(tab, strokes))
   expect weak > 15 and strong > 10
 }
 
@@ -188,29 +188,32 @@ test "a scratch that's been moved onto a nut is painted just where it weakens th
   strokes: List<List<(Int, Int)>> = [[(-25, -40), (-25, 21)]]
   moved = scratch_from(strokes, made, 0).moved(at(39.0, 0.0), made.slab)
   expect moved.nicks.count(nick => (nick.x - 14.0).abs() > 1.0) > 5
-  (weak, strong) = expect_band_is_true(1, 0, strokes, telling_points(moved, edit rng), right: 39)
+  (weak, strong) = expect_band_is_true(1, 0, moved, telling_points(moved, edit rng), tab => {
+    drag_each(tab, strokes)
+    tab.click("Move")
+    drag(tab, [(0, 0), (39, 0)])
+  })
+
   expect weak > 40 and strong > 10
 }
 
-// Makes these drags, moves the scratch to the right if asked to, and expects the picture to change
-// at just the points that it weakens. Returns how many weak and strong points could be seen.
+fn drag_each(tab: BrowserTab, strokes: [List<(Int, Int)>]) {
+  for stroke in strokes { drag(tab, stroke) }
+}
+
+// Has the player make this groove, and expects the picture to change at just the points that it
+// weakens. Returns how many weak and strong points could be seen.
 fn expect_band_is_true(
   number: LaneNumber,
   turn: Turn,
-  strokes: [List<(Int, Int)>],
+  groove: Scratch,
   points: [Vector],
-  right: Int = 0,
+  make_groove: fn(BrowserTab),
 ) -> (Int, Int) {
   (made, picture) = (lane.open(number).puzzle, open_picture(number, turn))
-  groove = scratch_from(strokes, made, turn).moved(on_slab(at(F64(right), 0.0), turn), made.slab)
   clear = points.filter(point => is_plain(made.slab, point) and not is_on_boundary(groove, point))
   before = clear.map(point => picture.color(seen(point, turn)))
-  for stroke in strokes { drag(picture.tab, stroke) }
-  if right != 0 {
-    picture.tab.click("Move")
-    drag(picture.tab, [(0, 0), (right, 0)])
-  }
-
+  make_groove(picture.tab)
   wait(1s)
 
   for index, point in clear {
