@@ -1,10 +1,50 @@
-// Where things are in the window, as a feud goes on.
+// Where things are in the window, as a feud opens and as it goes on.
 import test_tabs { BoundingBox, BrowserTab, css }
+import ./looking { color }
 import ./playing {
   board, drag, miss_at, note, open_feud, press_and_watch, show_the_angle, show_the_scratch,
 }
 
 with test_tabs
+
+// The table is a canvas of its own, and no other test sees that its edge is under the pivot.
+test "the slab is large, painted and centered on the table's edge, with Press in view" {
+  tab = open_feud(12)
+  for (width, height) in [(360, 740), (768, 1024), (900, 640), (1280, 620)] {
+    tab.resize(width, height)
+    expect not tab.overflows_horizontally(css("html"))
+    (slab, room) = (tab.bounding_box(board()), tab.bounding_box(css(".kitchen")))
+    expect slab.width > 290.0 and (slab.x + slab.width / 2.0 - room.width / 2.0).abs() < 1.0
+    for part in [".on_table", ".overhang", ".note"] {
+      expect not slab.overlaps(tab.bounding_box(css(part)))
+    }
+
+    button = tab.bounding_box("Press")
+    expect button.y + button.height <= F64(height)
+    expect color(tab, (0, -80)).a == 255
+  }
+}
+
+// Some of these windows are too small to show everything. The page may then scroll, but only down.
+test "in any window, the whole slab can be in view at once, and no gauge runs into a button" {
+  set_time_limit(2m)
+  tab = open_feud(3)
+  var misfits = List<Text>()
+  for width in [320, 360, 400, 568, 740, 860, 861, 932, 1920] {
+    for height in [320, 360, 430, 568, 1080] {
+      tab.resize(width, height)
+      room = min(tab.bounding_box(css(".controls")).y, F64(height))
+      if not (200.0 < tab.bounding_box(board()).height <= room) {
+        misfits.push("slab at {width}×{height}")
+      }
+
+      if tab.overflows_horizontally(css(".gauge")) { misfits.push("gauge at {width}×{height}") }
+      expect not tab.overflows_horizontally(css("html"))
+    }
+  }
+
+  expect misfits == []
+}
 
 test "the ring stays put after a miss and after each hint" {
   (width, height) = each((1366, 768), (390, 800))
