@@ -2,19 +2,7 @@
 // A sound is played when it's due, or not at all.
 import assert from "node:assert/strict"
 import { wait, withChromium } from "./support/chromium.mjs"
-
-// Notes each sound that's played to its end.
-function listen() {
-  window.played = []
-  for (const Source of [AudioBufferSourceNode, OscillatorNode]) {
-    const start = Source.prototype.start
-    Source.prototype.start = function (when, offset, length) {
-      const name = { 0.025: "click", 0.09: "scrape" }[length] ?? "other"
-      this.addEventListener("ended", () => played.push(name))
-      start.apply(this, arguments)
-    }
-  }
-}
+import { listen, playedSoFar } from "./support/listening.mjs"
 
 // Lets the test stop the sound as a phone call would, and measure what comes out afterward.
 function addInterruptions() {
@@ -61,11 +49,6 @@ function addInterruptions() {
 
     return false
   }
-}
-
-async function playedSoFar(tab) {
-  await wait(1500)
-  return tab.run(() => played.splice(0))
 }
 
 const scratchByFinger = (tab, x) => tab.swipe([-30, -20, -10, 0, 11].map(y => [x, y]))

@@ -1,6 +1,6 @@
 import test_tabs { BrowserTab, wait }
 import ./looking { color, column, has_red_line, is_on_red_line, looks_scratched, row }
-import ./playing { board, drag, miss_at, move_to, open_feud, pixel, press_and_watch, text }
+import ./playing { board, drag, gauges, miss_at, move_to, open_feud, pixel, press_and_watch, text }
 
 with test_tabs
 
@@ -25,6 +25,15 @@ test "a drag on the ring turns the slab, and doesn't scratch it" {
   expect text(tab, "#angle") == "90°" and text(tab, "#scratch-left") == "100 mm"
   drag(tab, [(-110, 0), (-78, 78)])
   expect text(tab, "#angle") == "45°"
+}
+
+test "a drag from just off the rim scratches, and one from further out turns the slab" {
+  tab = open_feud(1)
+  drag(tab, [(0, 101), (0, 60)])
+  expect gauges(tab) == "44 mm | 0°"
+  tab.click("Wipe the scratch")
+  drag(tab, [(0, 106), (0, 60), (-60, 0)])
+  expect gauges(tab) == "80 mm | 90°"
 }
 
 test "the scratch runs out, and Undo takes back a stroke or a wipe" {

@@ -1,7 +1,12 @@
-import test_tabs { wait }
+import test_tabs { BrowserTab, wait }
+import ./looking { surface }
 import ./playing { board, forget_tries, move_to, open_feud, press_keys, text }
 
 with test_tabs
+
+fn press_runs(tab: BrowserTab, runs: [(Text, Int)]) {
+  for (key, count) in runs { press_keys(tab, List.filled(count, key)) }
+}
 
 test "a feud can be settled with the keyboard alone" {
   set_time_limit(2m)
@@ -12,13 +17,10 @@ test "a feud can be settled with the keyboard alone" {
   tab.focus(board())
 
   // This marks (-20, -20), and scratches to (-25, 20) and on to (0, 50).
-  presses = [
+  press_runs(tab, [
     ("left", 4), ("up", 4), ("space", 1), ("left", 1), ("down", 8), ("space", 2), ("right", 5),
     ("down", 6), ("space", 1),
-  ]
-  for (key, count) in presses {
-    for _ in 0..count { tab.press(key) }
-  }
+  ])
 
   expect text(tab, "#scratch-left") == "22 mm"
   tab.press("p")
@@ -34,6 +36,18 @@ test "the same keys make the same length of scratch, however the slab is turned"
     expect text(tab, "#scratch-left") == "70 mm"
     press_keys(tab, ["control+z", "escape", "d"])
   }
+}
+
+test "the aim stops 100 mm from the pivot, and goes 1 mm at a time with Shift" {
+  tab = open_feud(1)
+  tab.focus(board())
+  press_runs(tab, [
+    ("left", 2), ("down", 30), ("up", 4), ("space", 1), ("shift+up", 10), ("space", 1),
+    ("escape", 1),
+  ])
+
+  expect text(tab, "#scratch-left") == "70 mm"
+  expect [66, 70, 78, 83].map(y => surface(tab, (-10, y))) == [:sugar, :groove, :groove, :sugar]
 }
 
 test "a mark is forgotten if the slab turns, or on Escape" {

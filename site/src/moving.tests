@@ -4,7 +4,7 @@ import test_tabs { BrowserTab, css, wait }
 import ./looking { column, is_on_red_line, looks_scratched, row, seen, surface }
 import ./playing {
   board, drag, gauges, house, make_the_long_scratch, miss_at, move_to, note, open_feud,
-  press_and_watch, press_keys,
+  press_and_watch, press_keys, take_both_hints,
 }
 import ./round { KeptTry }
 import ./vector { Vector }
@@ -150,6 +150,31 @@ test "turning, a hint that's turned down and How to play all leave Move on" {
   }
 
   expect is_moving(tab) and gauges(tab) == "40 mm | 5°"
+}
+
+test "S leaves Move on if there's no miss, and a hint that asks nothing turns it off" {
+  tab = open_feud(2)
+  take_both_hints(tab)
+  tab.click("Wipe the scratch")
+  tab.type("Angle", "10")
+  drag(tab, [(10, -70), (10, -49)])
+  tab.click("Move")
+  tab.press("s")
+  expect is_moving(tab)
+  tab.click("Hint")
+  expect tab.count(css("dialog")) == 0 and not is_moving(tab) and gauges(tab) == "6 mm | 155°"
+  tab.click("Undo")
+  expect gauges(tab) == "80 mm | 155°"
+}
+
+test "the hint's scratch can be moved, and still wins when it's moved back after a reload" {
+  tab = open_feud(2)
+  take_both_hints(tab)
+  press_keys(tab, ["m", "right", "right", "right", "right"])
+  expect weigh(tab) == "113.5 118.0"
+  tab.reload()
+  press_keys(tab, ["m", "left", "left", "left", "left"])
+  expect weigh(tab) == "99.9 131.6" and note(tab) == "1 star, for 2 presses and both hints."
 }
 
 test "an arrow moves the scratch 5 mm, or 1 mm with Shift, and each is a step for Undo" {
@@ -361,6 +386,23 @@ test "a scratch that's moved onto a nut or off the slab outlasts a reload, with 
   expect gauges(tab) == "40 mm | 0°" and weigh(tab) == weights
   tab.click("Study")
   expect note(tab).starts_with("Press 2, ")
+}
+
+// An earlier build saved this, after a press with the long scratch and another with it moved 41 mm
+// to the right, onto a peanut. Players have such texts, so it mustn't be made afresh.
+const moved_try: Str = embed "moved_try.json"
+
+test "a moved scratch that an earlier build saved has its misses and its shape" {
+  tab = open_feud(1)
+  tab.store(:local, "try/1", moved_try)
+  tab.reload()
+  tab.click("Study")
+  expect note(tab) == "Press 2, at 0°. The crack used 28 of your 40 mm."
+  tab.click("Earlier")
+  expect note(tab) == "Press 1, at 0°. The crack used 0 of your 40 mm."
+  for step in ["Done", "Move"] { tab.click(step) }
+  drag(tab, [(0, 0), (-38, 0)])
+  expect weigh(tab) == "102.2 125.2"
 }
 
 test "How to play explains Move, and Escape closes it without turning Move off" {

@@ -1,5 +1,5 @@
 import test_tabs { css }
-import ./playing { open_feud, press_and_watch, take_both_hints, text }
+import ./playing { house, note, open_feud, press_and_watch, take_both_hints, text }
 
 with test_tabs
 
@@ -20,6 +20,20 @@ test "the hints settle all twelve feuds, and a party leads on to the fresh batch
     and tab.has_text(css(".party"), "earned 12 of 36 stars")
   tab.click("Pour a fresh batch")
   expect text(tab, ".note h2") == "Fresh Batch No. 1"
+}
+
+test "the party counts every star, and Stay on the lane leaves the last feud as it was won" {
+  tab = open_feud(1)
+  one_star_each = List.filled_by(11, index => "[{index + 2},1]").join(",")
+  tab.store(:local, "progress", "\{\"current\":1,\"best\":[{one_star_each}]}")
+  tab.reload()
+  tab.type("Angle", "90")
+  press_and_watch(tab)
+  tab.click("Next feud")
+  expect tab.has_text(css(".party"), "you earned 14 of 36 stars")
+  tab.click("Stay on the lane")
+  expect tab.count(css(".party")) == 0 and tab.attribute(house(1), "aria-current") == some("step")
+  expect note(tab) == "3 stars, for 1 press." and tab.is_visible("Replay")
 }
 
 test "a fresh batch can be played at any time, and the next one is there after a reload" {

@@ -2,7 +2,7 @@ import test_tabs { BrowserTab, css, open_tab, wait }
 import ./looking { looks_scratched }
 import ./playing {
   board, drag, forget_tries, house, move_to, note, open_feud, press_and_watch, show_the_angle,
-  take_both_hints, text,
+  show_the_scratch, take_both_hints, text,
 }
 
 with test_tabs
@@ -66,6 +66,20 @@ test "the note says who is still unhappy" {
   tab.type("Angle", "335")
   press_and_watch(tab)
   expect note(tab) == "Colonel Dunmore is delighted, but Ms. Castellano isn’t satisfied yet."
+}
+
+test "the note follows a miss, Try again and each hint" {
+  tab = open_feud(2)
+  tip = note(tab)
+  press_and_watch(tab)
+  expect note(tab)
+    == "Neither of them is satisfied yet. Luckily, brittle can be melted back together."
+  tab.click("Try again")
+  expect note(tab) == "The red line is your last crack. {tip}" and tip == lane.open(2).story.tip
+  show_the_angle(tab)
+  expect note(tab) == "The answer is at 155°. Does it need a scratch, and where?"
+  show_the_scratch(tab)
+  expect note(tab) == "The answer is the scratch from the hint, at 155°."
 }
 
 test "another feud starts with a clean slab, and picking the same one changes nothing" {

@@ -147,9 +147,9 @@ class Tab {
     }, x, y)
   }
 
-  async mouse(pixels) {
+  async mouse(pixels, button = "left") {
     const send = (type, pixel) =>
-      this.send("Input.dispatchMouseEvent", { type, ...pixel, button: "left", clickCount: 1 })
+      this.send("Input.dispatchMouseEvent", { type, ...pixel, button, clickCount: 1 })
     await send("mousePressed", pixels[0])
     for (const pixel of pixels.slice(1)) await send("mouseMoved", pixel)
     await send("mouseReleased", pixels.at(-1))
