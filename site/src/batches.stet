@@ -2,7 +2,7 @@
 // neighbors then ask for what came of it. The same number always gives the same batch.
 import random { Rng }
 import ./edge { Side, Turn }
-import ./feud { Feud, Party, Story }
+import ./feud { Feud, Speech, Story }
 import ./neighbors { Neighbor }
 import ./pieces
 import ./puzzle { Puzzle, Sketch }
@@ -45,12 +45,12 @@ pub fn open(batch: Int) -> Feud {
 
 fn tell_story(batch: Int, edit rng: Rng) -> Story {
   (people, lines) = (rng.sample(Neighbor.all, 2), rng.sample(quarrels, 2))
-  parties =
-    [0, 1].map(i => Party { neighbor: people[i], complaint: lines[i].0, apology: lines[i].1 })
+  speeches =
+    [0, 1].map(i => Speech { neighbor: people[i], complaint: lines[i].0, apology: lines[i].1 })
   Story {
     title: "Fresh Batch No. {batch}",
     tip: "There’s always another quarrel. No angle will settle this one without a scratch.",
-    parties: Both { on_table: parties[0], overhang: parties[1] },
+    speeches: Both { on_table: speeches[0], overhang: speeches[1] },
   }
 }
 

@@ -1,4 +1,4 @@
-import ./puzzle { Answer }
+import ./puzzle { Setup }
 import ./samples { unsteady_hands }
 
 test "any batch has an answer that works, even 1.5 mm off, and can't be settled by turning alone" {
@@ -9,7 +9,7 @@ test "any batch has an answer that works, even 1.5 mm off, and can't be settled 
     expect not puzzle.is_solved_by_turning(made.slab, made.wishes)
     for (dx, dy) in unsteady_hands {
       stroke = made.sketch.stroke.map(point => point + Vector { x: dx, y: dy })
-      shaky = Answer { scratch: scratch.traced(stroke, 90, made.slab), turn: made.answer.turn }
+      shaky = Setup { scratch: scratch.traced(stroke, 90, made.slab), turn: made.answer.turn }
       expect puzzle.makes_peace(made.slab, made.wishes, shaky)
     }
   }
@@ -17,5 +17,5 @@ test "any batch has an answer that works, even 1.5 mm off, and can't be settled 
 
 test "a batch is the same each time, and is between two different neighbors" {
   expect open(7) == open(7) and open(7).puzzle.slab != open(8).puzzle.slab
-  expect open(7).story.parties.on_table.neighbor != open(7).story.parties.overhang.neighbor
+  expect open(7).story.speeches.on_table.neighbor != open(7).story.speeches.overhang.neighbor
 }

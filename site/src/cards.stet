@@ -34,18 +34,18 @@ fn drawn_mood(side: Side) -> F64 {
 live shows_break = game.is_judged or study.is_open
 
 pub view Card(side: Side) {
-  live party = game.story.parties.on(side)
+  live speech = game.story.speeches.on(side)
   live mood = mood_for(game.judged_shares, side)
 
   <section
     class="neighbor {side.name}"
     class.delighted={@mood == wishes.delighted}
-    aria-label={@party.neighbor.title}
+    aria-label={@speech.neighbor.title}
   >
     <header>
-      <Portrait who={@party.neighbor} mood={drawn_mood(side)}/>
+      <Portrait who={@speech.neighbor} mood={drawn_mood(side)}/>
       <div>
-        <h2>{@party.neighbor.title}</h2>
+        <h2>{@speech.neighbor.title}</h2>
         <p class="mood">{mood_word(@mood)}</p>
       </div>
     </header>
@@ -55,7 +55,7 @@ pub view Card(side: Side) {
       </div>
     }
     <q>
-      if game.is_at_peace { {@party.apology} } else { {@party.complaint} }
+      if game.is_at_peace { {@speech.apology} } else { {@speech.complaint} }
     </q>
     <ul aria-label="Wishes">
       for index, wish in game.round.puzzle.wishes.on(side) key index {

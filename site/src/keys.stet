@@ -6,12 +6,12 @@ import ./moving
 import ./study
 import ./vector { Vector }
 
-pub type Move = turn_left | turn_right | move | undo | go_on | study | leave
+pub type Shortcut = turn_left | turn_right | move | undo | go_on | study | leave
 
-const open_study = Command { id: Move.study, label: "Study your last miss", keys: "s" }
-const leave = Command { id: Move.leave, label: "Leave Study or Move", keys: "escape" }
+const open_study = Command { id: Shortcut.study, label: "Study your last miss", keys: "s" }
+const leave = Command { id: Shortcut.leave, label: "Leave Study or Move", keys: "escape" }
 
-const play_commands: List<Command<Move>> = [
+const play_commands: List<Command<Shortcut>> = [
   Command { id: :turn_left, label: "Turn left", keys: "a" },
   Command { id: :turn_right, label: "Turn right", keys: "d" },
   Command { id: :move, label: "Move the scratch", keys: "m" },
@@ -20,7 +20,7 @@ const play_commands: List<Command<Move>> = [
   open_study,
 ]
 
-const study_commands: List<Command<Move>> = [open_study, leave]
+const study_commands: List<Command<Shortcut>> = [open_study, leave]
 pub const commands = play_commands + [leave]
 
 var listener = Listener()

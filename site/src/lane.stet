@@ -1,6 +1,6 @@
 // The twelve feuds of Brittle Lane. Each is between one house and the next.
 import ./edge { Turn }
-import ./feud { Feud, Party, Story }
+import ./feud { Feud, Speech, Story }
 import ./neighbors { Neighbor }
 import ./puzzle { Sketch }
 import ./recipe { Recipe }
@@ -21,18 +21,18 @@ pub fn open(number: LaneNumber) -> Feud {
   stroke = plan.stroke.map(((x, y)) => Vector { x: F64(x), y: F64(y) })
   sketch = Sketch { stroke, allowance: plan.allowance, turn: plan.turn }
   wanted = Both { on_table: plan.left.wishes, overhang: plan.right.wishes }
-  parties = Both { on_table: plan.left.party(number - 1), overhang: plan.right.party(number) }
+  speeches = Both { on_table: plan.left.speech(number - 1), overhang: plan.right.speech(number) }
 
   Feud {
-    story: Story { title: plan.title, tip: plan.tip, parties },
+    story: Story { title: plan.title, tip: plan.tip, speeches },
     puzzle: puzzle.tested(slab, wanted, sketch) else panic("every feud's answer is tested"),
   }
 }
 
 data Case { wishes: List<Wish>, complaint: Text, apology: Text }
 
-fn Case.party(self, house: Int) -> Party {
-  Party { neighbor: Neighbor.all[house], complaint: @complaint, apology: @apology }
+fn Case.speech(self, house: Int) -> Speech {
+  Speech { neighbor: Neighbor.all[house], complaint: @complaint, apology: @apology }
 }
 
 // The answer is to drag the pin through the points of `stroke`, and then turn the slab by `turn`.

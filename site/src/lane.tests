@@ -1,4 +1,4 @@
-import ./puzzle { Answer }
+import ./puzzle { Setup }
 import ./samples { half_ring, unsteady_hands }
 import ./scratch
 
@@ -8,7 +8,7 @@ test "every feud's answer makes peace, and the slab as it arrives doesn't" {
   for number in 1..=feud_count {
     made = open(number).puzzle
     expect puzzle.makes_peace(made.slab, made.wishes, made.answer)
-    untouched = Answer { scratch: made.blank_scratch(), turn: 0 }
+    untouched = Setup { scratch: made.blank_scratch(), turn: 0 }
     expect not puzzle.makes_peace(made.slab, made.wishes, untouched)
   }
 }
@@ -25,7 +25,7 @@ test "every answer forgives a hand that's a millimeter and a half out" {
     made = open(index + 1).puzzle
     for (dx, dy) in unsteady_hands {
       stroke = plan.stroke.map(((x, y)) => Vector { x: F64(x) + dx, y: F64(y) + dy })
-      shaky = Answer { scratch: scratch.traced(stroke, plan.allowance, made.slab), turn: plan.turn }
+      shaky = Setup { scratch: scratch.traced(stroke, plan.allowance, made.slab), turn: plan.turn }
       expect puzzle.makes_peace(made.slab, made.wishes, shaky)
     }
   }
@@ -36,6 +36,6 @@ test "a scratch around the second feud's stray nut makes peace, however closely 
   for gap in [3.0, 2.0, 1.0, 0.3] {
     stroke = half_ring(made.slab.nuts[3], gap, 1.0)
     groove = scratch.traced(stroke, made.sketch.allowance, made.slab)
-    expect puzzle.makes_peace(made.slab, made.wishes, Answer { scratch: groove, turn: 32 })
+    expect puzzle.makes_peace(made.slab, made.wishes, Setup { scratch: groove, turn: 32 })
   }
 }

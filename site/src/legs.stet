@@ -14,7 +14,7 @@ fn way_out(node: Int) -> Int { 2 * node + 3 }
 fn node_at(place: Int) -> Int { place / 2 - 1 }
 
 // How a place is reached from another, and by which link if any.
-data Move { from: Int, cost: Int = 0, link: Size? = none }
+data Hop { from: Int, cost: Int = 0, link: Size? = none }
 
 type Search {
   network: read Network,
@@ -22,10 +22,10 @@ type Search {
   exits: List<List<Size>>,
   // No route costs this much.
   too_far: Int,
-  // No move costs less than the height that it climbs, even one that takes back part of a leg.
+  // No hop costs less than the height that it climbs, even one that takes back part of a leg.
   heights: List<Int>,
   // How a leg comes into each node, if one does.
-  arrivals: List<Move?>,
+  arrivals: List<Hop?>,
 }
 
 // Where the search left the heights, from which detours.stet can tell that nothing is cheaper. A
@@ -62,21 +62,21 @@ fn Search.survey(self) -> Survey {
   }
 }
 
-// Dijkstra's method, on what each move costs beyond its climb. Returns false if there's no way.
+// Dijkstra's method, on what each hop costs beyond its climb. Returns false if there's no way.
 fn Search.add_leg(edit self, origin: Int, end: Size) -> Bool {
   var distances = List.filled(@heights.size, @too_far)
-  var moves = List.filled(@heights.size, Move { from: origin })
+  var hops = List.filled(@heights.size, Hop { from: origin })
   var waiting = Heap<(Int, Int)>()
   distances[origin] = 0
   waiting.push((0, origin), is_nearer)
   while waiting.pop(is_nearer) is some((distance, place)) {
     if place == way_out(end) { break }
     if distance > distances[place] { continue }
-    @each_move(place, (to, move) => {
-      onward = distance + move.cost - (@heights[to] - @heights[place])
+    @each_hop(place, (to, hop) => {
+      onward = distance + hop.cost - (@heights[to] - @heights[place])
       if onward < distances[to] {
         distances[to] = onward
-        moves[to] = move
+        hops[to] = hop
         waiting.push((onward, to), is_nearer)
       }
     })
@@ -85,17 +85,17 @@ fn Search.add_leg(edit self, origin: Int, end: Size) -> Bool {
   length = distances[way_out(end)]
   for place, edit height in @heights { height += min(distances[place], length) }
   if length == @too_far { return false }
-  @lay(moves, origin, way_out(end))
+  @lay(hops, origin, way_out(end))
   true
 }
 
 fn is_nearer(first: (Int, Int), second: (Int, Int)) -> Bool { first.0 < second.0 }
 
-fn Search.each_move(self, from: Int, visit: fn(Int, Move)) {
+fn Search.each_hop(self, from: Int, visit: fn(Int, Hop)) {
   if from == before_starts or from == before_goals {
     wanted: Role = if from == before_starts { :start } else { :goal }
     for node, role in @network.roles {
-      if role == wanted { visit(way_in(node), Move { from }) }
+      if role == wanted { visit(way_in(node), Hop { from }) }
     }
 
     return
@@ -105,28 +105,28 @@ fn Search.each_move(self, from: Int, visit: fn(Int, Move)) {
   node = node_at(from)
   if from == way_in(node) {
     match @arrivals[node] {
-      none => visit(way_out(node), Move { from })
-      some(taken) => visit(taken.from, Move { from, cost: -taken.cost })
+      none => visit(way_out(node), Hop { from })
+      some(taken) => visit(taken.from, Hop { from, cost: -taken.cost })
     }
   } else {
-    if @arrivals[node] is not none { visit(way_in(node), Move { from }) }
+    if @arrivals[node] is not none { visit(way_in(node), Hop { from }) }
     for number in @exits[node] {
       link = @network.links[number]
-      visit(way_in(link.to), Move { from, cost: link.cost, link: number })
+      visit(way_in(link.to), Hop { from, cost: link.cost, link: number })
     }
   }
 }
 
-// Lays a leg along the moves that were found, and frees the nodes that they went back through.
-fn Search.lay(edit self, moves: [Move], origin: Int, end: Int) {
+// Lays a leg along the hops that were found, and frees the nodes that they went back through.
+fn Search.lay(edit self, hops: [Hop], origin: Int, end: Int) {
   var place = end
   while place != origin {
-    (move, node) = (moves[place], node_at(place))
+    (hop, node) = (hops[place], node_at(place))
     if node >= 0 and place == way_in(node) {
-      @arrivals[node] = if move.from == way_out(node) { none } else { some(move) }
+      @arrivals[node] = if hop.from == way_out(node) { none } else { some(hop) }
     }
 
-    place = move.from
+    place = hop.from
   }
 }
 
@@ -145,8 +145,8 @@ fn Search.route(self, through: Size) -> List<Size> {
 fn Search.leg_to(self, end: Size) -> (Int, List<Size>) {
   var links = List<Size>(), node = end
   loop {
-    move = @arrivals[node] else panic("a leg is unbroken")
-    number = move.link else return (move.from, links.reversed())
+    hop = @arrivals[node] else panic("a leg is unbroken")
+    number = hop.link else return (hop.from, links.reversed())
     links.push(number)
     node = @network.links[number].from
   }

@@ -3,7 +3,7 @@ import ./crack
 import ./detours { cost_of }
 import ./edge { Edge }
 import ./pieces { Break }
-import ./puzzle { Answer, Puzzle }
+import ./puzzle { Setup, Puzzle }
 import ./round { Round }
 import ./routes { Link, total_cost }
 import ./scratch { groove_radius, nick_length }
@@ -15,7 +15,7 @@ pub type Miss {
   // Its place among the round's misses, and the number of the press that made it.
   pub readonly index: Size,
   pub readonly press: Int,
-  pub readonly pressed: Answer,
+  pub readonly pressed: Setup,
   pub readonly broken: Break,
 }
   claim pieces.snap(@puzzle.slab, @pressed.scratch, @pressed.turn) == some(@broken)

@@ -7,22 +7,23 @@ import ./slab { Slab }
 import ./vector { Vector }
 import ./wishes { Wishes }
 
-pub data Answer { scratch: Scratch, turn: Turn }
+// A scratch and an angle, which are all that a player chooses for a press.
+pub data Setup { scratch: Scratch, turn: Turn }
 
 // How to make an answer: drag the pin through the points of `stroke`, and turn the slab by `turn`.
 pub data Sketch { stroke: List<Vector>, allowance: Size, turn: Turn }
 
 // What comes of following a sketch with a hand that's out by `slip`.
-fn Sketch.followed(self, slab: Slab, slip: Vector = Vector {}) -> Answer {
+fn Sketch.followed(self, slab: Slab, slip: Vector = Vector {}) -> Setup {
   points = @stroke.map(point => point + slip)
-  Answer { scratch: scratch.traced(points, @allowance, slab), turn: @turn }
+  Setup { scratch: scratch.traced(points, @allowance, slab), turn: @turn }
 }
 
 pub type Puzzle {
   pub readonly slab: Slab,
   pub readonly wishes: Wishes,
   pub readonly sketch: Sketch,
-  pub readonly answer: Answer,
+  pub readonly answer: Setup,
 }
   claim makes_peace(@slab, @wishes, @answer)
   claim identical(@answer, @sketch.followed(@slab))
@@ -48,19 +49,19 @@ pub fn Puzzle.blank_scratch(self) -> Scratch {
   Scratch(@answer.scratch.allowance)
 }
 
-pub fn makes_peace(slab: Slab, wanted: Wishes, answer: Answer) -> Bool {
+pub fn makes_peace(slab: Slab, wanted: Wishes, setup: Setup) -> Bool {
   claim result
-    == (pieces.snap(slab, answer.scratch, answer.turn) is some(outcome)
+    == (pieces.snap(slab, setup.scratch, setup.turn) is some(outcome)
       and every side: Side { wishes.is_content(wanted, outcome.shares(), side) })
 
-  broken = pieces.snap(slab, answer.scratch, answer.turn) else return false
+  broken = pieces.snap(slab, setup.scratch, setup.turn) else return false
   wishes.is_peace(wanted, broken.shares())
 }
 
 // Whether some angle makes peace with no scratch at all.
 pub fn is_solved_by_turning(slab: Slab, wanted: Wishes) -> Bool {
   for turn in 0..edge.notch_count {
-    if makes_peace(slab, wanted, Answer { scratch: Scratch(0), turn }) { return true }
+    if makes_peace(slab, wanted, Setup { scratch: Scratch(0), turn }) { return true }
   }
 
   false

@@ -2,7 +2,7 @@
 import json { Json }
 import ./edge { Turn }
 import ./pieces { Break }
-import ./puzzle { Answer, Puzzle }
+import ./puzzle { Setup, Puzzle }
 import ./scratch { Origin, Scratch }
 import ./vector { Vector }
 import ./wishes
@@ -25,7 +25,7 @@ pub type Round {
   // How it broke on the press before, to learn from.
   pub readonly previous: Break? = none,
   // The scratches and angles of the latest presses, oldest first. A win clears them.
-  pub readonly misses: List<Answer> = [],
+  pub readonly misses: List<Setup> = [],
 }
   claim is_playable(@puzzle, @scratch)
   // The pieces are always the ones that this scratch and this angle make.
@@ -37,7 +37,7 @@ pub type Round {
     (none, none) => @presses == 0 and @previous is none
     (none, some(won)) => wishes.is_peace(@puzzle.wishes, won.shares())
     (some(last), none) => @previous == pieces.snap(@puzzle.slab, last.scratch, last.turn)
-    (some(last), some(_)) => identical(last, Answer { scratch: @scratch, turn: @turn })
+    (some(last), some(_)) => identical(last, Setup { scratch: @scratch, turn: @turn })
   }
 
 // The player has exactly as much scratch as the tested answer had, and it's all on the sugar.
@@ -46,7 +46,7 @@ fn is_playable(given: Puzzle, groove: Scratch) -> Bool {
 }
 
 // A player could have pressed this, and it would have broken the slab without making peace.
-spec fn is_miss(given: Puzzle, pressed: Answer) -> Bool {
+spec fn is_miss(given: Puzzle, pressed: Setup) -> Bool {
   is_playable(given, pressed.scratch)
     and pieces.snap(given.slab, pressed.scratch, pressed.turn) is some(outcome)
     and not wishes.is_peace(given.wishes, outcome.shares())
@@ -91,7 +91,7 @@ pub fn Round.restore(edit self, take earlier: Scratch) {
 pub fn Round.go_from(edit self, index: Size) {
   require index < @misses.size
   claim if @is_whole() {
-    identical(Answer { scratch: @scratch, turn: @turn }, @misses[index])
+    identical(Setup { scratch: @scratch, turn: @turn }, @misses[index])
   }
 
   claim identical(self, Round { ..old self, scratch: @scratch, turn: @turn })
@@ -102,14 +102,14 @@ pub fn Round.go_from(edit self, index: Size) {
 }
 
 spec fn Round.would_win(self) -> Bool {
-  puzzle.makes_peace(@puzzle.slab, @puzzle.wishes, Answer { scratch: @scratch, turn: @turn })
+  puzzle.makes_peace(@puzzle.slab, @puzzle.wishes, Setup { scratch: @scratch, turn: @turn })
 }
 
 pub fn Round.press(edit self) {
   claim @is_won() == (old self).would_win()
 
   // A miss joins the others, and pushes out the oldest of ten.
-  spec all_misses = old @misses + [Answer { scratch: old @scratch, turn: old @turn }]
+  spec all_misses = old @misses + [Setup { scratch: old @scratch, turn: old @turn }]
   claim if (old self).is_whole() and not @is_won() {
     identical(@misses[..], all_misses[max(all_misses.size - 10, 0)..])
       and @presses == old @presses + 1
@@ -121,7 +121,7 @@ pub fn Round.press(edit self) {
     @misses.clear()
   } else {
     if @misses.size == most_misses { _ = @misses.remove(0) }
-    @misses.push(Answer { scratch: @scratch, turn: @turn })
+    @misses.push(Setup { scratch: @scratch, turn: @turn })
   }
 
   @broken = broken
@@ -162,22 +162,22 @@ pub fn Round.stars(self) -> Stars {
 
 // What's kept of a try while the player is away. It has no crack, since a press can be made again.
 pub data KeptTry {
-  setup: Setup,
+  setup: KeptSetup,
   help: Help,
   presses: Int,
-  last_press: Setup?,
+  last_press: KeptSetup?,
   // The misses before the last press, oldest first. A try that was saved before Study has none.
-  earlier_misses: List<Setup> = [],
+  earlier_misses: List<KeptSetup> = [],
 }
 
 pub KeptTry is Json { is_saved = true }
 
 // A scratch that was saved with no origins counts as drawn where it lies.
-pub data Setup { nicks: List<Vector>, turn: Turn, origins: List<Origin> = [] }
-pub Setup is Json
+pub data KeptSetup { nicks: List<Vector>, turn: Turn, origins: List<Origin> = [] }
+pub KeptSetup is Json
 
-fn Setup.new(groove: Scratch, turn: Turn) -> Setup {
-  Setup { nicks: groove.nicks, turn, origins: groove.origins }
+fn KeptSetup.new(groove: Scratch, turn: Turn) -> KeptSetup {
+  KeptSetup { nicks: groove.nicks, turn, origins: groove.origins }
 }
 
 // A win ends the try, so there's then nothing to keep.
@@ -185,10 +185,10 @@ pub fn Round.kept(self) -> KeptTry? {
   claim (result is none) == @is_won()
 
   if @is_won() { return none }
-  var misses = @misses.map(miss => Setup(miss.scratch, miss.turn))
+  var misses = @misses.map(miss => KeptSetup(miss.scratch, miss.turn))
   last_press = misses.pop()
   KeptTry {
-    setup: Setup(@scratch, @turn),
+    setup: KeptSetup(@scratch, @turn),
     help: @help,
     presses: @presses,
     last_press,
@@ -209,7 +209,7 @@ pub fn resume(given: Puzzle, kept: KeptTry) -> Round? {
   if kept.last_press is some(last) { setups.push(last) }
   if setups.size > min(kept.presses, most_misses) { return none }
 
-  now = try kept.setup.answer_to(given)
+  now = try kept.setup.setup_on(given)
   (misses, previous) = try press_again(given, setups)
   Round {
     ..Round(given),
@@ -223,14 +223,13 @@ pub fn resume(given: Puzzle, kept: KeptTry) -> Round? {
 }
 
 // The misses that these were, and how the last one broke. Returns none unless they're all misses.
-fn press_again(given: Puzzle, setups: [Setup]) -> (List<Answer>, Break?)? {
-  claim (result is not none) == every setup in setups {
-    setup.answer_to(given) is some(miss) and is_miss(given, miss)
-  }
+fn press_again(given: Puzzle, setups: [KeptSetup]) -> (List<Setup>, Break?)? {
+  claim (result is not none)
+    == every setup in setups { setup.setup_on(given) is some(miss) and is_miss(given, miss) }
 
   claim if result is some((misses, last_break)) {
     misses.size == setups.size
-      and (every i, miss in misses { identical(setups[i].answer_to(given), some(miss)) })
+      and (every i, miss in misses { identical(setups[i].setup_on(given), some(miss)) })
       and if misses.last() is some(last) {
         last_break == pieces.snap(given.slab, last.scratch, last.turn)
       } else {
@@ -238,9 +237,9 @@ fn press_again(given: Puzzle, setups: [Setup]) -> (List<Answer>, Break?)? {
       }
   }
 
-  var misses = List<Answer>(), last_break: Break? = none
+  var misses = List<Setup>(), last_break: Break? = none
   for setup in setups {
-    miss = try setup.answer_to(given)
+    miss = try setup.setup_on(given)
     broken = try pieces.snap(given.slab, miss.scratch, miss.turn)
     if wishes.is_peace(given.wishes, broken.shares()) { return none }
     misses.push(miss)
@@ -250,10 +249,10 @@ fn press_again(given: Puzzle, setups: [Setup]) -> (List<Answer>, Break?)? {
   (misses, last_break)
 }
 
-fn Setup.answer_to(self, given: Puzzle) -> Answer? {
+fn KeptSetup.setup_on(self, given: Puzzle) -> Setup? {
   groove =
     try scratch.of_nicks(@nicks, given.answer.scratch.allowance, given.slab, origins: @origins)
-  Answer { scratch: groove, turn: @turn }
+  Setup { scratch: groove, turn: @turn }
 }
 
 // Whoever leaves before a win comes back to just what Try again would have left them. So the next

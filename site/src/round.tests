@@ -113,7 +113,7 @@ test "a saved scratch is refused unless a player could have carried it from its 
   ]
 
   for (nick, origins, is_possible) in cases {
-    setup = Setup { nicks: [nick], turn: 0, origins }
+    setup = KeptSetup { nicks: [nick], turn: 0, origins }
     kept = KeptTry { setup, help: :unaided, presses: 0, last_press: none }
     expect (resume(given, kept) is not none) == is_possible
   }
@@ -147,23 +147,24 @@ test "a try comes back from its saved text to the last digit" (number: LaneNumbe
 
 test "a try that no player could have made is refused" {
   given = lane.open(2).puzzle
-  (nut, blank) = (given.slab.nuts[0], Setup { nicks: [], turn: 0 })
+  (nut, blank) = (given.slab.nuts[0], KeptSetup { nicks: [], turn: 0 })
   beside = nut.center + Vector.polar(nut.kind.length + 2.0, nut.tilt)
-  longest = Setup { nicks: List.filled(50, at(0.0, -60.0)), turn: 0 }
+  longest = KeptSetup { nicks: List.filled(50, at(0.0, -60.0)), turn: 0 }
   honest = KeptTry { setup: longest, help: :shown_angle, presses: 7, last_press: longest }
   expect resume(given, honest) is not none
 
   for nicks in [longest.nicks + [at(0.0, -60.0)], [nut.center], [beside], [at(0.0, 101.0)]] {
-    expect resume(given, KeptTry { ..honest, setup: Setup { ..blank, nicks } }) is none
-    expect resume(given, KeptTry { ..honest, last_press: Setup { ..blank, nicks } }) is none
-    expect resume(given, KeptTry { ..honest, earlier_misses: [Setup { ..blank, nicks }] }) is none
+    expect resume(given, KeptTry { ..honest, setup: KeptSetup { ..blank, nicks } }) is none
+    expect resume(given, KeptTry { ..honest, last_press: KeptSetup { ..blank, nicks } }) is none
+    expect resume(given, KeptTry { ..honest, earlier_misses: [KeptSetup { ..blank, nicks }] })
+      is none
   }
 
   for presses in [-1, 0, Int.max_value()] {
     expect resume(given, KeptTry { ..honest, presses }) is none
   }
 
-  winning = Setup { nicks: given.answer.scratch.nicks, turn: given.answer.turn }
+  winning = KeptSetup { nicks: given.answer.scratch.nicks, turn: given.answer.turn }
   for last_press in [none, some(winning)] {
     expect resume(given, KeptTry { ..honest, last_press }) is none
   }

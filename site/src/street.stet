@@ -94,6 +94,6 @@ fn bad_news() -> Text {
     Side.all.first_where(side => wishes.grievance(game.round.puzzle.wishes, shares, side) == 0)
   side = pleased
     else return "Neither of them is satisfied yet. Luckily, brittle can be melted back together."
-  (happy, sore) = (game.story.parties.on(side), game.story.parties.on(side.other()))
+  (happy, sore) = (game.story.speeches.on(side), game.story.speeches.on(side.other()))
   "{happy.neighbor.title} is delighted, but {sore.neighbor.title} isn’t satisfied yet."
 }

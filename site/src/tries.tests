@@ -181,7 +181,7 @@ fn Place.puzzle(self) -> Puzzle {
   (if self == :batch { batches.open(1) } else { lane.open(lane.LaneNumber(@number)) }).puzzle
 }
 
-type Move =
+type Action =
   | scratch(x: Int, y: Int)
   | carry(x: Int, y: Int)
   | turn(Turn)
@@ -192,9 +192,9 @@ type Move =
 
 type Absence = reload | closed_page | visit | study
 
-fn draw_move(edit rng: Rng) -> Move {
-  scratch = Move.scratch(rng.below(85) - 42, rng.below(85) - 42)
-  moves = [
+fn draw_action(edit rng: Rng) -> Action {
+  scratch = Action.scratch(rng.below(85) - 42, rng.below(85) - 42)
+  acts = [
     scratch,
     :turn(rng.below(edge.notch_count)),
     :wipe,
@@ -203,11 +203,11 @@ fn draw_move(edit rng: Rng) -> Move {
     :press,
     :press,
   ]
-  moves[rng.below(moves.size)]
+  acts[rng.below(acts.size)]
 }
 
-fn make(tab: BrowserTab, move: Move) {
-  match move {
+fn make(tab: BrowserTab, act: Action) {
+  match act {
     :scratch(x, y) => drag(tab, [(0, -20), (x, y)])
     :carry(x, y) => {
       tab.click("Move")
@@ -271,7 +271,7 @@ fn carry_on(tab: BrowserTab) {
 
 fn win_by_hand(tab: BrowserTab, made: Puzzle) {
   turn = made.answer.turn
-  for move in [Move.wipe, :turn(turn)] { make(tab, move) }
+  for act in [Action.wipe, :turn(turn)] { make(tab, act) }
   points = made.sketch.stroke.map(point => seen(point, turn)).map(point => {
     (point.x.round().to_int_clamped(-120, 120), point.y.round().to_int_clamped(-120, 120))
   })
@@ -283,10 +283,10 @@ fn win_by_hand(tab: BrowserTab, made: Puzzle) {
 fn state_of_play(tab: BrowserTab) -> Text { text(tab, ".note, .neighbor, #scratch-left, #angle") }
 
 // Two players make the same moves, and one of them leaves after each.
-fn expect_leaving_changes_nothing(place: Place, steps: [(Move, Absence)]) {
+fn expect_leaving_changes_nothing(place: Place, steps: [(Action, Absence)]) {
   var stayer = open_place(place, "stayer"), leaver = open_place(place, "leaver")
-  for (move, absence) in steps {
-    for tab in [stayer, leaver] { make(tab, move) }
+  for (act, absence) in steps {
+    for tab in [stayer, leaver] { make(tab, act) }
     expect state_of_play(leaver) == state_of_play(stayer)
 
     // The street doesn't lead back to a batch that's been won.
@@ -310,30 +310,30 @@ fn expect_leaving_changes_nothing(place: Place, steps: [(Move, Absence)]) {
 test "leaving a feud and coming back changes no break and no stars" {
   set_time_limit(3m)
   seed = each(0..6)
-  var rng = random.new(seed), steps = List<(Move, Absence)>()
-  for _ in 0..6 { steps.push((draw_move(edit rng), Absence.all[rng.below(3)])) }
+  var rng = random.new(seed), steps = List<(Action, Absence)>()
+  for _ in 0..6 { steps.push((draw_action(edit rng), Absence.all[rng.below(3)])) }
   expect_leaving_changes_nothing(Place.all[seed % 3], steps)
 }
 
 test "every kind of move outlasts every kind of absence" {
   set_time_limit(3m)
-  moves = [Move.scratch(20, 30), :undo_a_stroke, :turn(9), :press, :wipe, :hint, :hint]
+  acts = [Action.scratch(20, 30), :undo_a_stroke, :turn(9), :press, :wipe, :hint, :hint]
   (place, absence) = each((Place.hedge, Absence.closed_page), (:cat, :reload), (:batch, :visit))
-  expect_leaving_changes_nothing(place, moves.map(move => (move, absence)))
+  expect_leaving_changes_nothing(place, acts.map(act => (act, absence)))
 }
 
 test "a scratch that's moved among the nuts and past the rim outlasts every kind of absence" {
   set_time_limit(3m)
-  moves = [Move.scratch(20, 30), :hint, :carry(12, -9), :press, :carry(-20, 90)]
+  acts = [Action.scratch(20, 30), :hint, :carry(12, -9), :press, :carry(-20, 90)]
   (place, absence) = each((Place.cat, Absence.closed_page), (:batch, :visit))
-  expect_leaving_changes_nothing(place, moves.map(move => (move, absence)))
+  expect_leaving_changes_nothing(place, acts.map(act => (act, absence)))
 }
 
 test "studying after every move changes no break and no stars" {
   set_time_limit(3m)
-  moves = [Move.press, :scratch(20, 30), :turn(9), :press, :undo_a_stroke, :wipe, :hint]
-  (place, count) = each((Place.hedge, 1), (:cat, 3), (Place.batch, moves.size))
-  expect_leaving_changes_nothing(place, moves[..count].map(move => (move, Absence.study)))
+  acts = [Action.press, :scratch(20, 30), :turn(9), :press, :undo_a_stroke, :wipe, :hint]
+  (place, count) = each((Place.hedge, 1), (:cat, 3), (Place.batch, acts.size))
+  expect_leaving_changes_nothing(place, acts[..count].map(act => (act, Absence.study)))
 }
 
 test "the longest scratch outlasts a reload, with the miss that it made" {
