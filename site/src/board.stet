@@ -90,13 +90,13 @@ pub view Board() {
     restart on @pixel_width,
       @graphics_resets,
       game.number,
-      game.round.presses,
+      game.current_try.presses,
       hand.aim,
       hand.mark,
       game.angle,
       game.seconds,
-      game.round.scratch,
-      game.round.is_whole(),
+      game.current_try.scratch,
+      game.current_try.is_whole(),
       study.shown?.press,
       study.spot
 
@@ -104,10 +104,12 @@ pub view Board() {
     if study.shown is some(miss) {
       scene.paint_study(brush, miss, study.spot, study.reason, game.angle)
     } else {
-      scene.paint(brush, game.round, game.angle, game.seconds)
+      scene.paint(brush, game.current_try, game.angle, game.seconds)
     }
 
-    if game.round.is_whole() and hand.aim is some(aim) { guides.paint_aim(brush, aim, hand.mark) }
+    if game.current_try.is_whole() and hand.aim is some(aim) {
+      guides.paint_aim(brush, aim, hand.mark)
+    }
   }
 
   <div class="board">
@@ -118,11 +120,11 @@ pub view Board() {
       tabindex="0"
       on.keydown={press_key(event)}
       on.blur={hand.put_aim_away()}
-      class.turning={game.round.is_whole() and not @is_over_slab}
-      class.scratching={game.round.is_whole() and @is_over_slab}
+      class.turning={game.current_try.is_whole() and not @is_over_slab}
+      class.scratching={game.current_try.is_whole() and @is_over_slab}
       class.moving={moving.is_on}
       class.studying={study.is_open}
-      class.used-up={game.round.scratch.is_used_up()}
+      class.used-up={game.current_try.scratch.is_used_up()}
       on.pointerdown={pointer_down(event)}
       on.pointermove={pointer_move(event)}
       on.pointerup={pointer_up(event)}

@@ -19,12 +19,12 @@ table mood_word(mood: Mood) -> Str {
 
 fn mood_for(shares: Both<Share>?, side: Side) -> Mood {
   given = shares else return 0
-  wishes.mood(wishes.grievance(game.round.puzzle.wishes, given, side))
+  wishes.mood(wishes.grievance(game.current_try.puzzle.wishes, given, side))
 }
 
 // A face changes gradually, from how the try before left it.
 fn drawn_mood(side: Side) -> F64 {
-  before = F64(mood_for(game.round.previous?.shares(), side))
+  before = F64(mood_for(game.current_try.previous?.shares(), side))
   after = F64(mood_for(game.judged_shares, side))
   progress = if study.is_open { 1.0 } else { Act.reacting.eased(game.seconds) }
   (before + (after - before) * progress) / 100.0
@@ -58,7 +58,7 @@ pub view Card(side: Side) {
       if game.is_at_peace { {@speech.apology} } else { {@speech.complaint} }
     </q>
     <ul aria-label="Wishes">
-      for index, wish in game.round.puzzle.wishes.on(side) key index {
+      for index, wish in game.current_try.puzzle.wishes.on(side) key index {
         <WishRow wish={wish} side={side}/>
       }
     </ul>

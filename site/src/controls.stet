@@ -60,7 +60,7 @@ view StudyBar() {
 }
 
 view Scratcher() {
-  live scratch = game.round.scratch
+  live scratch = game.current_try.scratch
 
   <div class="tool scratcher">
     <div class="gauge" class.used-up={@scratch.is_used_up()}>
@@ -101,13 +101,13 @@ view Scratcher() {
 }
 
 view Turner() {
-  live degrees = game.round.turn * edge.degrees_per_notch
+  live degrees = game.current_try.turn * edge.degrees_per_notch
 
   <div class="tool">
     <button
       class="icon"
       aria-label="Turn left"
-      disabled={not game.round.is_whole()}
+      disabled={not game.current_try.is_whole()}
       on.click={game.turn_by(-1)}
     >
       <Icon name={icons.rotate_ccw}/>
@@ -117,7 +117,7 @@ view Turner() {
       <input
         type="range"
         aria-label="Angle"
-        disabled={not game.round.is_whole()}
+        disabled={not game.current_try.is_whole()}
         min="0"
         max={360 - edge.degrees_per_notch}
         step={edge.degrees_per_notch}
@@ -130,7 +130,7 @@ view Turner() {
     <button
       class="icon"
       aria-label="Turn right"
-      disabled={not game.round.is_whole()}
+      disabled={not game.current_try.is_whole()}
       on.click={game.turn_by(1)}
     >
       <Icon name={icons.rotate_cw}/>
@@ -141,7 +141,7 @@ view Turner() {
 view HintButton() {
   // A hint costs a star, so a slip of the finger shouldn't buy one.
   fn ask() {
-    is_wanted = match game.round.help {
+    is_wanted = match game.current_try.help {
       :unaided => await dialog.confirm(
         "Show the angle?",
         detail: "You can then earn two stars at most.",

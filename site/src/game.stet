@@ -11,12 +11,12 @@ import ./lane { LaneNumber }
 import ./moving
 import ./pieces
 import ./progress { FeudNumber, Progress }
-import ./round { Round }
+import ./tries { Try }
 import ./scratch { Scratch }
 import ./show
 import ./sounds
 import ./study
-import ./tries
+import ./saving
 import ./vector { Vector }
 
 const progress_key = "progress"
@@ -43,14 +43,14 @@ pub live progress = if @is_in_suspense { @progress_before_press } else { @saved.
 pub var number = @saved.value.current
 var first_feud = feud_at(@number)
 pub var story = @first_feud.story
-pub var round = tries.take_up(@number, @first_feud.puzzle)
-pub live straight_cut = pieces.straight_cut(@round.puzzle.slab, @round.turn)
+pub var current_try = saving.take_up(@number, @first_feud.puzzle)
+pub live straight_cut = pieces.straight_cut(@current_try.puzzle.slab, @current_try.turn)
 
-// The angle that the slab is drawn at, in radians. It glides after the round's, or that of the miss
+// The angle that the slab is drawn at, in radians. It glides after the try's, or that of the miss
 // that's being studied.
-pub var angle = edge.radians(@round.turn)
+pub var angle = edge.radians(@current_try.turn)
 
-pub live shown_turn = study.shown?.pressed.turn else @round.turn
+pub live shown_turn = study.shown?.pressed.turn else @current_try.turn
 live angle_to_go = edge.shortest(edge.radians(@shown_turn) - @angle)
 
 task glide {
@@ -65,27 +65,27 @@ task glide {
 }
 
 // Every move goes through here, so that it's saved as soon as it's made. None is made in Study.
-fn play(move: fn(edit Round)) {
+fn play(move: fn(edit Try)) {
   if study.is_open { return }
-  before = @round.kept()
-  move(edit @round)
-  if @round.kept() == before { return }
+  before = @current_try.kept()
+  move(edit @current_try)
+  if @current_try.kept() == before { return }
 
   // The stars get any room first, and no move is saved ahead of one.
   save_refused_progress()
   is_star_waiting = @saved.has_failed and not stored_progress().has_stars_of(@saved.value)
-  tries.keep(@number, @round, must_wait: is_star_waiting)
+  saving.keep(@number, @current_try, must_wait: is_star_waiting)
   sounds.save_refused_choice()
 }
 
 var history = History<Scratch>.new()
-pub live can_undo = @round.is_whole() and @history.can_undo()
-pub live can_wipe = @round.is_whole() and @round.scratch.length() > 0
+pub live can_undo = @current_try.is_whole() and @history.can_undo()
+pub live can_wipe = @current_try.is_whole() and @current_try.scratch.length() > 0
 
 pub fn drag_pin(edit pin: Vector, toward: Vector) {
-  length = @round.scratch.length()
+  length = @current_try.scratch.length()
   play(it => it.drag_pin(edit pin, toward))
-  if @round.scratch.length() > length { sounds.play(:scrape) }
+  if @current_try.scratch.length() > length { sounds.play(:scrape) }
 }
 
 pub fn move_scratch(earlier: Scratch, distance: Vector) {
@@ -94,7 +94,7 @@ pub fn move_scratch(earlier: Scratch, distance: Vector) {
 
 // Makes one step for Undo, out of all that has changed since the scratch was like this.
 pub fn remember(before: Scratch) {
-  if before != @round.scratch { @history.record(before) }
+  if before != @current_try.scratch { @history.record(before) }
 }
 
 pub fn turn_to(turn: Turn) {
@@ -104,24 +104,24 @@ pub fn turn_to(turn: Turn) {
 
 // Turns the slab without letting go of it.
 pub fn click_into(turn: Turn) {
-  if @round.is_whole() and turn != @round.turn { sounds.play(:notch) }
+  if @current_try.is_whole() and turn != @current_try.turn { sounds.play(:notch) }
   play(it => it.turn_to(turn))
 }
 
-pub fn turn_by(notches: Int) { turn_to(edge.wrap(@round.turn + notches)) }
+pub fn turn_by(notches: Int) { turn_to(edge.wrap(@current_try.turn + notches)) }
 
 pub fn wipe() {
   hand.let_go()
   moving.turn_off()
-  before = copy @round.scratch
+  before = copy @current_try.scratch
   play(it => it.wipe())
   remember(before)
 }
 
 pub fn undo_scratch() {
   hand.let_go()
-  var scratch = @round.scratch
-  if not (@round.is_whole() and @history.undo(edit scratch)) { return }
+  var scratch = @current_try.scratch
+  if not (@current_try.is_whole() and @history.undo(edit scratch)) { return }
   play(it => it.restore(scratch))
   if not @can_wipe { moving.turn_off() }
 }
@@ -130,27 +130,27 @@ pub fn undo_scratch() {
 pub fn go_from_studied() {
   index = study.shown?.index else return
   study.close()
-  @history.record(@round.scratch)
+  @history.record(@current_try.scratch)
   play(it => it.go_from(index))
 }
 
 // The time since the press, which stops when the show is over.
 pub var seconds = 0.0
-pub live is_judged = not @round.is_whole() and @seconds >= show.Act.reacting.start
-pub live is_in_suspense = not @round.is_whole() and not @is_judged
-pub live is_at_peace = @is_judged and @round.is_won()
+pub live is_judged = not @current_try.is_whole() and @seconds >= show.Act.reacting.start
+pub live is_in_suspense = not @current_try.is_whole() and not @is_judged
+pub live is_at_peace = @is_judged and @current_try.is_won()
 
 // The shares that the cards show, which outside Study are the latest that the neighbors have seen.
 pub live judged_shares = if study.is_open {
   study.shown?.broken.shares()
 } else if @is_judged {
-  @round.broken?.shares()
+  @current_try.broken?.shares()
 } else {
-  @round.previous?.shares()
+  @current_try.previous?.shares()
 }
 
 task run_show {
-  run while not @round.is_whole()
+  run while not @current_try.is_whole()
 
   var last_frame = await Window.next_frame()
   while @seconds < show.length {
@@ -163,7 +163,7 @@ task run_show {
 pub fn skip_to_verdict() { @seconds = max(@seconds, show.Act.reacting.start) }
 
 task sound_crack {
-  run while not @round.is_whole() and @seconds >= show.Act.cracking.start
+  run while not @current_try.is_whole() and @seconds >= show.Act.cracking.start
 
   if @is_in_suspense {
     sounds.play(:crack(show.Act.cracking.end - show.Act.cracking.start))
@@ -179,10 +179,10 @@ task sound_verdict {
 fn press() {
   hand.let_go()
   moving.turn_off()
-  if not @round.is_whole() { return }
+  if not @current_try.is_whole() { return }
   play(it => it.press())
   @progress_before_press = @saved.value
-  (played, stars) = (@number, @round.stars())
+  (played, stars) = (@number, @current_try.stars())
   if stars > 0 {
     @saved.change(it => it.record(played, stars))
     save_refused_progress()
@@ -207,7 +207,7 @@ pub fn hint() {
   hand.let_go()
   moving.turn_off()
   try_again()
-  before = copy @round.scratch
+  before = copy @current_try.scratch
   play(it => it.hint())
   remember(before)
 }
@@ -227,8 +227,8 @@ pub fn open(chosen: FeudNumber) {
   opened = feud_at(chosen)
   @number = chosen
   @story = opened.story
-  @round = tries.take_up(chosen, opened.puzzle)
-  @angle = edge.radians(@round.turn)
+  @current_try = saving.take_up(chosen, opened.puzzle)
+  @angle = edge.radians(@current_try.turn)
   @history.clear()
   @saved.change(it => it.current = chosen)
   save_refused_progress()

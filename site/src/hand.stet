@@ -22,7 +22,8 @@ fn on_slab(point: Vector) -> Vector { point.turned(-edge.radians(game.shown_turn
 
 // A scratch may start a little outside the rim, and anything further out is for turning.
 pub fn is_for_scratching(point: Vector) -> Bool {
-  point.length() < 104.0 and game.round.puzzle.slab.outline.covers(on_slab(point), margin: -8.0)
+  point.length() < 104.0
+    and game.current_try.puzzle.slab.outline.covers(on_slab(point), margin: -8.0)
 }
 
 pub fn take_hold(point: Vector) {
@@ -31,16 +32,16 @@ pub fn take_hold(point: Vector) {
   if study.is_open {
     @grip = :spot
     drag_to(point)
-  } else if not game.round.is_whole() {
+  } else if not game.current_try.is_whole() {
     game.skip_to_verdict()
   } else if is_for_scratching(point) {
     @grip = if moving.is_on {
-      :whole_scratch(point, game.round.scratch)
+      :whole_scratch(point, game.current_try.scratch)
     } else {
-      :pin(on_slab(point), game.round.scratch)
+      :pin(on_slab(point), game.current_try.scratch)
     }
   } else {
-    @grip = :ring(edge.radians(game.round.turn) - point.angle())
+    @grip = :ring(edge.radians(game.current_try.turn) - point.angle())
   }
 }
 
@@ -60,7 +61,7 @@ pub fn drag_to(point: Vector) {
 
 pub fn nudge_scratch(step: Vector) {
   let_go()
-  @grip = :whole_scratch(Vector {}, game.round.scratch)
+  @grip = :whole_scratch(Vector {}, game.current_try.scratch)
   drag_to(step)
   let_go()
 }
@@ -71,7 +72,7 @@ pub var aim: Vector? = none
 pub var mark: Vector? = none
 
 pub fn move_aim(step: Vector) {
-  if not game.round.is_whole() or moving.is_on { return }
+  if not game.current_try.is_whole() or moving.is_on { return }
   moved = (@aim else Vector {}) + step
   @aim = Vector {
     x: moved.x.clamp(-max_radius, max_radius),
@@ -80,14 +81,14 @@ pub fn move_aim(step: Vector) {
 }
 
 pub fn mark_or_scratch() {
-  if not game.round.is_whole() or moving.is_on { return }
+  if not game.current_try.is_whole() or moving.is_on { return }
   (from, to) = (copy @mark, @aim else Vector {})
   let_go()
   @aim = to
   if study.is_open {
     study.pick(on_slab(to))
   } else if from is some(start) {
-    @grip = :pin(on_slab(start), game.round.scratch)
+    @grip = :pin(on_slab(start), game.current_try.scratch)
     drag_to(to)
     let_go()
   } else {

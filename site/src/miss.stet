@@ -4,7 +4,7 @@ import ./detours { cost_of }
 import ./edge { Edge }
 import ./pieces { Break }
 import ./puzzle { Setup, Puzzle }
-import ./round { Round }
+import ./tries { Try }
 import ./routes { Link, total_cost }
 import ./scratch { groove_radius, nick_length }
 import ./slab { Slab }
@@ -12,7 +12,7 @@ import ./vector { Vector }
 
 pub type Miss {
   pub readonly puzzle: Frozen<Puzzle>,
-  // Its place among the round's misses, and the number of the press that made it.
+  // Its place among the try's misses, and the number of the press that made it.
   pub readonly index: Size,
   pub readonly press: Int,
   pub readonly pressed: Setup,
@@ -20,8 +20,8 @@ pub type Miss {
 }
   claim pieces.snap(@puzzle.slab, @pressed.scratch, @pressed.turn) == some(@broken)
 
-// Returns none if the round has no such miss.
-pub fn recall(played: Round, index: Int) -> Miss? {
+// Returns none if the try has no such miss.
+pub fn recall(played: Try, index: Int) -> Miss? {
   claim (result is none) == not (0 <= index < played.misses.size)
   claim if result is some(found) {
     identical((found.puzzle, found.pressed), (played.puzzle, played.misses[index]))

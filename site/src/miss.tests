@@ -5,7 +5,7 @@ import ./samples { at }
 
 // Points are as they're seen on the screen before the slab is turned.
 fn missed(number: LaneNumber, strokes: [(Vector, Vector)], turn: edge.Turn) -> Miss {
-  var played = Round(lane.open(number).puzzle)
+  var played = Try(lane.open(number).puzzle)
   for (from, to) in strokes {
     var pin = from
     played.drag_pin(edit pin, to)

@@ -8,7 +8,7 @@ import ./edge { Edge, Turn }
 import ./lane
 import ./miss
 import ./recipe { Shape }
-import ./round { Round }
+import ./tries { Try }
 import ./samples { at, crowded_slab, scribble }
 import ./scratch { Scratch }
 import ./slab { Slab }
@@ -214,7 +214,7 @@ test "on every slab of the lane, Study answers as the README says" {
   var rng = random.new(number)
   given = lane.open(lane.LaneNumber(number)).puzzle
   for _ in 0..4 {
-    var played = Round(given)
+    var played = Try(given)
     turn = edge.wrap(rng.below(edge.notch_count))
     played.turn_to(turn)
     nicks = scribble(given.slab, turn, edit rng).nicks

@@ -6,7 +6,7 @@ import ./playing {
   board, drag, gauges, house, make_the_long_scratch, miss_at, move_to, note, open_feud,
   press_and_watch, press_keys, take_both_hints,
 }
-import ./round { KeptTry }
+import ./tries { KeptTry }
 import ./vector { Vector }
 
 with test_tabs

@@ -1,7 +1,7 @@
 // What's kept between visits.
 import json { Json }
 import ./lane
-import ./round { Stars }
+import ./tries { Stars }
 
 // The lane's feuds come first, and the fresh batches are numbered on from there.
 pub type FeudNumber = Int where it >= 1

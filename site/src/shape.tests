@@ -3,7 +3,7 @@ import json
 import math { tau }
 import random { Rng }
 import ./lane { LaneNumber }
-import ./round { KeptTry, Round }
+import ./tries { KeptTry, Try }
 import ./slab { Slab }
 import ./vector { Vector }
 
@@ -24,7 +24,7 @@ fn carried(goals: [Vector], distance: Vector, slab: Slab) -> List<Vector> {
   goals.map(goal => goal + gone)
 }
 
-fn expect_to_lie_at(played: Round, goals: [Vector]) {
+fn expect_to_lie_at(played: Try, goals: [Vector]) {
   slab = played.puzzle.slab
   expect played.scratch.nicks.size == goals.size
   for index, nick in played.scratch.nicks {
@@ -43,20 +43,18 @@ fn within(reach: F64, edit rng: Rng) -> Vector {
   Vector.polar(reach * rng.float(), tau * rng.float())
 }
 
-fn add_stroke(edit played: Round, edit rng: Rng) {
+fn add_stroke(edit played: Try, edit rng: Rng) {
   var pin = within(90.0, edit rng)
   played.drag_pin(edit pin, pin + within(40.0, edit rng))
 }
 
-fn carry(edit played: Round, distance: Vector) {
-  played.move_scratch(copy played.scratch, distance)
-}
+fn carry(edit played: Try, distance: Vector) { played.move_scratch(copy played.scratch, distance) }
 
 // Presses, and then reads the try back from its saved text. Returns false if the press won.
-fn miss_and_reload(edit played: Round) -> Bool {
+fn miss_and_reload(edit played: Try) -> Bool {
   played.press()
   kept = played.kept() else return false
-  played = round.resume(played.puzzle, json.decode<KeptTry>(json.encode(kept)))
+  played = tries.resume(played.puzzle, json.decode<KeptTry>(json.encode(kept)))
     else panic("a player made it")
   true
 }
@@ -66,7 +64,7 @@ test "a scratch lies where it was carried, and is only pushed aside by what's th
   seed: u16,
 ) {
   set_time_limit(2m)
-  var rng = random.new(seed), played = Round(lane.open(number).puzzle)
+  var rng = random.new(seed), played = Try(lane.open(number).puzzle)
   var goals = List<Vector>(), missed = List<List<Vector>>()
   for _ in 0..16 {
     match rng.below(8) {
@@ -75,7 +73,7 @@ test "a scratch lies where it was carried, and is only pushed aside by what's th
         goals.extend(played.scratch.nicks[goals.size..])
       }
       2 => {
-        if missed.size == round.most_misses or not miss_and_reload(edit played) { return }
+        if missed.size == tries.most_misses or not miss_and_reload(edit played) { return }
         missed.push(goals)
       }
       3 if not missed.is_empty() => {
@@ -99,7 +97,7 @@ test "a scratch that goes away and comes back by another way is the same to the 
   seed: u16,
 ) {
   set_time_limit(2m)
-  var rng = random.new(seed), played = Round(lane.open(number).puzzle)
+  var rng = random.new(seed), played = Try(lane.open(number).puzzle)
 
   // None of this goes over 60 mm from the pivot, so the rim stops nothing.
   for _ in 0..2 {

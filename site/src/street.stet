@@ -3,7 +3,7 @@ import icons { Icon }
 import ./edge { Side }
 import ./game
 import ./lane
-import ./round { Stars }
+import ./tries { Stars }
 import ./study
 import ./wishes
 
@@ -52,7 +52,7 @@ view StarRow(stars: Stars) {
 pub view Note() {
   <div class="note" class.peace={game.is_at_peace} role="status">
     if game.is_at_peace {
-      <h2>"Peace at last!" <StarRow stars={game.round.stars()}/></h2>
+      <h2>"Peace at last!" <StarRow stars={game.current_try.stars()}/></h2>
       <p>{praise()}</p>
     } else {
       <h2>{game.story.title}</h2>
@@ -62,36 +62,37 @@ pub view Note() {
 }
 
 fn praise() -> Text {
-  help = match game.round.help {
+  help = match game.current_try.help {
     :unaided => ""
     :shown_angle => " and one hint"
     :shown_scratch => " and both hints"
   }
 
-  stars = game.round.stars().with_noun("star", "stars")
-  "{stars}, for {game.round.presses.with_noun("press", "presses")}{help}."
+  stars = game.current_try.stars().with_noun("star", "stars")
+  "{stars}, for {game.current_try.presses.with_noun("press", "presses")}{help}."
 }
 
 fn advice() -> Text {
   if study.shown is some(miss) { return miss.explain(study.reason else return miss.summary()) }
   if game.is_judged { return bad_news() }
-  match game.round.help {
-    :shown_scratch if game.round.puzzle.answer.scratch.length() == 0 =>
+  match game.current_try.help {
+    :shown_scratch if game.current_try.puzzle.answer.scratch.length() == 0 =>
       "The answer is at {answer_degrees()}°, with no scratch at all."
     :shown_scratch => "The answer is the scratch from the hint, at {answer_degrees()}°."
     :shown_angle => "The answer is at {answer_degrees()}°. Does it need a scratch, and where?"
-    :unaided if game.round.previous is not none =>
+    :unaided if game.current_try.previous is not none =>
       "The red line is your last crack. {game.story.tip}"
     :unaided => game.story.tip
   }
 }
 
-fn answer_degrees() -> Int { game.round.puzzle.answer.turn * edge.degrees_per_notch }
+fn answer_degrees() -> Int { game.current_try.puzzle.answer.turn * edge.degrees_per_notch }
 
 fn bad_news() -> Text {
   shares = game.judged_shares else return ""
-  pleased =
-    Side.all.first_where(side => wishes.grievance(game.round.puzzle.wishes, shares, side) == 0)
+  pleased = Side.all.first_where(
+    side => wishes.grievance(game.current_try.puzzle.wishes, shares, side) == 0
+  )
   side = pleased
     else return "Neither of them is satisfied yet. Luckily, brittle can be melted back together."
   (happy, sore) = (game.story.speeches.on(side), game.story.speeches.on(side.other()))

@@ -1,4 +1,4 @@
-// Looking back over a try's misses. This only reads the round, so there's nothing to put back.
+// Looking back over a try's misses. This only reads the try, so there's nothing to put back.
 import ./game
 import ./hand
 import ./miss { Miss }
@@ -18,16 +18,16 @@ pub live reason = if @shown is some(it) and @spot is some(point) {
 }
 
 // A win leaves no misses.
-pub live can_open = not game.round.misses.is_empty() and not game.is_in_suspense
+pub live can_open = not game.current_try.misses.is_empty() and not game.is_in_suspense
 pub live has_earlier = @shown is some(it) and it.index > 0
-pub live has_later = @shown is some(it) and it.index < game.round.misses.size - 1
+pub live has_later = @shown is some(it) and it.index < game.current_try.misses.size - 1
 
 pub fn open_latest() {
   if not @can_open { return }
   moving.turn_off()
   game.try_again()
   if not @is_open { hand.put_aim_away() }
-  show(game.round.misses.size - 1)
+  show(game.current_try.misses.size - 1)
   Window.focus("slab")
 }
 
@@ -38,7 +38,7 @@ pub fn step_by(count: Int) {
 
 fn show(index: Int) {
   if @shown is some(it) and it.index == index { return }
-  @shown = miss.recall(game.round, index) else return
+  @shown = miss.recall(game.current_try, index) else return
   @spot = none
   hand.let_go()
 }

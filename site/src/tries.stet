@@ -1,28 +1,271 @@
-// Keeps each feud's try in the browser. Each has a key of its own, so one that's damaged spoils no
-// other, and tabs on different feuds don't write over each other.
-import json
-import ./progress { FeudNumber }
-import ./puzzle { Puzzle }
-import ./round { KeptTry, Round }
+// One player's try at one puzzle, from a blank slab to a win.
+import json { Json }
+import ./edge { Turn }
+import ./pieces { Break }
+import ./puzzle { Setup, Puzzle }
+import ./scratch { Origin, Scratch }
+import ./vector { Vector }
+import ./wishes
 
-// What the browser has refused to save, which then lasts as long as the page. A try that has ended
-// is none.
-var unsaved = Map<Int, Text?>()
+pub type Help = unaided | shown_angle | shown_scratch
+pub Help is Json
 
-fn key(number: Int) -> Text { "try/{number}" }
+pub type Stars = Int where 0 <= it <= 3
 
-// A try that has ended never has to wait, since removing it only makes room.
-pub fn keep(number: FeudNumber, played: Round, must_wait: Bool = false) {
-  @unsaved[number] = played.kept().map(kept => json.encode(kept))
-  for waiting, text in copy @unsaved {
-    if must_wait and text is not none { continue }
-    if Storage.set(:local, key(waiting), text) { _ = @unsaved.swap_remove(waiting) }
+pub const most_misses = 10
+
+pub type Try {
+  pub readonly puzzle: Frozen<Puzzle>,
+  pub readonly scratch: Scratch,
+  pub readonly turn: Turn = 0,
+  pub readonly presses: Int = 0,
+  pub readonly help: Help = :unaided,
+  // How the slab lies in pieces. It's none while the slab is whole.
+  pub readonly broken: Break? = none,
+  // How it broke on the press before, to learn from.
+  pub readonly previous: Break? = none,
+  // The scratches and angles of the latest presses, oldest first. A win clears them.
+  pub readonly misses: List<Setup> = [],
+}
+  claim is_playable(@puzzle, @scratch)
+  // The pieces are always the ones that this scratch and this angle make.
+  claim @broken is none or @broken == pieces.snap(@puzzle.slab, @scratch, @turn)
+  claim @misses.size <= min(@presses, most_misses)
+  claim every miss in @misses { is_miss(@puzzle, miss) }
+  // The last crack is the one that the last press made, and only a miss is ever mended.
+  claim match (@misses.last(), @broken) {
+    (none, none) => @presses == 0 and @previous is none
+    (none, some(won)) => wishes.is_peace(@puzzle.wishes, won.shares())
+    (some(last), none) => @previous == pieces.snap(@puzzle.slab, last.scratch, last.turn)
+    (some(last), some(_)) => identical(last, Setup { scratch: @scratch, turn: @turn })
+  }
+
+// The player has exactly as much scratch as the tested answer had, and it's all on the sugar.
+fn is_playable(given: Puzzle, groove: Scratch) -> Bool {
+  groove.allowance == given.answer.scratch.allowance and groove.lies_on(given.slab)
+}
+
+// A player could have pressed this, and it would have broken the slab without making peace.
+spec fn is_miss(given: Puzzle, pressed: Setup) -> Bool {
+  is_playable(given, pressed.scratch)
+    and pieces.snap(given.slab, pressed.scratch, pressed.turn) is some(outcome)
+    and not wishes.is_peace(given.wishes, outcome.shares())
+}
+
+pub fn Try.new(take given: Puzzle) -> Try {
+  Try { scratch: given.blank_scratch(), puzzle: Frozen.of(given) }
+}
+
+pub fn Try.is_whole(self) -> Bool { @broken is none }
+
+pub fn Try.turn_to(edit self, turn: Turn) {
+  if @is_whole() { @turn = turn }
+}
+
+pub fn Try.drag_pin(edit self, edit pin: Vector, toward: Vector) {
+  if @is_whole() { @scratch.drag(edit pin, toward, @puzzle.slab) }
+}
+
+pub fn Try.wipe(edit self) {
+  if @is_whole() { @scratch = @puzzle.blank_scratch() }
+}
+
+// Makes the scratch one from earlier in the try, carried this far if the rim allows.
+pub fn Try.move_scratch(edit self, earlier: Scratch, distance: Vector) {
+  require is_playable(@puzzle, earlier)
+  claim if @is_whole() { identical(@scratch, earlier.moved(distance, @puzzle.slab)) }
+  claim identical(self, Try { ..old self, scratch: @scratch })
+
+  if @is_whole() { @scratch = earlier.moved(distance, @puzzle.slab) }
+}
+
+// Brings back a scratch from earlier in the try.
+pub fn Try.restore(edit self, take earlier: Scratch) {
+  require is_playable(@puzzle, earlier)
+  claim if @is_whole() { identical(self, Try { ..old self, scratch: earlier }) }
+
+  if @is_whole() { @scratch = earlier }
+}
+
+// Sets the slab up as it was for one of the misses.
+pub fn Try.go_from(edit self, index: Size) {
+  require index < @misses.size
+  claim if @is_whole() {
+    identical(Setup { scratch: @scratch, turn: @turn }, @misses[index])
+  }
+
+  claim identical(self, Try { ..old self, scratch: @scratch, turn: @turn })
+
+  if not @is_whole() { return }
+  @scratch = @misses[index].scratch
+  @turn = @misses[index].turn
+}
+
+spec fn Try.would_win(self) -> Bool {
+  puzzle.makes_peace(@puzzle.slab, @puzzle.wishes, Setup { scratch: @scratch, turn: @turn })
+}
+
+pub fn Try.press(edit self) {
+  claim @is_won() == (old self).would_win()
+
+  // A miss joins the others, and pushes out the oldest of ten.
+  spec all_misses = old @misses + [Setup { scratch: old @scratch, turn: old @turn }]
+  claim if (old self).is_whole() and not @is_won() {
+    identical(@misses[..], all_misses[max(all_misses.size - 10, 0)..])
+      and @presses == old @presses + 1
+  }
+
+  if not @is_whole() { return }
+  broken = pieces.snap(@puzzle.slab, @scratch, @turn) else panic("a poured slab can be crossed")
+  if wishes.is_peace(@puzzle.wishes, broken.shares()) {
+    @misses.clear()
+  } else {
+    if @misses.size == most_misses { _ = @misses.remove(0) }
+    @misses.push(Setup { scratch: @scratch, turn: @turn })
+  }
+
+  @broken = broken
+  @presses += 1
+}
+
+// Makes the slab whole again after a miss, with its scratch and its angle as they were.
+pub fn Try.mend(edit self) {
+  if not @is_whole() and not @is_won() { @previous = @broken.take() }
+}
+
+// The first hint turns the slab to the answer's angle, and any later one scratches it too.
+pub fn Try.hint(edit self) {
+  claim if @is_whole() and old @help != :unaided { @would_win() }
+
+  if not @is_whole() { return }
+  @turn = @puzzle.answer.turn
+  if @help == :unaided {
+    @help = :shown_angle
+  } else {
+    @help = :shown_scratch
+    @scratch = @puzzle.answer.scratch
   }
 }
 
-// The try that's under way, or else a blank one.
-pub fn take_up(number: FeudNumber, given: Puzzle) -> Round {
-  text = @unsaved.get(number) else Storage.get(:local, key(number))
-  kept = json.try_decode<KeptTry>(text else return Round(given)) else return Round(given)
-  round.resume(given, kept) else Round(given)
+pub fn Try.is_won(self) -> Bool {
+  broken = @broken else return false
+  wishes.is_peace(@puzzle.wishes, broken.shares())
+}
+
+pub fn Try.stars(self) -> Stars {
+  claim (result > 0) == @is_won()
+
+  if not @is_won() { return 0 }
+  if @help == :shown_scratch or @presses > 5 { return 1 }
+  if @help == :shown_angle or @presses > 2 { 2 } else { 3 }
+}
+
+// What's kept of a try while the player is away. It has no crack, since a press can be made again.
+pub data KeptTry {
+  setup: KeptSetup,
+  help: Help,
+  presses: Int,
+  last_press: KeptSetup?,
+  // The misses before the last press, oldest first. A try that was saved before Study has none.
+  earlier_misses: List<KeptSetup> = [],
+}
+
+pub KeptTry is Json { is_saved = true }
+
+// A scratch that was saved with no origins counts as drawn where it lies.
+pub data KeptSetup { nicks: List<Vector>, turn: Turn, origins: List<Origin> = [] }
+pub KeptSetup is Json
+
+fn KeptSetup.new(groove: Scratch, turn: Turn) -> KeptSetup {
+  KeptSetup { nicks: groove.nicks, turn, origins: groove.origins }
+}
+
+// A win ends the try, so there's then nothing to keep.
+pub fn Try.kept(self) -> KeptTry? {
+  claim (result is none) == @is_won()
+
+  if @is_won() { return none }
+  var misses = @misses.map(miss => KeptSetup(miss.scratch, miss.turn))
+  last_press = misses.pop()
+  KeptTry {
+    setup: KeptSetup(@scratch, @turn),
+    help: @help,
+    presses: @presses,
+    last_press,
+    earlier_misses: misses,
+  }
+}
+
+// Nobody has made more than this, which would take thirty years at one a second.
+const most_presses = 1_000_000_000
+
+// Takes up a try again, with the slab whole. Returns none if no player could have made it.
+pub fn resume(given: Puzzle, kept: KeptTry) -> Try? {
+  claim if result is some(played) { played.is_whole() and identical(played.kept(), some(kept)) }
+
+  if not (0 <= kept.presses <= most_presses) { return none }
+  if (kept.presses == 0) != (kept.last_press is none) { return none }
+  var setups = copy kept.earlier_misses
+  if kept.last_press is some(last) { setups.push(last) }
+  if setups.size > min(kept.presses, most_misses) { return none }
+
+  now = try kept.setup.setup_on(given)
+  (misses, previous) = try press_again(given, setups)
+  Try {
+    ..Try(given),
+    scratch: now.scratch,
+    turn: now.turn,
+    help: kept.help,
+    presses: kept.presses,
+    previous,
+    misses,
+  }
+}
+
+// The misses that these were, and how the last one broke. Returns none unless they're all misses.
+fn press_again(given: Puzzle, setups: [KeptSetup]) -> (List<Setup>, Break?)? {
+  claim (result is not none)
+    == every setup in setups { setup.setup_on(given) is some(miss) and is_miss(given, miss) }
+
+  claim if result is some((misses, last_break)) {
+    misses.size == setups.size
+      and (every i, miss in misses { identical(setups[i].setup_on(given), some(miss)) })
+      and if misses.last() is some(last) {
+        last_break == pieces.snap(given.slab, last.scratch, last.turn)
+      } else {
+        last_break is none
+      }
+  }
+
+  var misses = List<Setup>(), last_break: Break? = none
+  for setup in setups {
+    miss = try setup.setup_on(given)
+    broken = try pieces.snap(given.slab, miss.scratch, miss.turn)
+    if wishes.is_peace(given.wishes, broken.shares()) { return none }
+    misses.push(miss)
+    last_break = broken
+  }
+
+  (misses, last_break)
+}
+
+fn KeptSetup.setup_on(self, given: Puzzle) -> Setup? {
+  groove =
+    try scratch.of_nicks(@nicks, given.answer.scratch.allowance, given.slab, origins: @origins)
+  Setup { scratch: groove, turn: @turn }
+}
+
+// Whoever leaves before a win comes back to just what Try again would have left them. So the next
+// press breaks the slab the same way, and earns the same stars.
+pub proof fn leaving_changes_nothing(played: Try) {
+  require not played.is_won() and played.presses <= most_presses
+  claim played.kept() is some(kept)
+    and resume(played.puzzle, kept) is some(back)
+    and identical(
+      (back.puzzle, back.scratch, back.turn),
+      (played.puzzle, played.scratch, played.turn),
+    )
+    and (back.presses, back.help) == (played.presses, played.help)
+    and identical(back.misses, played.misses)
+    and back.previous == (if played.is_whole() { played.previous } else { played.broken })
 }

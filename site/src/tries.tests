@@ -1,347 +1,181 @@
-// A try outlasts a reload, a closed page and a visit elsewhere.
 import json
-import random { Rng }
-import test_tabs { BrowserTab, css, open_blank_tab, wait }
-import ./batches
-import ./edge { Turn }
-import ./lane
-import ./looking { column, has_red_line, looks_scratched, seen }
-import ./puzzle { Puzzle }
-import ./round { KeptTry }
-import ./playing {
-  drag, gauges, house, move_to, note, open_feud, press_and_watch, press_keys, show_the_angle,
-  stars_at, take_both_hints, text,
+import random
+import ./lane { LaneNumber }
+import ./samples { at, half_ring }
+
+fn bagpipes() -> Try { Try(lane.open(2).puzzle) }
+
+fn solve_by_hand(edit played: Try) {
+  played.restore(copy played.puzzle.answer.scratch)
+  played.turn_to(played.puzzle.answer.turn)
+  played.press()
 }
 
-with test_tabs
+test "stars go by the number of presses" {
+  for (misses, stars) in [(0, 3), (1, 3), (2, 2), (4, 2), (5, 1)] {
+    var played = bagpipes()
+    for _ in 0..misses {
+      played.press()
+      expect played.stars() == 0
+      played.mend()
+    }
 
-fn scratch_the_cat(tab: BrowserTab) {
-  tab.click(house(8))
-  drag(tab, [(0, -60), (0, -19)])
-  tab.click("Turn right")
-}
-
-test "a scratch and its angle outlast a visit elsewhere and a reload" {
-  tab = open_feud(1)
-  scratch_the_cat(tab)
-  tab.click(house(3))
-  tab.reload()
-  tab.click(house(8))
-  expect gauges(tab) == "30 mm | 5°" and looks_scratched(tab, (4, -50))
-  press_and_watch(tab)
-  expect text(tab, ".neighbor h2") == "Mr. Halloran | Professor Ito"
-  expect text(tab, ".on_table .reading") == "Got 100.0 g with 5 peanuts, 3 pistachios"
-  expect text(tab, ".overhang .reading").starts_with("Got 95.7 g ")
-}
-
-test "a reload doesn't forgive a hint" {
-  tab = open_feud(1)
-  show_the_angle(tab)
-  tab.reload()
-  expect gauges(tab) == "80 mm | 115°"
-  tab.click("Hint")
-  expect tab.is_visible("Show the scratch too?")
-  tab.click("Cancel")
-  press_and_watch(tab)
-  expect note(tab) == "2 stars, for 1 press and one hint."
-}
-
-test "a press counts even if the player leaves while the crack is running" {
-  tab = open_feud(1)
-  tab.resize(1600, 1100)
-  beside_the_edge = [-2, -1, 1, 2].flat_map(x => column(x, -12, -9))
-  expect not has_red_line(tab, beside_the_edge)
-  tab.click("Press")
-  wait(600ms)
-  tab.reload()
-  expect tab.is_enabled("Angle") and has_red_line(tab, beside_the_edge)
-  expect text(tab, ".missed") == "Last try: 2 too few | Last try: 2 too few"
-
-  press_and_watch(tab)
-  tab.click(house(2))
-  tab.click(house(1))
-  tab.type("Angle", "115")
-  press_and_watch(tab)
-  expect note(tab) == "2 stars, for 3 presses."
-}
-
-test "the hint's scratch outlasts a reload, and a win ends the try" {
-  tab = open_feud(2)
-  take_both_hints(tab)
-  tab.reload()
-  expect gauges(tab) == "6 mm | 155°"
-  press_and_watch(tab)
-  expect note(tab) == "1 star, for 1 press and both hints."
-  tab.reload()
-  expect gauges(tab) == "100 mm | 0°"
-  expect tab.attribute(house(2), "aria-label") == some("No. 2, The Bagpipes, 1 star")
-}
-
-test "a replay starts blank, is saved like any other try, and can earn three stars" {
-  tab = open_feud(1)
-  show_the_angle(tab)
-  press_and_watch(tab)
-  tab.click("Replay")
-  expect gauges(tab) == "80 mm | 0°" and tab.count(css(".neighbor small")) == 0
-  tab.type("Angle", "115")
-  tab.reload()
-  press_and_watch(tab)
-  expect note(tab) == "3 stars, for 1 press."
-}
-
-test "a stroke is kept even if the page closes in the middle of it" {
-  tab = open_feud(2)
-  move_to(tab, (10, -70))
-  tab.pointer_down()
-  move_to(tab, (10, -49))
-  tab.close()
-  expect gauges(open_feud(2)) == "80 mm | 0°"
-}
-
-fn with_earlier_miss(saved: Str, miss: Str) -> Text {
-  saved.replace(`"earlier_misses":[]`, `"earlier_misses":[` + miss + "]")
-}
-
-test "a saved try that's damaged or impossible starts blank, and costs nothing else" {
-  set_time_limit(3m)
-  tab = open_feud(1)
-  tab.type("Angle", "115")
-  press_and_watch(tab)
-  tab.click("Fresh batches")
-  show_the_angle(tab)
-  hinted = text(tab, ".note p, #angle")
-  scratch_the_cat(tab)
-
-  honest = tab.stored(:local, "try/8") else panic("the scratch was saved")
-  var too_long = json.decode<KeptTry>(honest)
-  too_long.setup.nicks += copy too_long.setup.nicks
-  missed = `"last_press":{"nicks":[],"turn":0},"presses":`
-  pressed = honest.replace(`"presses":0`, "{missed}4")
-  for (saved, shown) in [
-    (pressed, "30 mm | 5°"),
-    (honest.replace(`"presses":0`, "{missed}9007199254740991"), "70 mm | 0°"),
-    (with_earlier_miss(pressed, `{"nicks":[],"turn":3}`), "30 mm | 5°"),
-    (with_earlier_miss(pressed, `{"nicks":[{"x":500,"y":0}],"turn":3}`), "70 mm | 0°"),
-    (honest.replace(`"turn":1`, `"turn":72`), "70 mm | 0°"),
-    (honest.replace("unaided", "cheated"), "70 mm | 0°"),
-    (Text(honest.first_bytes(100)), "70 mm | 0°"),
-    (json.encode(too_long), "70 mm | 0°"),
-  ] {
-    tab.store(:local, "try/8", saved)
-    tab.reload()
-    expect gauges(tab) == shown and stars_at(tab, 1) == 3
+    solve_by_hand(edit played)
+    expect played.stars() == stars
   }
-
-  tab.click("Fresh batches")
-  expect text(tab, ".note p, #angle") == hinted and hinted.starts_with("The answer is at")
-  tab.click("Hint")
-  expect tab.is_visible("Show the scratch too?")
 }
 
-test "if the browser can't save, a try still outlasts a visit, and is saved when there's room" {
-  tab = open_feud(1)
-  tab.click("Turn right")
-  tab.set_storage_full(true)
-  show_the_angle(tab)
-  scratch_the_cat(tab)
-  tab.click("Dismiss")
-  tab.click(house(1))
-  tab.press("p")
-  wait(4s)
-  expect note(tab) == "2 stars, for 1 press and one hint."
-  tab.click(house(2))
-  tab.click(house(1))
-  expect gauges(tab) == "80 mm | 0°" and tab.count(css(".street .earned")) == 2
+test "each hint costs a star" {
+  var played = bagpipes()
+  played.hint()
+  expect played.turn == 31 and played.scratch.length() == 0
+  solve_by_hand(edit played)
+  expect played.stars() == 2
 
-  tab.set_storage_full(false)
-  tab.press("d")
-  tab.click(house(8))
-  tab.reload()
-  expect gauges(tab) == "30 mm | 5°" and tab.count(css(".street .earned")) == 2
+  played = bagpipes()
+  played.hint()
+  played.hint()
+  played.press()
+  expect played.stars() == 1
 }
 
-test "two tabs on different feuds keep both tries, and one that's only looking spoils neither" {
-  (first, second, idle) = (open_feud(1), open_feud(2), open_feud(1))
-  first.click("Turn left")
-  second.click("Turn right")
-  first.click("Turn left")
-  idle.click(house(2))
-  expect gauges(idle) == "100 mm | 5°"
-  idle.click(house(1))
-  expect gauges(idle) == "80 mm | 350°"
+test "a broken slab can't be changed, and mending it keeps the scratch and the angle" {
+  var played = bagpipes(), pin = at(0.0, 0.0)
+  played.turn_to(5)
+  played.drag_pin(edit pin, at(0.0, 40.0))
+  played.press()
+  before = copy played
+
+  played.turn_to(9)
+  played.drag_pin(edit pin, at(40.0, 40.0))
+  played.move_scratch(before.scratch, at(5.0, 0.0))
+  played.wipe()
+  played.hint()
+  played.press()
+  expect played == before
+
+  played.mend()
+  played.mend()
+  expect played.is_whole() and played.previous == before.broken
+  expect played.scratch == before.scratch and played.scratch.length() > 0 and played.turn == 5
 }
 
-table Place | number: Int {
-  hedge     | 1
-  cat       | 8
-  batch     | 13
+test "a win ends the try" {
+  var played = bagpipes()
+  solve_by_hand(edit played)
+  played.mend()
+  expect played.is_won() and played.kept() is none
 }
 
-fn Place.puzzle(self) -> Puzzle {
-  (if self == :batch { batches.open(1) } else { lane.open(lane.LaneNumber(@number)) }).puzzle
+fn miss_at(edit played: Try, turn: Turn) {
+  played.turn_to(turn)
+  played.press()
+  played.mend()
 }
 
-type Action =
-  | scratch(x: Int, y: Int)
-  | carry(x: Int, y: Int)
-  | turn(Turn)
-  | wipe
-  | undo_a_stroke
-  | hint
-  | press
+test "a try keeps its last ten misses, until it's won" {
+  var played = bagpipes()
+  for turn in 0..12 { miss_at(edit played, turn) }
+  expect played.misses.map(miss => miss.turn) == [2, 3, 4, 5, 6, 7, 8, 9, 10, 11]
+  expect resume(played.puzzle, played.kept() else panic("it isn't won")) == some(played)
+  solve_by_hand(edit played)
+  expect played.misses.is_empty()
+}
 
-type Absence = reload | closed_page | visit | study
+test "a try from before Study has its last press as its only miss" {
+  saved = `{"setup":{"nicks":[],"turn":4},"help":"unaided","presses":3,"last_press":{"nicks":[],"turn":2}}`
+  var played = resume(bagpipes().puzzle, json.decode<KeptTry>(saved)) else panic("it's honest")
+  miss_at(edit played, 4)
+  expect played.presses == 4 and played.misses.map(miss => miss.turn) == [2, 4]
+}
 
-fn draw_action(edit rng: Rng) -> Action {
-  scratch = Action.scratch(rng.below(85) - 42, rng.below(85) - 42)
-  acts = [
-    scratch,
-    :turn(rng.below(edge.notch_count)),
-    :wipe,
-    :undo_a_stroke,
-    :hint,
-    :press,
-    :press,
+test "a scratch that was saved with no origins counts as drawn where it lies" {
+  saved =
+    `{"setup":{"nicks":[{"x":0,"y":-60},{"x":9,"y":-60}],"turn":4},"help":"unaided","presses":0}`
+  var played = resume(bagpipes().puzzle, json.decode<KeptTry>(saved)) else panic("it's honest")
+  played.move_scratch(copy played.scratch, at(0.0, -2.0))
+  expect played.scratch.nicks == [at(0.0, -62.0), at(9.0, -62.0)]
+}
+
+test "a saved scratch is refused unless a player could have carried it from its origins" {
+  given = lane.open(2).puzzle
+  (here, rim) = (at(0.0, -60.0), given.slab.outline.just_inside(0.0))
+  inside = at(rim.x - 2.0, 0.0)
+  honest = Origin { drawn: at(0.0, -62.0), carried: at(0.0, 2.0) }
+  cases: List<(Vector, List<Origin>, Bool)> = [
+    (here, [honest], true),
+    (here, [honest, honest], false),
+    (here, [Origin { ..honest, carried: at(0.0, 3.0) }], false),
+    (rim, [Origin { drawn: inside, carried: at(6.9, 0.0) }], true),
+    (rim, [Origin { drawn: inside, carried: at(7.1, 0.0) }], false),
+    (here, [Origin { drawn: at(0.0, -160.0), carried: at(0.0, 100.0) }], false),
+    (here, [Origin { drawn: here, carried: at(1e308, -1e308) }], false),
   ]
-  acts[rng.below(acts.size)]
-}
 
-fn make(tab: BrowserTab, act: Action) {
-  match act {
-    :scratch(x, y) => drag(tab, [(0, -20), (x, y)])
-    :carry(x, y) => {
-      tab.click("Move")
-      drag(tab, [(0, 0), (x, y)])
-      tab.click("Move")
-    }
-    :turn(turn) => tab.type("Angle", "{5 * turn}")
-    :wipe => if tab.is_enabled("Wipe the scratch") { tab.click("Wipe the scratch") }
-    :undo_a_stroke => {
-      left = gauges(tab)
-      drag(tab, [(0, 0), (0, 40)])
-      if gauges(tab) != left { tab.click("Undo") }
-    }
-    :hint => {
-      tab.click("Hint")
-      for offer in ["Show the angle", "Show the scratch"] {
-        if tab.is_visible(offer) { tab.click(offer) }
-      }
-    }
-    :press => tab.click("Press")
+  for (nick, origins, is_possible) in cases {
+    setup = KeptSetup { nicks: [nick], turn: 0, origins }
+    kept = KeptTry { setup, help: :unaided, presses: 0, last_press: none }
+    expect (resume(given, kept) is not none) == is_possible
   }
 }
 
-fn open_place(place: Place, browser: Str) -> BrowserTab {
-  tab = open_blank_tab(browser: browser)
-  tab.set_reduced_motion(true)
-  tab.set_frame_rate(2)
-  tab.visit("/")
-  tab.click(house(place.number))
-  tab
+fn scratch_through(edit played: Try, points: [Vector]) {
+  var pin = copy points[0]
+  for point in points { played.drag_pin(edit pin, point) }
 }
 
-fn leave_and_return(edit tab: BrowserTab, place: Place, absence: Absence) {
-  match absence {
-    :reload => tab.reload()
-    :closed_page => {
-      tab.close()
-      tab = open_place(place, "leaver")
+test "a try comes back from its saved text to the last digit" (number: LaneNumber, seed: u16) {
+  var rng = random.new(seed), played = Try(lane.open(number).puzzle)
+  nuts = copy played.puzzle.slab.nuts
+  for _ in 0..6 {
+    match rng.below(6) {
+      0 => played.turn_to(edge.wrap(rng.below(edge.notch_count)))
+      1 => played.hint()
+      2 => played.wipe()
+      3 => played.press()
+      else => scratch_through(
+        edit played,
+        half_ring(nuts[rng.below(nuts.size)], 3.0 * rng.float(), rng.float()),
+      )
     }
-    :visit => {
-      tab.click(house(3))
-      tab.click("Turn left")
-      tab.click(house(place.number))
-    }
-    :study => {
-      tab.press("s")
-      if not tab.is_visible("Done") { return carry_on(tab) }
-      if tab.is_enabled("Earlier") { tab.click("Earlier") }
-      drag(tab, [(-30, -40), (20, 30), (110, 0)])
-      press_keys(tab, ["d", "p", "control+z"])
-      tab.click("Done")
-    }
+
+    kept = played.kept() else return
+    played.mend()
+    expect resume(played.puzzle, json.decode<KeptTry>(json.encode(kept))) == some(played)
   }
 }
 
-fn carry_on(tab: BrowserTab) {
-  for button in ["Try again", "Replay"] {
-    if tab.is_visible(button) { tab.click(button) }
-  }
-}
+test "a try that no player could have made is refused" {
+  given = lane.open(2).puzzle
+  (nut, blank) = (given.slab.nuts[0], KeptSetup { nicks: [], turn: 0 })
+  beside = nut.center + Vector.polar(nut.kind.length + 2.0, nut.tilt)
+  longest = KeptSetup { nicks: List.filled(50, at(0.0, -60.0)), turn: 0 }
+  honest = KeptTry { setup: longest, help: :shown_angle, presses: 7, last_press: longest }
+  expect resume(given, honest) is not none
 
-fn win_by_hand(tab: BrowserTab, made: Puzzle) {
-  turn = made.answer.turn
-  for act in [Action.wipe, :turn(turn)] { make(tab, act) }
-  points = made.sketch.stroke.map(point => seen(point, turn)).map(point => {
-    (point.x.round().to_int_clamped(-120, 120), point.y.round().to_int_clamped(-120, 120))
-  })
-
-  if not points.is_empty() { drag(tab, points) }
-  tab.click("Press")
-}
-
-fn state_of_play(tab: BrowserTab) -> Text { text(tab, ".note, .neighbor, #scratch-left, #angle") }
-
-// Two players make the same moves, and one of them leaves after each.
-fn expect_leaving_changes_nothing(place: Place, steps: [(Action, Absence)]) {
-  var stayer = open_place(place, "stayer"), leaver = open_place(place, "leaver")
-  for (act, absence) in steps {
-    for tab in [stayer, leaver] { make(tab, act) }
-    expect state_of_play(leaver) == state_of_play(stayer)
-
-    // The street doesn't lead back to a batch that's been won.
-    if place == :batch and stayer.is_visible("Replay") { return }
-    carry_on(stayer)
-    leave_and_return(edit leaver, place, absence)
-    expect state_of_play(leaver) == state_of_play(stayer)
+  for nicks in [longest.nicks + [at(0.0, -60.0)], [nut.center], [beside], [at(0.0, 101.0)]] {
+    expect resume(given, KeptTry { ..honest, setup: KeptSetup { ..blank, nicks } }) is none
+    expect resume(given, KeptTry { ..honest, last_press: KeptSetup { ..blank, nicks } }) is none
+    expect resume(given, KeptTry { ..honest, earlier_misses: [KeptSetup { ..blank, nicks }] })
+      is none
   }
 
-  for tab in [stayer, leaver] { tab.click("Press") }
-  expect state_of_play(leaver) == state_of_play(stayer)
-  for tab in [stayer, leaver] {
-    carry_on(tab)
-    win_by_hand(tab, place.puzzle())
+  for presses in [-1, 0, Int.max_value()] {
+    expect resume(given, KeptTry { ..honest, presses }) is none
   }
 
-  expect stayer.is_visible("Replay") and state_of_play(leaver) == state_of_play(stayer)
-}
+  winning = KeptSetup { nicks: given.answer.scratch.nicks, turn: given.answer.turn }
+  for last_press in [none, some(winning)] {
+    expect resume(given, KeptTry { ..honest, last_press }) is none
+  }
 
-// A run takes ten seconds in Chromium, which is too long for a hundred generated inputs.
-test "leaving a feud and coming back changes no break and no stars" {
-  set_time_limit(3m)
-  seed = each(0..6)
-  var rng = random.new(seed), steps = List<(Action, Absence)>()
-  for _ in 0..6 { steps.push((draw_action(edit rng), Absence.all[rng.below(3)])) }
-  expect_leaving_changes_nothing(Place.all[seed % 3], steps)
-}
-
-test "every kind of move outlasts every kind of absence" {
-  set_time_limit(3m)
-  acts = [Action.scratch(20, 30), :undo_a_stroke, :turn(9), :press, :wipe, :hint, :hint]
-  (place, absence) = each((Place.hedge, Absence.closed_page), (:cat, :reload), (:batch, :visit))
-  expect_leaving_changes_nothing(place, acts.map(act => (act, absence)))
-}
-
-test "a scratch that's moved among the nuts and past the rim outlasts every kind of absence" {
-  set_time_limit(3m)
-  acts = [Action.scratch(20, 30), :hint, :carry(12, -9), :press, :carry(-20, 90)]
-  (place, absence) = each((Place.cat, Absence.closed_page), (:batch, :visit))
-  expect_leaving_changes_nothing(place, acts.map(act => (act, absence)))
-}
-
-test "studying after every move changes no break and no stars" {
-  set_time_limit(3m)
-  acts = [Action.press, :scratch(20, 30), :turn(9), :press, :undo_a_stroke, :wipe, :hint]
-  (place, count) = each((Place.hedge, 1), (:cat, 3), (Place.batch, acts.size))
-  expect_leaving_changes_nothing(place, acts[..count].map(act => (act, Absence.study)))
-}
-
-test "the longest scratch outlasts a reload, with the miss that it made" {
-  tab = open_feud(3)
-  drag(tab, [(-20, -80), (-20, 80), (20, 80), (20, -80)])
-  press_and_watch(tab)
-  tab.click("Try again")
-  before = state_of_play(tab)
-  tab.reload()
-  expect gauges(tab) == "0 mm | 0°" and state_of_play(tab) == before
+  expect resume(given, KeptTry { ..honest, earlier_misses: [blank, winning, blank] }) is none
+  expect resume(given, KeptTry { ..honest, presses: 0, last_press: none, earlier_misses: [blank] })
+    is none
+  for (presses, earlier, is_possible) in [
+    (7, 6, true), (7, 7, false), (50, 9, true), (50, 10, false),
+  ] {
+    kept = KeptTry { ..honest, presses, earlier_misses: List.filled(earlier, blank) }
+    expect (resume(given, kept) is not none) == is_possible
+  }
 }

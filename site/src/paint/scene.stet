@@ -7,7 +7,7 @@ import ./tools { Pen, apart }
 import ../borders
 import ../miss { Miss, Reason }
 import ../pieces { Break }
-import ../round { Round }
+import ../tries { Try }
 import ../scratch { Scratch }
 import ../slab { Slab }
 import ../vector { Vector }
@@ -15,14 +15,14 @@ import ../vector { Vector }
 pub const width = 260.0
 pub const height = 240.0
 
-// `angle` is the one that the slab is drawn at, which takes a moment to catch up with the round's.
+// `angle` is the one that the slab is drawn at, which takes a moment to catch up with the try's.
 // `seconds` is the time since the press, if the slab is broken.
-pub fn paint(pen: Pen, round: Round, angle: F64, seconds: F64) {
+pub fn paint(pen: Pen, played: Try, angle: F64, seconds: F64) {
   clear(pen)
-  if round.broken is some(broken) {
-    snapping.paint(pen, round, broken, seconds)
+  if played.broken is some(broken) {
+    snapping.paint(pen, played, broken, seconds)
   } else {
-    paint_whole(pen, round.puzzle.slab, round.scratch, round.previous, angle)
+    paint_whole(pen, played.puzzle.slab, played.scratch, played.previous, angle)
   }
 }
 

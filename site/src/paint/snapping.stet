@@ -6,29 +6,29 @@ import ./tools { Pen, apart, glow, shade, stroke, trace_circle, trace_line }
 import ../borders
 import ../edge { Side }
 import ../pieces { Break }
-import ../round { Round }
+import ../tries { Try }
 import ../show { Act }
 import ../slab { NutKind, max_radius }
 import ../vector { Vector }
 
-pub fn paint(pen: Pen, round: Round, broken: Break, seconds: F64) {
+pub fn paint(pen: Pen, played: Try, broken: Break, seconds: F64) {
   if seconds < Act.parting.start {
-    paint_strain(pen, round, seconds)
-    paint_crack(pen, round, broken, Act.cracking.progress(seconds))
+    paint_strain(pen, played, seconds)
+    paint_crack(pen, played, broken, Act.cracking.progress(seconds))
   } else {
-    for side in Side.all { paint_scale(pen, round, broken, side, seconds) }
-    for side in Side.all { paint_piece(pen, round, broken, side, seconds) }
+    for side in Side.all { paint_scale(pen, played, broken, side, seconds) }
+    for side in Side.all { paint_piece(pen, played, broken, side, seconds) }
   }
 }
 
 // The slab trembles, and the overhang darkens as it dips.
-fn paint_strain(pen: Pen, round: Round, seconds: F64) {
-  (angle, bend) = (edge.radians(round.turn), Act.bending.eased(seconds))
-  border = round.puzzle.slab.outline.points()
+fn paint_strain(pen: Pen, played: Try, seconds: F64) {
+  (angle, bend) = (edge.radians(played.turn), Act.bending.eased(seconds))
+  border = played.puzzle.slab.outline.points()
   apart(pen, () => {
     pen.translate(0.35 * bend * (seconds * 110.0).sin(), 0)
     pen.rotate(angle)
-    brittle.paint(pen, round.puzzle.slab, round.scratch, border, angle)
+    brittle.paint(pen, played.puzzle.slab, played.scratch, border, angle)
     trace_line(pen, border)
     pen.clip()
     pen.rotate(-angle)
@@ -39,12 +39,12 @@ fn paint_strain(pen: Pen, round: Round, seconds: F64) {
   })
 }
 
-fn paint_crack(pen: Pen, round: Round, broken: Break, progress: F64) {
-  line = borders.crack_line(round.puzzle.slab, broken)
+fn paint_crack(pen: Pen, played: Try, broken: Break, progress: F64) {
+  line = borders.crack_line(played.puzzle.slab, broken)
   count = (F64(line.size) * progress).to_int_clamped(0, line.size)
   if count == 0 { return }
   apart(pen, () => {
-    pen.rotate(edge.radians(round.turn))
+    pen.rotate(edge.radians(played.turn))
     trace_line(pen, line[..count])
     stroke(pen, "#fffbe6bb", 2.6)
     stroke(pen, "#3d1600", 1.0)
@@ -59,10 +59,10 @@ fn direction(side: Side) -> F64 {
 
 fn plate_center(side: Side) -> Vector { Vector { x: 64.0 * direction(side), y: -26.0 } }
 
-fn paint_scale(pen: Pen, round: Round, broken: Break, side: Side, seconds: F64) {
+fn paint_scale(pen: Pen, played: Try, broken: Break, side: Side, seconds: F64) {
   arrival = Act.carrying.eased(seconds)
   if arrival == 0.0 { return }
-  kinds = NutKind.all.filter(kind => round.puzzle.slab.nuts.any(nut => nut.kind == kind))
+  kinds = NutKind.all.filter(kind => played.puzzle.slab.nuts.any(nut => nut.kind == kind))
   apart(pen, () => {
     pen.global_alpha = arrival
     pen.translate(plate_center(side).x, plate_center(side).y + 20.0 * (1.0 - arrival))
@@ -70,19 +70,19 @@ fn paint_scale(pen: Pen, round: Round, broken: Break, side: Side, seconds: F64) 
   })
 }
 
-fn paint_piece(pen: Pen, round: Round, broken: Break, side: Side, seconds: F64) {
+fn paint_piece(pen: Pen, played: Try, broken: Break, side: Side, seconds: F64) {
   (gap, carried) = (Act.parting.eased(seconds), Act.carrying.eased(seconds))
-  border = borders.border(round.puzzle.slab, broken, side)
+  border = borders.border(played.puzzle.slab, broken, side)
   middle = borders.middle(border)
-  home = middle.turned(edge.radians(round.turn)) + Vector { x: 6.0 * gap * direction(side) }
+  home = middle.turned(edge.radians(played.turn)) + Vector { x: 6.0 * gap * direction(side) }
   place = home + (plate_center(side) - home) * carried
   size = 1.0 - 0.42 * carried
-  angle = edge.radians(round.turn) + 0.03 * gap * direction(side)
+  angle = edge.radians(played.turn) + 0.03 * gap * direction(side)
   apart(pen, () => {
     pen.translate(place.x, place.y)
     pen.scale(size, size)
     pen.rotate(angle)
     pen.translate(-middle.x, -middle.y)
-    brittle.paint(pen, round.puzzle.slab, round.scratch, border, angle)
+    brittle.paint(pen, played.puzzle.slab, played.scratch, border, angle)
   })
 }
