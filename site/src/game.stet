@@ -7,6 +7,7 @@ import ./batches
 import ./edge { Turn }
 import ./feud { Feud }
 import ./hand
+import ./kept_try
 import ./lane { LaneNumber }
 import ./moving
 import ./pieces
@@ -67,9 +68,9 @@ task glide {
 // Every move goes through here, so that it's saved as soon as it's made. None is made in Study.
 fn play(move: fn(edit Try)) {
   if study.is_open { return }
-  before = @current_try.kept()
+  before = kept_try.of(@current_try)
   move(edit @current_try)
-  if @current_try.kept() == before { return }
+  if kept_try.of(@current_try) == before { return }
 
   // The stars get any room first, and no move is saved ahead of one.
   save_refused_progress()

@@ -4,10 +4,10 @@ import random { Rng }
 import test_tabs { BrowserTab, css, open_blank_tab, wait }
 import ./batches
 import ./edge { Turn }
+import ./kept_try { KeptTry }
 import ./lane
 import ./looking { column, has_red_line, looks_scratched, seen }
 import ./puzzle { Puzzle }
-import ./tries { KeptTry }
 import ./playing {
   drag, gauges, house, move_to, note, open_feud, press_and_watch, press_keys, show_the_angle,
   stars_at, take_both_hints, text,

@@ -1,12 +1,12 @@
 // Moving a scratch without redrawing it.
 import json
 import test_tabs { BrowserTab, css, wait }
+import ./kept_try { KeptTry }
 import ./looking { column, is_on_red_line, looks_scratched, row, seen, surface }
 import ./playing {
   board, drag, gauges, house, make_the_long_scratch, miss_at, move_to, note, open_feud,
   press_and_watch, press_keys, take_both_hints,
 }
-import ./tries { KeptTry }
 import ./vector { Vector }
 
 with test_tabs

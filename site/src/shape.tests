@@ -2,8 +2,9 @@
 import json
 import math { tau }
 import random { Rng }
+import ./kept_try { KeptTry }
 import ./lane { LaneNumber }
-import ./tries { KeptTry, Try }
+import ./tries { Try }
 import ./slab { Slab }
 import ./vector { Vector }
 
@@ -53,8 +54,8 @@ fn carry(edit played: Try, distance: Vector) { played.move_scratch(copy played.s
 // Presses, and then reads the try back from its saved text. Returns false if the press won.
 fn miss_and_reload(edit played: Try) -> Bool {
   played.press()
-  kept = played.kept() else return false
-  played = tries.resume(played.puzzle, json.decode<KeptTry>(json.encode(kept)))
+  kept = kept_try.of(played) else return false
+  played = kept_try.take_up(played.puzzle, json.decode<KeptTry>(json.encode(kept)))
     else panic("a player made it")
   true
 }

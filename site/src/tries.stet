@@ -3,7 +3,7 @@ import json { Json }
 import ./edge { Turn }
 import ./pieces { Break }
 import ./puzzle { Setup, Puzzle }
-import ./scratch { Origin, Scratch }
+import ./scratch { Scratch }
 import ./vector { Vector }
 import ./wishes
 
@@ -160,112 +160,32 @@ pub fn Try.stars(self) -> Stars {
   if @help == :shown_angle or @presses > 2 { 2 } else { 3 }
 }
 
-// What's kept of a try while the player is away. It has no crack, since a press can be made again.
-pub data KeptTry {
-  setup: KeptSetup,
-  help: Help,
-  presses: Int,
-  last_press: KeptSetup?,
-  // The misses before the last press, oldest first. A try that was saved before Study has none.
-  earlier_misses: List<KeptSetup> = [],
-}
-
-pub KeptTry is Json { is_saved = true }
-
-// A scratch that was saved with no origins counts as drawn where it lies.
-pub data KeptSetup { nicks: List<Vector>, turn: Turn, origins: List<Origin> = [] }
-pub KeptSetup is Json
-
-fn KeptSetup.new(groove: Scratch, turn: Turn) -> KeptSetup {
-  KeptSetup { nicks: groove.nicks, turn, origins: groove.origins }
-}
-
-// A win ends the try, so there's then nothing to keep.
-pub fn Try.kept(self) -> KeptTry? {
-  claim (result is none) == @is_won()
-
-  if @is_won() { return none }
-  var misses = @misses.map(miss => KeptSetup(miss.scratch, miss.turn))
-  last_press = misses.pop()
-  KeptTry {
-    setup: KeptSetup(@scratch, @turn),
-    help: @help,
-    presses: @presses,
-    last_press,
-    earlier_misses: misses,
-  }
-}
-
-// Nobody has made more than this, which would take thirty years at one a second.
-const most_presses = 1_000_000_000
-
-// Takes up a try again, with the slab whole. Returns none if no player could have made it.
-pub fn resume(given: Puzzle, kept: KeptTry) -> Try? {
-  claim if result is some(played) { played.is_whole() and identical(played.kept(), some(kept)) }
-
-  if not (0 <= kept.presses <= most_presses) { return none }
-  if (kept.presses == 0) != (kept.last_press is none) { return none }
-  var setups = copy kept.earlier_misses
-  if kept.last_press is some(last) { setups.push(last) }
-  if setups.size > min(kept.presses, most_misses) { return none }
-
-  now = try kept.setup.setup_on(given)
-  (misses, previous) = try press_again(given, setups)
-  Try {
-    ..Try(given),
-    scratch: now.scratch,
-    turn: now.turn,
-    help: kept.help,
-    presses: kept.presses,
-    previous,
-    misses,
-  }
-}
-
-// The misses that these were, and how the last one broke. Returns none unless they're all misses.
-fn press_again(given: Puzzle, setups: [KeptSetup]) -> (List<Setup>, Break?)? {
+// The try that has come this far, with the slab whole. Returns none if no player could have made
+// these misses in this many presses.
+pub fn resume(given: Puzzle, now: Setup, help: Help, presses: Int, misses: [Setup]) -> Try? {
+  require is_playable(given, now.scratch)
+  require every miss in misses { is_playable(given, miss.scratch) }
   claim (result is not none)
-    == every setup in setups { setup.setup_on(given) is some(miss) and is_miss(given, miss) }
-
-  claim if result is some((misses, last_break)) {
-    misses.size == setups.size
-      and (every i, miss in misses { identical(setups[i].setup_on(given), some(miss)) })
-      and if misses.last() is some(last) {
-        last_break == pieces.snap(given.slab, last.scratch, last.turn)
-      } else {
-        last_break is none
-      }
+    == (misses.is_empty() == (presses == 0)
+      and misses.size <= min(presses, most_misses)
+      and every miss in misses { is_miss(given, miss) })
+  claim if result is some(back) {
+    back.is_whole()
+      and identical(
+        (back.puzzle, back.scratch, back.turn),
+        (Frozen.of(given), now.scratch, now.turn),
+      )
+      and (back.presses, back.help) == (presses, help)
+      and identical(back.misses[..], misses)
   }
 
-  var misses = List<Setup>(), last_break: Break? = none
-  for setup in setups {
-    miss = try setup.setup_on(given)
+  if misses.is_empty() != (presses == 0) or misses.size > min(presses, most_misses) { return none }
+  var previous: Break? = none
+  for miss in misses {
     broken = try pieces.snap(given.slab, miss.scratch, miss.turn)
     if wishes.is_peace(given.wishes, broken.shares()) { return none }
-    misses.push(miss)
-    last_break = broken
+    previous = broken
   }
 
-  (misses, last_break)
-}
-
-fn KeptSetup.setup_on(self, given: Puzzle) -> Setup? {
-  groove =
-    try scratch.of_nicks(@nicks, given.answer.scratch.allowance, given.slab, origins: @origins)
-  Setup { scratch: groove, turn: @turn }
-}
-
-// Whoever leaves before a win comes back to just what Try again would have left them. So the next
-// press breaks the slab the same way, and earns the same stars.
-pub proof fn leaving_changes_nothing(played: Try) {
-  require not played.is_won() and played.presses <= most_presses
-  claim played.kept() is some(kept)
-    and resume(played.puzzle, kept) is some(back)
-    and identical(
-      (back.puzzle, back.scratch, back.turn),
-      (played.puzzle, played.scratch, played.turn),
-    )
-    and (back.presses, back.help) == (played.presses, played.help)
-    and identical(back.misses, played.misses)
-    and back.previous == (if played.is_whole() { played.previous } else { played.broken })
+  Try { ..Try(given), scratch: now.scratch, turn: now.turn, help, presses, previous, misses }
 }
