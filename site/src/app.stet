@@ -9,7 +9,7 @@ import ./game
 import ./help { Help }
 import ./keys
 import ./party { Party }
-import ./sounds
+import ./saving
 import ./street { Note, Street }
 
 view Page() {
@@ -23,11 +23,11 @@ view Page() {
         <button
           class="icon ghost"
           aria-label="Mute"
-          data-tip={if sounds.is_muted { "Sound is off" } else { "Sound is on" }}
-          aria-pressed={sounds.is_muted}
-          on.click={sounds.toggle()}
+          data-tip={if saving.is_muted { "Sound is off" } else { "Sound is on" }}
+          aria-pressed={saving.is_muted}
+          on.click={saving.toggle_mute()}
         >
-          <Icon name={if sounds.is_muted { icons.volume_x } else { icons.volume_2 }}/>
+          <Icon name={if saving.is_muted { icons.volume_x } else { icons.volume_2 }}/>
         </button>
         <button
           class="icon ghost"

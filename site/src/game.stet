@@ -1,7 +1,5 @@
 // The state of play, and the moves that change it. Each move lets go of the slab first, so that a
 // gesture never outlives the slab or the angle that it began with.
-import json
-import storage
 import extra/undo { History }
 import ./batches
 import ./edge { Turn }
@@ -20,31 +18,14 @@ import ./study
 import ./saving
 import ./vector { Vector }
 
-const progress_key = "progress"
-live saved = storage.slot(progress_key, Progress {})
-
-fn stored_progress() -> Progress {
-  text = Storage.get(:local, progress_key) else return Progress {}
-  json.try_decode<Progress>(text) else Progress {}
-}
-
-// A slot keeps a value that the browser refused, but doesn't try it again, or take in what other
-// tabs save meanwhile.
-fn save_refused_progress() {
-  if not @saved.has_failed { return }
-  var merged = Progress { ..@saved.value, current: @number }
-  merged.add_stars_of(stored_progress())
-  @saved.set(merged)
-}
-
 // A win is saved at once, but it isn't given away until the pieces have been weighed.
 var progress_before_press = Progress {}
-pub live progress = if @is_in_suspense { @progress_before_press } else { @saved.value }
+pub live progress = if @is_in_suspense { @progress_before_press } else { saving.progress }
 
-pub var number = @saved.value.current
+pub var number = saving.progress.current
 var first_feud = feud_at(@number)
 pub var story = @first_feud.story
-pub var current_try = saving.take_up(@number, @first_feud.puzzle)
+pub var current_try = saving.load_try(@number, @first_feud.puzzle)
 pub live straight_cut = pieces.straight_cut(@current_try.puzzle.slab, @current_try.turn)
 
 // The angle that the slab is drawn at, in radians. It glides after the try's, or that of the miss
@@ -70,13 +51,8 @@ fn play(move: fn(edit Try)) {
   if study.is_open { return }
   before = kept_try.of(@current_try)
   move(edit @current_try)
-  if kept_try.of(@current_try) == before { return }
-
-  // The stars get any room first, and no move is saved ahead of one.
-  save_refused_progress()
-  is_star_waiting = @saved.has_failed and not stored_progress().has_stars_of(@saved.value)
-  saving.keep(@number, @current_try, must_wait: is_star_waiting)
-  sounds.save_refused_choice()
+  after = kept_try.of(@current_try)
+  if after != before { saving.save_try(@number, after) }
 }
 
 var history = History<Scratch>.new()
@@ -182,12 +158,8 @@ fn press() {
   moving.turn_off()
   if not @current_try.is_whole() { return }
   play(it => it.press())
-  @progress_before_press = @saved.value
-  (played, stars) = (@number, @current_try.stars())
-  if stars > 0 {
-    @saved.change(it => it.record(played, stars))
-    save_refused_progress()
-  }
+  @progress_before_press = saving.progress
+  if @current_try.is_won() { saving.save_stars(@number, @current_try.stars()) }
 
   @seconds = if Window.matches_media("(prefers-reduced-motion: reduce)") {
     show.length
@@ -228,11 +200,10 @@ pub fn open(chosen: FeudNumber) {
   opened = feud_at(chosen)
   @number = chosen
   @story = opened.story
-  @current_try = saving.take_up(chosen, opened.puzzle)
+  @current_try = saving.load_try(chosen, opened.puzzle)
   @angle = edge.radians(@current_try.turn)
   @history.clear()
-  @saved.change(it => it.current = chosen)
-  save_refused_progress()
+  saving.save_open_feud(chosen)
 }
 
 // Picking the feud that's already open changes nothing.

@@ -1,16 +1,7 @@
 // The game's noises, which are all made from tones and filtered hiss.
 import browser
 import random
-import storage
-
-live muted = storage.slot("muted", false)
-pub live is_muted = @muted.value
-
-pub fn toggle() { @muted.set(not @is_muted) }
-
-pub fn save_refused_choice() {
-  if @muted.has_failed { @muted.set(@is_muted) }
-}
+import ./saving
 
 data Speaker { context: AudioContext, hiss: AudioBuffer, output: GainNode }
 
@@ -18,7 +9,7 @@ data Speaker { context: AudioContext, hiss: AudioBuffer, output: GainNode }
 var made: Speaker? = none
 
 fn speaker() -> Speaker? {
-  if @is_muted or not window.supports("AudioContext") { return none }
+  if saving.is_muted or not window.supports("AudioContext") { return none }
   if @made is none {
     context = AudioContext()
     hiss = AudioBuffer(length: 44_100, sample_rate: 44_100)
