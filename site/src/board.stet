@@ -8,6 +8,7 @@ import ./paint/guides
 import ./paint/kitchen
 import ./paint/tools { Pen }
 import ./paint/scene
+import ./show
 import ./study
 import ./vector { Vector }
 
@@ -94,7 +95,7 @@ pub view Board() {
       hand.aim,
       hand.mark,
       game.angle,
-      game.seconds,
+      show.seconds,
       game.current_try.scratch,
       game.current_try.is_whole(),
       study.shown?.press,
@@ -104,7 +105,7 @@ pub view Board() {
     if study.shown is some(miss) {
       scene.paint_study(brush, miss, study.spot, study.reason, game.angle)
     } else {
-      scene.paint(brush, game.current_try, game.angle, game.seconds)
+      scene.paint(brush, game.current_try, game.angle, show.seconds)
     }
 
     if game.current_try.is_whole() and hand.aim is some(aim) {

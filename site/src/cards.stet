@@ -4,10 +4,20 @@ import ./edge { Side }
 import ./game
 import ./portrait { Portrait }
 import ./share { Both, Share }
-import ./show { Act }
+import ./acts { Act }
+import ./show
 import ./slab { NutKind, grams }
 import ./study
 import ./wishes { Mood, Wish }
+
+// The shares that the cards show, which outside Study are the latest that the neighbors have seen.
+live judged_shares = if study.is_open {
+  study.shown?.broken.shares()
+} else if show.is_judged {
+  game.current_try.broken?.shares()
+} else {
+  game.current_try.previous?.shares()
+}
 
 table mood_word(mood: Mood) -> Str {
   0       => "Scowling"
@@ -25,17 +35,17 @@ fn mood_for(shares: Both<Share>?, side: Side) -> Mood {
 // A face changes gradually, from how the try before left it.
 fn drawn_mood(side: Side) -> F64 {
   before = F64(mood_for(game.current_try.previous?.shares(), side))
-  after = F64(mood_for(game.judged_shares, side))
-  progress = if study.is_open { 1.0 } else { Act.reacting.eased(game.seconds) }
+  after = F64(mood_for(@judged_shares, side))
+  progress = if study.is_open { 1.0 } else { Act.reacting.eased(show.seconds) }
   (before + (after - before) * progress) / 100.0
 }
 
 // Whether the break that the cards show is the one on the board.
-live shows_break = game.is_judged or study.is_open
+live shows_break = show.is_judged or study.is_open
 
 pub view Card(side: Side) {
   live speech = game.story.speeches.on(side)
-  live mood = mood_for(game.judged_shares, side)
+  live mood = mood_for(@judged_shares, side)
 
   <section
     class="neighbor {side.name}"
@@ -49,13 +59,13 @@ pub view Card(side: Side) {
         <p class="mood">{mood_word(@mood)}</p>
       </div>
     </header>
-    if game.is_at_peace {
+    if show.is_at_peace {
       <div class="hearts" aria-hidden="true">
         for _ in 0..4 { <Icon name={icons.heart}/> }
       </div>
     }
     <q>
-      if game.is_at_peace { {@speech.apology} } else { {@speech.complaint} }
+      if show.is_at_peace { {@speech.apology} } else { {@speech.complaint} }
     </q>
     <ul aria-label="Wishes">
       for index, wish in game.current_try.puzzle.wishes.on(side) key index {
@@ -74,7 +84,7 @@ view WishRow(wish: Wish, side: Side) {
       <Icon name={icons.weight}/>
     }
     <strong>{wish.wording()}</strong>
-    if game.judged_shares is some(shares) {
+    if @judged_shares is some(shares) {
       <small class={if wish.excess(shares, side) == 0 { "met" } else { "missed" }}>
         if not @shows_break { "Last try: " }
         {wish.verdict(shares, side)}
@@ -86,7 +96,7 @@ view WishRow(wish: Wish, side: Side) {
 // Before a press, this helps a player who can't guess a weight by eye.
 view Reading(side: Side) {
   <p class="reading">
-    if @shows_break and game.judged_shares is some(shares) {
+    if @shows_break and @judged_shares is some(shares) {
       "Got {listing(shares.on(side))}"
     } else {
       "On this side of the edge: {grams(game.straight_cut.on(side))}"

@@ -3,8 +3,10 @@ import icons { Icon }
 import widgets/dialog
 import ./edge
 import ./game
+import ./history
 import ./keys
 import ./moving
+import ./show
 import ./study
 
 pub view Controls() {
@@ -15,7 +17,7 @@ pub view Controls() {
       <button class="side-button" disabled={not study.can_open} on.click={study.open_latest()}>
         <Icon name={icons.search}/>"Study"
       </button>
-      if game.is_at_peace {
+      if show.is_at_peace {
         <button class="side-button" on.click={game.open(game.number)}>
           <Icon name={icons.refresh_cw}/>"Replay"
         </button>
@@ -73,7 +75,7 @@ view Scratcher() {
       class="icon"
       aria-label="Undo"
       data-tip="Undo"
-      disabled={not game.can_undo}
+      disabled={not history.can_undo}
       on.click={game.undo_scratch()}
     >
       <Icon name={icons.undo_2}/>
@@ -158,7 +160,7 @@ view HintButton() {
     if is_wanted { game.hint() }
   }
 
-  <button class="side-button" disabled={game.is_in_suspense} on.click={await ask()}>
+  <button class="side-button" disabled={show.is_in_suspense} on.click={await ask()}>
     <Icon name={icons.lightbulb}/>"Hint"
   </button>
 }
@@ -168,9 +170,9 @@ view HintButton() {
 view MainButton() {
   <button
     class="primary main-button"
-    aria-disabled={game.is_in_suspense}
+    aria-disabled={show.is_in_suspense}
     on.click={if event.click_count < 2 { game.go_on() }}
   >
-    if game.is_at_peace { "Next feud" } else if game.is_judged { "Try again" } else { "Press" }
+    if show.is_at_peace { "Next feud" } else if show.is_judged { "Try again" } else { "Press" }
   </button>
 }

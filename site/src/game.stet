@@ -1,26 +1,22 @@
 // The state of play, and the moves that change it. Each move lets go of the slab first, so that a
 // gesture never outlives the slab or the angle that it began with.
-import extra/undo { History }
 import ./batches
 import ./edge { Turn }
 import ./feud { Feud }
 import ./hand
+import ./history
 import ./kept_try
 import ./lane { LaneNumber }
 import ./moving
 import ./pieces
 import ./progress { FeudNumber, Progress }
+import ./show
 import ./tries { Try }
 import ./scratch { Scratch }
-import ./show
 import ./sounds
 import ./study
 import ./saving
 import ./vector { Vector }
-
-// A win is saved at once, but it isn't given away until the pieces have been weighed.
-var progress_before_press = Progress {}
-pub live progress = if @is_in_suspense { @progress_before_press } else { saving.progress }
 
 pub var number = saving.progress.current
 var first_feud = feud_at(@number)
@@ -47,7 +43,7 @@ task glide {
 }
 
 // Every move goes through here, so that it's saved as soon as it's made. None is made in Study.
-fn play(move: fn(edit Try)) {
+pub fn change(move: fn(edit Try)) {
   if study.is_open { return }
   before = kept_try.of(@current_try)
   move(edit @current_try)
@@ -55,23 +51,16 @@ fn play(move: fn(edit Try)) {
   if after != before { saving.save_try(@number, after) }
 }
 
-var history = History<Scratch>.new()
-pub live can_undo = @current_try.is_whole() and @history.can_undo()
 pub live can_wipe = @current_try.is_whole() and @current_try.scratch.length() > 0
 
 pub fn drag_pin(edit pin: Vector, toward: Vector) {
   length = @current_try.scratch.length()
-  play(it => it.drag_pin(edit pin, toward))
+  change(it => it.drag_pin(edit pin, toward))
   if @current_try.scratch.length() > length { sounds.play(:scrape) }
 }
 
 pub fn move_scratch(earlier: Scratch, distance: Vector) {
-  play(it => it.move_scratch(earlier, distance))
-}
-
-// Makes one step for Undo, out of all that has changed since the scratch was like this.
-pub fn remember(before: Scratch) {
-  if before != @current_try.scratch { @history.record(before) }
+  change(it => it.move_scratch(earlier, distance))
 }
 
 pub fn turn_to(turn: Turn) {
@@ -82,7 +71,7 @@ pub fn turn_to(turn: Turn) {
 // Turns the slab without letting go of it.
 pub fn click_into(turn: Turn) {
   if @current_try.is_whole() and turn != @current_try.turn { sounds.play(:notch) }
-  play(it => it.turn_to(turn))
+  change(it => it.turn_to(turn))
 }
 
 pub fn turn_by(notches: Int) { turn_to(edge.wrap(@current_try.turn + notches)) }
@@ -91,15 +80,13 @@ pub fn wipe() {
   hand.let_go()
   moving.turn_off()
   before = copy @current_try.scratch
-  play(it => it.wipe())
-  remember(before)
+  change(it => it.wipe())
+  history.remember(before)
 }
 
 pub fn undo_scratch() {
   hand.let_go()
-  var scratch = @current_try.scratch
-  if not (@current_try.is_whole() and @history.undo(edit scratch)) { return }
-  play(it => it.restore(scratch))
+  history.step_back()
   if not @can_wipe { moving.turn_off() }
 }
 
@@ -107,72 +94,24 @@ pub fn undo_scratch() {
 pub fn go_from_studied() {
   index = study.shown?.index else return
   study.close()
-  @history.record(@current_try.scratch)
-  play(it => it.go_from(index))
-}
-
-// The time since the press, which stops when the show is over.
-pub var seconds = 0.0
-pub live is_judged = not @current_try.is_whole() and @seconds >= show.Act.reacting.start
-pub live is_in_suspense = not @current_try.is_whole() and not @is_judged
-pub live is_at_peace = @is_judged and @current_try.is_won()
-
-// The shares that the cards show, which outside Study are the latest that the neighbors have seen.
-pub live judged_shares = if study.is_open {
-  study.shown?.broken.shares()
-} else if @is_judged {
-  @current_try.broken?.shares()
-} else {
-  @current_try.previous?.shares()
-}
-
-task run_show {
-  run while not @current_try.is_whole()
-
-  var last_frame = await Window.next_frame()
-  while @seconds < show.length {
-    now = await Window.next_frame()
-    @seconds = min(@seconds + (now - last_frame) / 1000.0, show.length)
-    last_frame = now
-  }
-}
-
-pub fn skip_to_verdict() { @seconds = max(@seconds, show.Act.reacting.start) }
-
-task sound_crack {
-  run while not @current_try.is_whole() and @seconds >= show.Act.cracking.start
-
-  if @is_in_suspense {
-    sounds.play(:crack(show.Act.cracking.end - show.Act.cracking.start))
-  }
-}
-
-task sound_verdict {
-  run while @is_judged
-
-  sounds.play(if @is_at_peace { :cheer } else { :grumble })
+  history.remember_now()
+  change(it => it.go_from(index))
 }
 
 fn press() {
   hand.let_go()
   moving.turn_off()
   if not @current_try.is_whole() { return }
-  play(it => it.press())
-  @progress_before_press = saving.progress
+  change(it => it.press())
+  show.start()
   if @current_try.is_won() { saving.save_stars(@number, @current_try.stars()) }
-
-  @seconds = if Window.matches_media("(prefers-reduced-motion: reduce)") {
-    show.length
-  } else {
-    0.0
-  }
 }
 
-pub fn try_again() { play(it => it.mend()) }
+pub fn try_again() { change(it => it.mend()) }
 
 // Takes whichever step comes next.
 pub fn go_on() {
-  if @is_at_peace { open_next() } else if @is_judged { try_again() } else { press() }
+  if show.is_at_peace { open_next() } else if show.is_judged { try_again() } else { press() }
 }
 
 // A hint is most wanted just after a miss, so it puts the pieces back together first.
@@ -181,8 +120,8 @@ pub fn hint() {
   moving.turn_off()
   try_again()
   before = copy @current_try.scratch
-  play(it => it.hint())
-  remember(before)
+  change(it => it.hint())
+  history.remember(before)
 }
 
 fn feud_at(place: FeudNumber) -> Feud {
@@ -202,7 +141,7 @@ pub fn open(chosen: FeudNumber) {
   @story = opened.story
   @current_try = saving.load_try(chosen, opened.puzzle)
   @angle = edge.radians(@current_try.turn)
-  @history.clear()
+  history.clear()
   saving.save_open_feud(chosen)
 }
 
@@ -217,8 +156,8 @@ pub live is_on_lane = @number <= lane.feud_count
 pub var is_party = false
 
 fn open_next() {
-  if not @is_on_lane { return open(@progress.next_batch()) }
-  if @progress.next_on_lane(@number) is some(next) { open(next) } else { @is_party = true }
+  if not @is_on_lane { return open(show.progress.next_batch()) }
+  if show.progress.next_on_lane(@number) is some(next) { open(next) } else { @is_party = true }
 }
 
 pub fn end_party() { @is_party = false }

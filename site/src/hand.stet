@@ -2,8 +2,10 @@
 // screen, in millimeters from the pivot.
 import ./edge
 import ./game
+import ./history
 import ./moving
 import ./scratch { Scratch }
+import ./show
 import ./slab { max_radius }
 import ./study
 import ./vector { Vector }
@@ -33,7 +35,7 @@ pub fn take_hold(point: Vector) {
     @grip = :spot
     drag_to(point)
   } else if not game.current_try.is_whole() {
-    game.skip_to_verdict()
+    show.skip_to_verdict()
   } else if is_for_scratching(point) {
     @grip = if moving.is_on {
       :whole_scratch(point, game.current_try.scratch)
@@ -104,7 +106,7 @@ pub fn put_aim_away() {
 pub fn let_go() {
   @mark = none
   match @grip.take() {
-    some(:pin(_, before)) | some(:whole_scratch(_, before)) => game.remember(before)
+    some(:pin(_, before)) | some(:whole_scratch(_, before)) => history.remember(before)
     else => {}
   }
 }

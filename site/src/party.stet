@@ -4,6 +4,7 @@ import ./game
 import ./lane
 import ./neighbors { Neighbor }
 import ./portrait { Portrait }
+import ./show
 
 pub view Party() {
   <Dialog class="party" aria-label="Street party" on.close={game.end_party()}>
@@ -12,7 +13,7 @@ pub view Party() {
       for who in Neighbor.all { <Portrait who={who} mood={1.0}/> }
     </div>
     <p>
-      "All twelve feuds are over, and you earned {game.progress.lane_stars()} of {3 * lane.feud_count} stars. "
+      "All twelve feuds are over, and you earned {show.progress.lane_stars()} of {3 * lane.feud_count} stars. "
       "It can’t last, of course, so there’s more brittle on the stove."
     </p>
     <footer>
@@ -22,7 +23,7 @@ pub view Party() {
         autofocus
         on.click={
           game.end_party()
-          game.open(game.progress.next_batch())
+          game.open(show.progress.next_batch())
         }
       >
         "Pour a fresh batch"

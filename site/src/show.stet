@@ -1,31 +1,51 @@
-// The timing of what a press sets off.
+// The show that a press sets off: its clock, its sounds, and what has been given away so far.
+import ./acts { Act }
+import ./game
+import ./progress { Progress }
+import ./saving
+import ./sounds
 
-// These are seconds after the press.
-pub table Act | start: F64 | end: F64 {
-  bending     | 0.0        | 0.3
-  cracking    | 0.3        | 0.8
-  parting     | 0.8        | 1.05
-  carrying    | 1.4        | 2.0
-  weighing    | 2.0        | 2.6
-  reacting    | 2.6        | 3.2
+// The time since the press, which stops when the show is over.
+pub var seconds = 0.0
+pub live is_judged = not game.current_try.is_whole() and @seconds >= Act.reacting.start
+pub live is_in_suspense = not game.current_try.is_whole() and not @is_judged
+pub live is_at_peace = @is_judged and game.current_try.is_won()
+
+// A win is saved at once, but it isn't given away until the pieces have been weighed.
+var progress_before_press = Progress {}
+pub live progress = if @is_in_suspense { @progress_before_press } else { saving.progress }
+
+// This has to come before a win's stars are saved.
+pub fn start() {
+  @progress_before_press = saving.progress
+  @seconds = if Window.matches_media("(prefers-reduced-motion: reduce)") {
+    acts.length
+  } else {
+    0.0
+  }
 }
 
-pub const length = Act.reacting.end
+pub fn skip_to_verdict() { @seconds = max(@seconds, Act.reacting.start) }
 
-// This goes from 0 to 1 during the act.
-pub fn Act.progress(self, seconds: F64) -> F64 {
-  ((seconds - @start) / (@end - @start)).clamp(0.0, 1.0)
+task run_clock {
+  run while not game.current_try.is_whole()
+
+  var last_frame = await Window.next_frame()
+  while @seconds < acts.length {
+    now = await Window.next_frame()
+    @seconds = min(@seconds + (now - last_frame) / 1000.0, acts.length)
+    last_frame = now
+  }
 }
 
-// The same, but it starts and stops gently.
-pub fn Act.eased(self, seconds: F64) -> F64 {
-  part = @progress(seconds)
-  part * part * (3.0 - 2.0 * part)
+task sound_crack {
+  run while not game.current_try.is_whole() and @seconds >= Act.cracking.start
+
+  if @is_in_suspense { sounds.play(:crack(Act.cracking.end - Act.cracking.start)) }
 }
 
-// A number that counts up to its total during the act.
-pub fn Act.count_to(self, total: Int, seconds: F64) -> Int {
-  (F64(total) * @eased(seconds)).round().to_int_clamped(0, total)
-}
+task sound_verdict {
+  run while @is_judged
 
-expect [0.0, 2.3, 9.0].map(seconds => Act.weighing.count_to(1204, seconds)) == [0, 602, 1204]
+  sounds.play(if @is_at_peace { :cheer } else { :grumble })
+}

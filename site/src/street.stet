@@ -3,6 +3,7 @@ import icons { Icon }
 import ./edge { Side }
 import ./game
 import ./lane
+import ./show
 import ./tries { Stars }
 import ./study
 import ./wishes
@@ -15,7 +16,7 @@ pub view Street() {
       aria-current={if game.is_on_lane { "false" } else { "step" }}
       aria-label="Fresh batches"
       data-tip="Fresh batches, without end"
-      on.click={game.visit(game.progress.next_batch())}
+      on.click={game.visit(show.progress.next_batch())}
     >
       <Icon name={icons.infinity}/>
     </button>
@@ -23,7 +24,7 @@ pub view Street() {
 }
 
 view House(number: lane.LaneNumber) {
-  live stars = game.progress.stars(number)
+  live stars = show.progress.stars(number)
   live score = if @stars > 0 { ", {@stars.with_noun("star", "stars")}" } else { "" }
 
   <button
@@ -50,8 +51,8 @@ view StarRow(stars: Stars) {
 }
 
 pub view Note() {
-  <div class="note" class.peace={game.is_at_peace} role="status">
-    if game.is_at_peace {
+  <div class="note" class.peace={show.is_at_peace} role="status">
+    if show.is_at_peace {
       <h2>"Peace at last!" <StarRow stars={game.current_try.stars()}/></h2>
       <p>{praise()}</p>
     } else {
@@ -74,7 +75,7 @@ fn praise() -> Text {
 
 fn advice() -> Text {
   if study.shown is some(miss) { return miss.explain(study.reason else return miss.summary()) }
-  if game.is_judged { return bad_news() }
+  if show.is_judged { return bad_news() }
   match game.current_try.help {
     :shown_scratch if game.current_try.puzzle.answer.scratch.length() == 0 =>
       "The answer is at {answer_degrees()}°, with no scratch at all."
@@ -89,7 +90,7 @@ fn advice() -> Text {
 fn answer_degrees() -> Int { game.current_try.puzzle.answer.turn * edge.degrees_per_notch }
 
 fn bad_news() -> Text {
-  shares = game.judged_shares else return ""
+  shares = game.current_try.broken?.shares() else return ""
   pleased = Side.all.first_where(
     side => wishes.grievance(game.current_try.puzzle.wishes, shares, side) == 0
   )

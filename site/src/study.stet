@@ -3,6 +3,7 @@ import ./game
 import ./hand
 import ./miss { Miss }
 import ./moving
+import ./show
 import ./vector { Vector }
 
 pub var shown: Miss? = none
@@ -18,7 +19,7 @@ pub live reason = if @shown is some(it) and @spot is some(point) {
 }
 
 // A win leaves no misses.
-pub live can_open = not game.current_try.misses.is_empty() and not game.is_in_suspense
+pub live can_open = not game.current_try.misses.is_empty() and not show.is_in_suspense
 pub live has_earlier = @shown is some(it) and it.index > 0
 pub live has_later = @shown is some(it) and it.index < game.current_try.misses.size - 1
 
@@ -27,16 +28,16 @@ pub fn open_latest() {
   moving.turn_off()
   game.try_again()
   if not @is_open { hand.put_aim_away() }
-  show(game.current_try.misses.size - 1)
+  open(game.current_try.misses.size - 1)
   Window.focus("slab")
 }
 
 // This stops at each end.
 pub fn step_by(count: Int) {
-  if @shown?.index is some(index) { show(index + count) }
+  if @shown?.index is some(index) { open(index + count) }
 }
 
-fn show(index: Int) {
+fn open(index: Int) {
   if @shown is some(it) and it.index == index { return }
   @shown = miss.recall(game.current_try, index) else return
   @spot = none

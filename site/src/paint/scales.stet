@@ -3,7 +3,7 @@ import browser
 import ./nuts
 import ./tools { Pen, apart, fill, glow, shadow, stroke, trace_circle }
 import ../share { Share }
-import ../show { Act }
+import ../acts { Act }
 import ../slab { Nut, NutKind, grams }
 import ../vector { Vector }
 

@@ -7,7 +7,7 @@ import ../borders
 import ../edge { Side }
 import ../pieces { Break }
 import ../tries { Try }
-import ../show { Act }
+import ../acts { Act }
 import ../slab { NutKind, max_radius }
 import ../vector { Vector }
 
