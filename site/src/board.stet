@@ -3,7 +3,7 @@ import browser
 import ./game
 import ./hand
 import ./keys
-import ./moving
+import ./mode { Mode }
 import ./paint/guides
 import ./paint/kitchen
 import ./paint/tools { Pen }
@@ -45,14 +45,17 @@ fn press_key(event: KeyEvent) {
   event.prevent_default()
 }
 
+table arrows_do(current: Mode) -> Str {
+  :scratching     => "aim, and Space starts and ends a scratch"
+  :moving         => "move the scratch"
+  :studying(_, _) => "aim, and Space picks a spot"
+}
+
 pub view Board() {
   var pen: Pen? = none
   var pixel_width = 0
   var graphics_resets = 0
   var is_over_slab = false
-
-  live space_does = if study.is_open { "picks a spot" } else { "starts and ends a scratch" }
-  live arrows_do = if moving.is_on { "move the scratch" } else { "aim, and Space {@space_does}" }
 
   // Only the pointer that took hold counts, so a stray finger can't spoil a scratch.
   var pointer: Int? = none
@@ -98,12 +101,12 @@ pub view Board() {
       show.seconds,
       game.current_try.scratch,
       game.current_try.is_whole(),
-      study.shown?.press,
-      study.spot
+      mode.studied_miss?.press,
+      mode.studied_spot
 
     brush = @pen else return
-    if study.shown is some(miss) {
-      scene.paint_study(brush, miss, study.spot, study.reason, game.angle)
+    if mode.current is :studying(miss, spot) {
+      scene.paint_study(brush, miss, spot, study.reason, game.angle)
     } else {
       scene.paint(brush, game.current_try, game.angle, show.seconds)
     }
@@ -117,14 +120,14 @@ pub view Board() {
     <canvas
       id="slab"
       role="application"
-      aria-label="The slab. The arrow keys {@arrows_do}."
+      aria-label="The slab. The arrow keys {arrows_do(mode.current)}."
       tabindex="0"
       on.keydown={press_key(event)}
       on.blur={hand.put_aim_away()}
       class.turning={game.current_try.is_whole() and not @is_over_slab}
       class.scratching={game.current_try.is_whole() and @is_over_slab}
-      class.moving={moving.is_on}
-      class.studying={study.is_open}
+      class.moving={mode.is_moving}
+      class.studying={mode.is_studying}
       class.used-up={game.current_try.scratch.is_used_up()}
       on.pointerdown={pointer_down(event)}
       on.pointermove={pointer_move(event)}

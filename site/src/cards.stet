@@ -2,17 +2,17 @@
 import icons { Icon }
 import ./edge { Side }
 import ./game
+import ./mode
 import ./portrait { Portrait }
 import ./share { Both, Share }
 import ./acts { Act }
 import ./show
 import ./slab { NutKind, grams }
-import ./study
 import ./wishes { Mood, Wish }
 
 // The shares that the cards show, which outside Study are the latest that the neighbors have seen.
-live judged_shares = if study.is_open {
-  study.shown?.broken.shares()
+live judged_shares = if mode.is_studying {
+  mode.studied_miss?.broken.shares()
 } else if show.is_judged {
   game.current_try.broken?.shares()
 } else {
@@ -36,12 +36,12 @@ fn mood_for(shares: Both<Share>?, side: Side) -> Mood {
 fn drawn_mood(side: Side) -> F64 {
   before = F64(mood_for(game.current_try.previous?.shares(), side))
   after = F64(mood_for(@judged_shares, side))
-  progress = if study.is_open { 1.0 } else { Act.reacting.eased(show.seconds) }
+  progress = if mode.is_studying { 1.0 } else { Act.reacting.eased(show.seconds) }
   (before + (after - before) * progress) / 100.0
 }
 
 // Whether the break that the cards show is the one on the board.
-live shows_break = show.is_judged or study.is_open
+live shows_break = show.is_judged or mode.is_studying
 
 pub view Card(side: Side) {
   live speech = game.story.speeches.on(side)

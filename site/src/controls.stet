@@ -5,12 +5,12 @@ import ./edge
 import ./game
 import ./history
 import ./keys
-import ./moving
+import ./mode
 import ./show
 import ./study
 
 pub view Controls() {
-  <footer class="controls" class.studying={study.is_open}>
+  <footer class="controls" class.studying={mode.is_studying}>
     <Scratcher/>
     <Turner/>
     <div class="tool">
@@ -26,7 +26,7 @@ pub view Controls() {
       }
       <MainButton/>
     </div>
-    if study.is_open { <StudyBar/> }
+    if mode.is_studying { <StudyBar/> }
   </footer>
 }
 
@@ -40,24 +40,8 @@ view StudyBar() {
     <button class="side-button" aria-disabled={not study.has_later} on.click={study.step_by(1)}>
       "Later"
     </button>
-    <button
-      class="side-button"
-      on.click={
-        game.go_from_studied()
-        Window.focus("slab")
-      }
-    >
-      "Go from here"
-    </button>
-    <button
-      class="primary main-button"
-      on.click={
-        study.close()
-        Window.focus("slab")
-      }
-    >
-      "Done"
-    </button>
+    <button class="side-button" on.click={study.go_from_here()}>"Go from here"</button>
+    <button class="primary main-button" on.click={study.close()}>"Done"</button>
   </div>
 }
 
@@ -93,9 +77,9 @@ view Scratcher() {
       class="icon"
       aria-label="Move"
       data-tip="Move the scratch"
-      aria-pressed={moving.is_on}
+      aria-pressed={mode.is_moving}
       disabled={not game.can_wipe}
-      on.click={moving.toggle()}
+      on.click={game.toggle_move()}
     >
       <Icon name={icons.move}/>
     </button>

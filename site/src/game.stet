@@ -7,14 +7,13 @@ import ./hand
 import ./history
 import ./kept_try
 import ./lane { LaneNumber }
-import ./moving
+import ./mode
 import ./pieces
 import ./progress { FeudNumber, Progress }
 import ./show
 import ./tries { Try }
 import ./scratch { Scratch }
 import ./sounds
-import ./study
 import ./saving
 import ./vector { Vector }
 
@@ -28,7 +27,7 @@ pub live straight_cut = pieces.straight_cut(@current_try.puzzle.slab, @current_t
 // that's being studied.
 pub var angle = edge.radians(@current_try.turn)
 
-pub live shown_turn = study.shown?.pressed.turn else @current_try.turn
+pub live shown_turn = mode.studied_miss?.pressed.turn else @current_try.turn
 live angle_to_go = edge.shortest(edge.radians(@shown_turn) - @angle)
 
 task glide {
@@ -44,7 +43,7 @@ task glide {
 
 // Every move goes through here, so that it's saved as soon as it's made. None is made in Study.
 pub fn change(move: fn(edit Try)) {
-  if study.is_open { return }
+  if mode.is_studying { return }
   before = kept_try.of(@current_try)
   move(edit @current_try)
   after = kept_try.of(@current_try)
@@ -77,8 +76,7 @@ pub fn click_into(turn: Turn) {
 pub fn turn_by(notches: Int) { turn_to(edge.wrap(@current_try.turn + notches)) }
 
 pub fn wipe() {
-  hand.let_go()
-  moving.turn_off()
+  hand.switch_to(:scratching)
   before = copy @current_try.scratch
   change(it => it.wipe())
   history.remember(before)
@@ -87,20 +85,18 @@ pub fn wipe() {
 pub fn undo_scratch() {
   hand.let_go()
   history.step_back()
-  if not @can_wipe { moving.turn_off() }
+  if not @can_wipe { hand.switch_to(:scratching) }
 }
 
-// One Undo has to bring back the player's scratch, so this is a step even if it's the same one.
-pub fn go_from_studied() {
-  index = study.shown?.index else return
-  study.close()
-  history.remember_now()
-  change(it => it.go_from(index))
+pub fn toggle_move() {
+  if mode.is_moving { return hand.switch_to(:scratching) }
+  if not @can_wipe { return }
+  hand.switch_to(:moving)
+  Window.focus("slab")
 }
 
 fn press() {
-  hand.let_go()
-  moving.turn_off()
+  hand.switch_to(:scratching)
   if not @current_try.is_whole() { return }
   change(it => it.press())
   show.start()
@@ -116,8 +112,7 @@ pub fn go_on() {
 
 // A hint is most wanted just after a miss, so it puts the pieces back together first.
 pub fn hint() {
-  hand.let_go()
-  moving.turn_off()
+  hand.switch_to(:scratching)
   try_again()
   before = copy @current_try.scratch
   change(it => it.hint())
@@ -133,9 +128,7 @@ fn feud_at(place: FeudNumber) -> Feud {
 }
 
 pub fn open(chosen: FeudNumber) {
-  hand.let_go()
-  moving.turn_off()
-  study.close()
+  hand.switch_to(:scratching)
   opened = feud_at(chosen)
   @number = chosen
   @story = opened.story

@@ -3,11 +3,10 @@
 import ./edge
 import ./game
 import ./history
-import ./moving
+import ./mode { Mode }
 import ./scratch { Scratch }
 import ./show
 import ./slab { max_radius }
-import ./study
 import ./vector { Vector }
 
 // The pin's place is in the slab's own terms. The offset is from the hand's angle to the slab's.
@@ -28,30 +27,37 @@ pub fn is_for_scratching(point: Vector) -> Bool {
     and game.current_try.puzzle.slab.outline.covers(on_slab(point), margin: -8.0)
 }
 
+// No gesture outlasts the mode that it began in. The aim is only kept while the keys mean the same.
+pub fn switch_to(take next: Mode) {
+  let_go()
+  match (mode.current, next) {
+    (:scratching, :scratching) | (:studying(_, _), :studying(_, _)) => {}
+    else => put_aim_away()
+  }
+
+  mode.set(next)
+}
+
 pub fn take_hold(point: Vector) {
   let_go()
   put_aim_away()
-  if study.is_open {
-    @grip = :spot
-    drag_to(point)
-  } else if not game.current_try.is_whole() {
-    show.skip_to_verdict()
-  } else if is_for_scratching(point) {
-    @grip = if moving.is_on {
-      :whole_scratch(point, game.current_try.scratch)
-    } else {
-      :pin(on_slab(point), game.current_try.scratch)
-    }
-  } else {
-    @grip = :ring(edge.radians(game.current_try.turn) - point.angle())
+  if not game.current_try.is_whole() { return show.skip_to_verdict() }
+  @grip = match mode.current {
+    :scratching if is_for_scratching(point) => :pin(on_slab(point), game.current_try.scratch)
+    :moving if is_for_scratching(point) => :whole_scratch(point, game.current_try.scratch)
+    :scratching | :moving => :ring(edge.radians(game.current_try.turn) - point.angle())
+    :studying(_, _) => :spot
   }
+
+  // A tap is enough to pick a spot.
+  if @grip is some(:spot) { drag_to(point) }
 }
 
 pub fn drag_to(point: Vector) {
   held = @grip else return
   match held {
     :ring(offset) => game.click_into(edge.nearest(point.angle() + offset))
-    :spot => study.pick(on_slab(point))
+    :spot => mode.pick(on_slab(point))
     :whole_scratch(from, before) => game.move_scratch(before, on_slab(point - from))
     :pin(at, before) => {
       var pin = at
@@ -74,7 +80,7 @@ pub var aim: Vector? = none
 pub var mark: Vector? = none
 
 pub fn move_aim(step: Vector) {
-  if not game.current_try.is_whole() or moving.is_on { return }
+  if not game.current_try.is_whole() or mode.is_moving { return }
   moved = (@aim else Vector {}) + step
   @aim = Vector {
     x: moved.x.clamp(-max_radius, max_radius),
@@ -83,12 +89,12 @@ pub fn move_aim(step: Vector) {
 }
 
 pub fn mark_or_scratch() {
-  if not game.current_try.is_whole() or moving.is_on { return }
+  if not game.current_try.is_whole() or mode.is_moving { return }
   (from, to) = (copy @mark, @aim else Vector {})
   let_go()
   @aim = to
-  if study.is_open {
-    study.pick(on_slab(to))
+  if mode.is_studying {
+    mode.pick(on_slab(to))
   } else if from is some(start) {
     @grip = :pin(on_slab(start), game.current_try.scratch)
     drag_to(to)

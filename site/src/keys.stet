@@ -2,7 +2,7 @@
 import widgets/shortcuts { Command, Listener }
 import ./game
 import ./hand
-import ./moving
+import ./mode { Mode }
 import ./study
 import ./vector { Vector }
 
@@ -23,6 +23,12 @@ const play_commands: List<Command<Shortcut>> = [
 const study_commands: List<Command<Shortcut>> = [open_study, leave]
 pub const commands = play_commands + [leave]
 
+table offered_in(current: Mode) -> [Command<Shortcut>] {
+  :scratching     => play_commands
+  :moving         => commands
+  :studying(_, _) => study_commands
+}
+
 var listener = Listener()
 
 // How far an arrow goes on the screen, in millimeters. It's none for any other key.
@@ -39,27 +45,19 @@ pub fn arrow_step(event: KeyEvent) -> Vector? {
 }
 
 pub fn press(event: KeyEvent) {
-  if moving.is_on and arrow_step(event) is some(step) {
+  if mode.is_moving and arrow_step(event) is some(step) {
     hand.nudge_scratch(step)
     return event.prevent_default()
   }
 
-  offered = if study.is_open {
-    study_commands
-  } else if moving.is_on {
-    commands
-  } else {
-    play_commands
-  }
-
-  chosen = @listener.press(event, offered) else return
+  chosen = @listener.press(event, offered_in(mode.current)) else return
   match chosen {
     :turn_left => game.turn_by(-1)
     :turn_right => game.turn_by(1)
-    :move => if not event.repeat { moving.toggle() }
+    :move => if not event.repeat { game.toggle_move() }
     :undo => game.undo_scratch()
     :go_on => if not event.repeat { game.go_on() }
     :study => study.open_latest()
-    :leave => if study.is_open { study.close() } else { moving.turn_off() }
+    :leave => hand.switch_to(:scratching)
   }
 }

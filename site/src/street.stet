@@ -3,6 +3,7 @@ import icons { Icon }
 import ./edge { Side }
 import ./game
 import ./lane
+import ./mode
 import ./show
 import ./tries { Stars }
 import ./study
@@ -74,7 +75,10 @@ fn praise() -> Text {
 }
 
 fn advice() -> Text {
-  if study.shown is some(miss) { return miss.explain(study.reason else return miss.summary()) }
+  if mode.studied_miss is some(miss) {
+    return miss.explain(study.reason else return miss.summary())
+  }
+
   if show.is_judged { return bad_news() }
   match game.current_try.help {
     :shown_scratch if game.current_try.puzzle.answer.scratch.length() == 0 =>
