@@ -5,12 +5,12 @@ import widgets/tooltips { Tooltips }
 import ./board { Board, Kitchen }
 import ./cards { Card }
 import ./controls { Controls }
-import ./game
 import ./help { Help }
 import ./keys
 import ./party { Party }
 import ./saving
 import ./street { Note, Street }
+import ./visits
 
 view Page() {
   var is_helping = false
@@ -47,7 +47,7 @@ view Page() {
       <Card side={:overhang}/>
     </main>
     <Controls/>
-    if game.is_party { <Party/> }
+    if visits.is_party { <Party/> }
     if @is_helping { <Help on.close={@is_helping = false}/> }
     <ConfirmDialog/>
     <Tooltips/>

@@ -1,13 +1,14 @@
 // The canvases, and what the pointer does on them.
 import browser
 import ./game
+import ./glide
 import ./hand
 import ./keys
 import ./mode { Mode }
 import ./paint/guides
 import ./paint/kitchen
-import ./paint/tools { Pen }
 import ./paint/scene
+import ./paint/tools { Pen }
 import ./show
 import ./study
 import ./vector { Vector }
@@ -97,7 +98,7 @@ pub view Board() {
       game.current_try.presses,
       hand.aim,
       hand.mark,
-      game.angle,
+      glide.angle,
       show.seconds,
       game.current_try.scratch,
       game.current_try.is_whole(),
@@ -106,9 +107,9 @@ pub view Board() {
 
     brush = @pen else return
     if mode.current is :studying(miss, spot) {
-      scene.paint_study(brush, miss, spot, study.reason, game.angle)
+      scene.paint_study(brush, miss, spot, study.reason, glide.angle)
     } else {
-      scene.paint(brush, game.current_try, game.angle, show.seconds)
+      scene.paint(brush, game.current_try, glide.angle, show.seconds)
     }
 
     if game.current_try.is_whole() and hand.aim is some(aim) {

@@ -1,11 +1,11 @@
 // Each neighbor's card has their face, their wishes, and how the latest break measured up.
 import icons { Icon }
+import ./acts { Act }
 import ./edge { Side }
 import ./game
 import ./mode
 import ./portrait { Portrait }
 import ./share { Both, Share }
-import ./acts { Act }
 import ./show
 import ./slab { NutKind, grams }
 import ./wishes { Mood, Wish }

@@ -6,8 +6,10 @@ import ./game
 import ./history
 import ./keys
 import ./mode
+import ./player
 import ./show
 import ./study
+import ./visits
 
 pub view Controls() {
   <footer class="controls" class.studying={mode.is_studying}>
@@ -18,7 +20,7 @@ pub view Controls() {
         <Icon name={icons.search}/>"Study"
       </button>
       if show.is_at_peace {
-        <button class="side-button" on.click={game.open(game.number)}>
+        <button class="side-button" on.click={visits.open(game.number)}>
           <Icon name={icons.refresh_cw}/>"Replay"
         </button>
       } else {
@@ -60,7 +62,7 @@ view Scratcher() {
       aria-label="Undo"
       data-tip="Undo"
       disabled={not history.can_undo}
-      on.click={game.undo_scratch()}
+      on.click={player.undo()}
     >
       <Icon name={icons.undo_2}/>
     </button>
@@ -68,8 +70,8 @@ view Scratcher() {
       class="icon"
       aria-label="Wipe the scratch"
       data-tip="Wipe the scratch"
-      disabled={not game.can_wipe}
-      on.click={game.wipe()}
+      disabled={not player.has_scratch}
+      on.click={player.wipe()}
     >
       <Icon name={icons.eraser}/>
     </button>
@@ -78,8 +80,8 @@ view Scratcher() {
       aria-label="Move"
       data-tip="Move the scratch"
       aria-pressed={mode.is_moving}
-      disabled={not game.can_wipe}
-      on.click={game.toggle_move()}
+      disabled={not player.has_scratch}
+      on.click={player.toggle_move()}
     >
       <Icon name={icons.move}/>
     </button>
@@ -94,7 +96,7 @@ view Turner() {
       class="icon"
       aria-label="Turn left"
       disabled={not game.current_try.is_whole()}
-      on.click={game.turn_by(-1)}
+      on.click={player.turn_by(-1)}
     >
       <Icon name={icons.rotate_ccw}/>
     </button>
@@ -108,7 +110,7 @@ view Turner() {
         max={360 - edge.degrees_per_notch}
         step={edge.degrees_per_notch}
         value={@degrees}
-        on.input={game.turn_to(edge.wrap(value / edge.degrees_per_notch))}
+        on.input={player.turn_to(edge.wrap(value / edge.degrees_per_notch))}
         // The slider keeps its arrows, even while Move is on.
         on.keydown={if keys.arrow_step(event) is not none { event.stop_propagation() }}
       />
@@ -117,7 +119,7 @@ view Turner() {
       class="icon"
       aria-label="Turn right"
       disabled={not game.current_try.is_whole()}
-      on.click={game.turn_by(1)}
+      on.click={player.turn_by(1)}
     >
       <Icon name={icons.rotate_cw}/>
     </button>
@@ -141,7 +143,7 @@ view HintButton() {
       :shown_scratch => true
     }
 
-    if is_wanted { game.hint() }
+    if is_wanted { player.hint() }
   }
 
   <button class="side-button" disabled={show.is_in_suspense} on.click={await ask()}>
@@ -155,7 +157,7 @@ view MainButton() {
   <button
     class="primary main-button"
     aria-disabled={show.is_in_suspense}
-    on.click={if event.click_count < 2 { game.go_on() }}
+    on.click={if event.click_count < 2 { player.go_on() }}
   >
     if show.is_at_peace { "Next feud" } else if show.is_judged { "Try again" } else { "Press" }
   </button>

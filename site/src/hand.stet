@@ -1,12 +1,13 @@
 // What the player's hand is doing to the slab. The points that come in are as they're seen on the
 // screen, in millimeters from the pivot.
-import ./edge
+import ./edge { Turn }
 import ./game
 import ./history
 import ./mode { Mode }
 import ./scratch { Scratch }
 import ./show
 import ./slab { max_radius }
+import ./sounds
 import ./vector { Vector }
 
 // The pin's place is in the slab's own terms. The offset is from the hand's angle to the slab's.
@@ -56,15 +57,30 @@ pub fn take_hold(point: Vector) {
 pub fn drag_to(point: Vector) {
   held = @grip else return
   match held {
-    :ring(offset) => game.click_into(edge.nearest(point.angle() + offset))
+    :ring(offset) => click_into(edge.nearest(point.angle() + offset))
     :spot => mode.pick(on_slab(point))
-    :whole_scratch(from, before) => game.move_scratch(before, on_slab(point - from))
+    :whole_scratch(from, before) => {
+      distance = on_slab(point - from)
+      game.change(it => it.move_scratch(before, distance))
+    }
     :pin(at, before) => {
       var pin = at
-      game.drag_pin(edit pin, on_slab(point))
+      drag_pin(edit pin, on_slab(point))
       @grip = :pin(pin, before)
     }
   }
+}
+
+fn drag_pin(edit pin: Vector, toward: Vector) {
+  length = game.current_try.scratch.length()
+  game.change(it => it.drag_pin(edit pin, toward))
+  if game.current_try.scratch.length() > length { sounds.play(:scrape) }
+}
+
+// Turns the slab without letting go of it.
+pub fn click_into(turn: Turn) {
+  if game.current_try.is_whole() and turn != game.current_try.turn { sounds.play(:notch) }
+  game.change(it => it.turn_to(turn))
 }
 
 pub fn nudge_scratch(step: Vector) {

@@ -1,8 +1,8 @@
 // The shortcuts that work anywhere on the page.
 import widgets/shortcuts { Command, Listener }
-import ./game
 import ./hand
 import ./mode { Mode }
+import ./player
 import ./study
 import ./vector { Vector }
 
@@ -52,11 +52,11 @@ pub fn press(event: KeyEvent) {
 
   chosen = @listener.press(event, offered_in(mode.current)) else return
   match chosen {
-    :turn_left => game.turn_by(-1)
-    :turn_right => game.turn_by(1)
-    :move => if not event.repeat { game.toggle_move() }
-    :undo => game.undo_scratch()
-    :go_on => if not event.repeat { game.go_on() }
+    :turn_left => player.turn_by(-1)
+    :turn_right => player.turn_by(1)
+    :move => if not event.repeat { player.toggle_move() }
+    :undo => player.undo()
+    :go_on => if not event.repeat { player.go_on() }
     :study => study.open_latest()
     :leave => hand.switch_to(:scratching)
   }

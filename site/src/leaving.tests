@@ -7,11 +7,11 @@ import ./edge { Turn }
 import ./kept_try { KeptTry }
 import ./lane
 import ./looking { column, has_red_line, looks_scratched, seen }
-import ./puzzle { Puzzle }
 import ./playing {
   drag, gauges, house, move_to, note, open_feud, press_and_watch, press_keys, show_the_angle,
   stars_at, take_both_hints, text,
 }
+import ./puzzle { Puzzle }
 
 with test_tabs
 

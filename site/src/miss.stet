@@ -4,10 +4,10 @@ import ./detours { cost_of }
 import ./edge { Edge }
 import ./pieces { Break }
 import ./puzzle { Setup, Puzzle }
-import ./tries { Try }
 import ./routes { Link, total_cost }
 import ./scratch { groove_radius, nick_length }
 import ./slab { Slab }
+import ./tries { Try }
 import ./vector { Vector }
 
 pub type Miss {

@@ -8,10 +8,10 @@ import ./edge { Edge, Turn }
 import ./lane
 import ./miss
 import ./recipe { Shape }
-import ./tries { Try }
 import ./samples { at, crowded_slab, scribble }
 import ./scratch { Scratch }
 import ./slab { Slab }
+import ./tries { Try }
 import ./vector { Vector }
 
 // A way on from a corner. `right` and `down` place the middle of its seam, in tenths of a

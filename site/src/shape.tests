@@ -4,8 +4,8 @@ import math { tau }
 import random { Rng }
 import ./kept_try { KeptTry }
 import ./lane { LaneNumber }
-import ./tries { Try }
 import ./slab { Slab }
+import ./tries { Try }
 import ./vector { Vector }
 
 // The plain model of a scratch is where each nick would be if there were no nuts and no rim.

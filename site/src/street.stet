@@ -5,8 +5,9 @@ import ./game
 import ./lane
 import ./mode
 import ./show
-import ./tries { Stars }
 import ./study
+import ./tries { Stars }
+import ./visits
 import ./wishes
 
 pub view Street() {
@@ -17,7 +18,7 @@ pub view Street() {
       aria-current={if game.is_on_lane { "false" } else { "step" }}
       aria-label="Fresh batches"
       data-tip="Fresh batches, without end"
-      on.click={game.visit(show.progress.next_batch())}
+      on.click={visits.visit(show.progress.next_batch())}
     >
       <Icon name={icons.infinity}/>
     </button>
@@ -34,7 +35,7 @@ view House(number: lane.LaneNumber) {
     aria-current={if number == game.number { "step" } else { "false" }}
     aria-label="No. {number}, {lane.title(number)}{@score}"
     data-tip={lane.title(number)}
-    on.click={game.visit(number)}
+    on.click={visits.visit(number)}
   >
     <svg viewBox="0 0 32 30" aria-hidden="true">
       <path class="walls" d="M5 12 h22 v17 h-22 Z"/>

@@ -2,8 +2,8 @@
 import browser
 import ./nuts
 import ./tools { Pen, apart, fill, glow, shadow, stroke, trace_circle }
-import ../share { Share }
 import ../acts { Act }
+import ../share { Share }
 import ../slab { Nut, NutKind, grams }
 import ../vector { Vector }
 

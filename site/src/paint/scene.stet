@@ -7,9 +7,9 @@ import ./tools { Pen, apart }
 import ../borders
 import ../miss { Miss, Reason }
 import ../pieces { Break }
-import ../tries { Try }
 import ../scratch { Scratch }
 import ../slab { Slab }
+import ../tries { Try }
 import ../vector { Vector }
 
 pub const width = 260.0

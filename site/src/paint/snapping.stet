@@ -3,12 +3,12 @@ import browser
 import ./brittle
 import ./scales
 import ./tools { Pen, apart, glow, shade, stroke, trace_circle, trace_line }
+import ../acts { Act }
 import ../borders
 import ../edge { Side }
 import ../pieces { Break }
-import ../tries { Try }
-import ../acts { Act }
 import ../slab { NutKind, max_radius }
+import ../tries { Try }
 import ../vector { Vector }
 
 pub fn paint(pen: Pen, played: Try, broken: Break, seconds: F64) {
