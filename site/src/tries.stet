@@ -163,8 +163,8 @@ pub fn Try.stars(self) -> Stars {
 // The try that has come this far, with the slab whole. Returns none if no player could have made
 // these misses in this many presses.
 pub fn resume(given: Puzzle, now: Setup, help: Help, presses: Int, misses: [Setup]) -> Try? {
-  require is_playable(given, now.scratch)
-  require every miss in misses { is_playable(given, miss.scratch) }
+  proved require is_playable(given, now.scratch)
+  proved require every miss in misses { is_playable(given, miss.scratch) }
   claim (result is not none)
     == (misses.is_empty() == (presses == 0)
       and misses.size <= min(presses, most_misses)
