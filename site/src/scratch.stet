@@ -1,7 +1,7 @@
 // A scratch is a row of nicks. Each uses the same length of the allowance, even if it stands by
 // itself.
 import json { Json }
-import ./slab { Slab, max_radius }
+import ./slab { Nut, Slab, max_radius }
 import ./vector { Vector }
 
 // In millimeters.
@@ -40,15 +40,6 @@ pub fn Scratch.weakens(self, point: Vector) -> Bool {
   @nicks.any(nick => point.is_within(groove_radius, nick))
 }
 
-// Whether a pin can leave a nick here. One that was pushed aside is just a groove's radius from its
-// nut, give or take a float's last digits.
-fn can_be_nicked(slab: Slab, point: Vector) -> Bool {
-  slab.outline.covers(point)
-    and not slab.nuts.any(
-      nut => nut.covers(point) or nut.covers(point, margin: groove_radius - 0.001)
-    )
-}
-
 // Every nick is on the sugar, and each that has been moved is just where its origin puts it.
 pub fn Scratch.lies_on(self, slab: Slab) -> Bool {
   @nicks.all(nick => can_be_nicked(slab, nick))
@@ -84,16 +75,8 @@ pub fn Scratch.drag(edit self, edit pin: Vector, toward: Vector, slab: Slab) {
   step = F64(nick_length)
   while not @is_used_up() and (toward - pin).length() >= step - 0.000_001 {
     pin += (toward - pin) * (step / (toward - pin).length())
-    nick = nick_for(pin, slab)
-    if can_be_nicked(slab, nick) { @nicks.push(nick) }
+    if nick_drawn_at(pin, slab) is some(nick) { @nicks.push(nick) }
   }
-}
-
-// The sugar right beside a nut is part of its grain, and has no seams to weaken. So a pin that
-// passes that close is pushed aside, until its groove just touches the nut.
-fn nick_for(pin: Vector, slab: Slab) -> Vector {
-  beside = slab.nuts.first_where(nut => nut.covers(pin, margin: groove_radius)) else return pin
-  if beside.covers(pin) { pin } else { beside.pushed_aside(pin, groove_radius) }
 }
 
 // The scratch that a player would make by dragging the pin through these points.
@@ -118,7 +101,7 @@ pub fn Scratch.moved(self, distance: Vector, slab: Slab) -> Scratch {
   }
 
   // Every nick is carried equally far.
-  spec allowed = @reach(distance, slab)
+  spec allowed = @allowed_part(distance, slab)
   claim if allowed == Vector {} {
     identical(result, self)
   } else {
@@ -137,9 +120,15 @@ pub fn Scratch.moved(self, distance: Vector, slab: Slab) -> Scratch {
     }
   }
 
-  gone = @reach(distance, slab)
-  if gone == Vector {} { return self }
-  origins = @carried(gone)
+  @carried_by(@allowed_part(distance, slab), slab)
+}
+
+fn Scratch.carried_by(self, distance: Vector, slab: Slab) -> Scratch {
+  proved require distance == Vector {} or @can_go(distance, slab)
+  claim if @lies_on(slab) { result.lies_on(slab) }
+
+  if distance == Vector {} { return self }
+  origins = @origins_after(distance)
   prove every origin in origins { origin.is_allowed(slab) }
   prove if @lies_on(slab) {
     every origin in origins { can_be_nicked(slab, origin.drawn) }
@@ -148,7 +137,8 @@ pub fn Scratch.moved(self, distance: Vector, slab: Slab) -> Scratch {
   Scratch { allowance: @allowance, nicks: origins.map(origin => origin.laid(slab)), origins }
 }
 
-fn Scratch.reach(self, distance: Vector, slab: Slab) -> Vector {
+// As much of this distance as the rim lets the scratch go.
+fn Scratch.allowed_part(self, distance: Vector, slab: Slab) -> Vector {
   claim if @can_go(distance, slab) { identical(result, distance) }
   claim result == Vector {} or @can_go(result, slab)
 
@@ -165,10 +155,11 @@ fn Scratch.reach(self, distance: Vector, slab: Slab) -> Vector {
 }
 
 fn Scratch.can_go(self, distance: Vector, slab: Slab) -> Bool {
-  @carried(distance).all(origin => origin.is_allowed(slab))
+  @origins_after(distance).all(origin => origin.is_allowed(slab))
 }
 
-fn Scratch.carried(self, distance: Vector) -> List<Origin> {
+// Each nick's origin, once it has been carried this much further.
+fn Scratch.origins_after(self, distance: Vector) -> List<Origin> {
   List.filled_by(@nicks.size, index => {
     origin = @origin(index)
     Origin { ..origin, carried: origin.carried + distance }
@@ -189,15 +180,37 @@ fn Origin.is_allowed(self, slab: Slab) -> Bool {
   slab.outline.covers(@goal()) or @laid(slab).is_within(most_push, @goal())
 }
 
-// Where the nick does lie, once a nut or the rim has pushed it aside.
+// A nick is always on the sugar, whether it's drawn or carried, and both kinds are pushed clear of
+// a nut that they pass. They differ on the nut itself and off the slab. There a pin leaves none.
+fn nick_drawn_at(pin: Vector, slab: Slab) -> Vector? {
+  if slab.nuts.any(nut => nut.covers(pin)) { return none }
+  nick = pushed_clear_of_nut(slab, pin) else pin
+  if can_be_nicked(slab, nick) { nick } else { none }
+}
+
+// But a carried nick can't be lost, so it's pushed off the nut, or back to the rim.
 fn Origin.laid(self, slab: Slab) -> Vector {
   goal = @goal()
   if can_be_nicked(slab, goal) { return goal }
-  nearby = match slab.nuts.first_where(nut => nut.covers(goal, margin: groove_radius)) {
-    some(nut) => nut.pushed_aside(goal, groove_radius)
-    none => slab.outline.just_inside(goal.angle())
-  }
+  nick = pushed_clear_of_nut(slab, goal) else slab.outline.just_inside(goal.angle())
 
   // There's sugar all around every nut, but no way is straight out from its very center.
-  if can_be_nicked(slab, nearby) { nearby } else { @drawn }
+  if can_be_nicked(slab, nick) { nick } else { @drawn }
 }
+
+// The sugar right beside a nut is part of its grain, and has no seams to weaken. So a nick that
+// close goes straight out, until its groove just touches the nut. It's none if no nut is so close.
+fn pushed_clear_of_nut(slab: Slab, point: Vector) -> Vector? {
+  nut = try slab.nuts.first_where(nut => nut.covers(point, margin: groove_radius))
+  nut.pushed_aside(point, groove_radius)
+}
+
+// Whether a point is on the sugar. Any point on a nut is also too near it, but the prover can't
+// tell that from the floats, and `drag` claims to leave no nick on a nut.
+fn can_be_nicked(slab: Slab, point: Vector) -> Bool {
+  slab.outline.covers(point)
+    and not slab.nuts.any(nut => nut.covers(point) or is_too_near(nut, point))
+}
+
+// A nick that was pushed clear is just a groove's radius away, give or take a float's last digits.
+fn is_too_near(nut: Nut, point: Vector) -> Bool { nut.covers(point, margin: groove_radius - 0.001) }
