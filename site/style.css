@@ -1,3 +1,17 @@
+/* There are four layouts. A window gets the last one that fits it, and each builds on those above.
+
+   Wide       Any window. The cards stand beside the slab.
+   Small      Up to 860px or 50em wide, or under 600px tall. The cards go under the slab.
+              If it's short too, the quotes go.
+   Sideways   Under 600px tall, and at least 35em wide. The cards are beside the slab again.
+   Column     Under 21em wide, with large text. The slab, the note and the cards are in one column.
+
+   Whatever has to hold words is measured in rems or ems, so that it grows with the browser's font.
+   Pixels only choose the kind of screen, and the page scrolls if large text needs more room.
+
+   Large text is a font over 16 pixels. A media query can't ask for the font's size, but its em is
+   that size. So (1em - 16px) * 10000 is 0 or less for the usual font or a smaller one, and at least
+   10,000 pixels for one of 17 or more. So `width < calc(…)` holds for no window, or for all. */
 @import "stet/look";
 
 @palette { color: #b4500f; gray: warm }
@@ -14,8 +28,7 @@
   --bad: #b02c1c;
 }
 
-/* Whatever has to hold words is measured in rems or ems, so that it grows with the browser's font.
-   Pixels only choose the kind of screen, and the page scrolls if large text needs more room. */
+/* ==== Wide, and all that the layouts share ==== */
 .game {
   display: grid;
   grid-template: auto minmax(0, 1fr) auto / minmax(0, 1fr);
@@ -299,6 +312,8 @@
 .game .help :is(h2, h3, p, ol, dl) { margin-block: 0 0.6rem }
 .help footer { margin-top: 0.8rem }
 
+/* At full size, the controls need about 64em to stay in one row. They shrink a little before that,
+   at 1100 pixels of the usual font, and the note gets room for another line. */
 @media (max-width: 68.75em) {
   .controls { column-gap: 0.9rem }
   .side-button { min-width: 5.4rem; padding-inline: 0.4rem }
@@ -307,14 +322,14 @@
   .stage { --note-height: 5.8rem }
 }
 
-/* On a small screen the neighbors go under the slab, and the controls stay in reach. */
+/* ==== Small: the cards go under the slab, and the controls stay in reach ==== */
 @media (max-width: 860px), (max-width: 50em), (max-height: 599px) {
   .game { grid-template-rows: auto 1fr auto; height: auto; min-height: 100dvh }
   .masthead { flex-wrap: wrap; gap: 0; padding: 0.15rem 0.5rem 0.3rem }
   .masthead h1 { font-size: 1.2rem }
   .masthead .tool { gap: 0 }
   .street { order: 1; justify-content: center; gap: 0; width: 100% }
-  .house { flex: 0 1 2.6rem; min-width: 0; min-height: 0; padding: 2px }
+  .house { flex: 0 1 2.6rem; min-height: 0; padding: 2px }
   .house .stars { font-size: 0.48rem }
   .house > svg:only-child { width: 80% }
 
@@ -374,7 +389,7 @@
   }
 
   .controls .tool { flex: 1 1 40%; gap: 0.25rem }
-  .controls .tool:first-child { flex-basis: 47% }
+  .controls .scratcher { flex-basis: 47% }
   .controls .tool:last-child { flex-basis: 100% }
   .controls button.icon { width: 2.1rem; min-width: 0; height: 2.3rem; min-height: 0 }
   .gauge { flex: 1; width: 0; font-size: 0.72rem; white-space: nowrap }
@@ -386,21 +401,20 @@
   .study-bar button { flex: 1 1 auto; min-width: 0; max-width: 9rem; white-space: nowrap }
 }
 
+/* At a phone's width, the note needs another line. */
 @media (width < 35em) {
   .stage { --note-height: 4.7rem }
 }
 
-/* Beside three buttons, the scratch's gauge takes two lines, in no more height than they have. */
-@media (width < 26.875em), (35em <= width < 46.25em) and (max-height: 599px) {
-  .scratcher .gauge > span { flex-direction: column; line-height: 1 }
-  .meter { margin-block: 0 }
+/* 22.5em is a phone of 360 pixels. On a narrower one, the scratcher needs more of its row. */
+@media (width < 22.5em) {
+  .controls .tool { flex-basis: 34% }
+  .controls .scratcher { flex-basis: 53% }
 }
 
-@media (width < 22.5em) {
+/* A card's words then take two more lines. They do so sooner in large text, beside a scroll bar. */
+@media (width < 22.5em), (width < 28em) and (width < calc((1em - 16px) * 10000)) {
   .stage { --wrapped-lines: 1.9rem }
-  .controls .tool { flex-basis: 34% }
-  .controls .tool:first-child { flex-basis: 53% }
-  .gauge > span { flex-direction: column; line-height: 1 }
 }
 
 /* If it's short too, the quotes go and the rest shrinks, so that the slab and the wishes fit. */
@@ -420,7 +434,8 @@
   .main-button, .side-button { min-height: 2.4rem }
 }
 
-/* Held sideways, the neighbors stand beside the slab, and each bar is one row. */
+/* ==== Sideways: the cards stand beside the slab, and each bar is one row ====
+   35em is just enough for two of the narrowest cards and the smallest slab. */
 @media (min-width: 35em) and (max-height: 599px) {
   .masthead { flex-wrap: nowrap; column-gap: 0.5rem; padding-block: 0.15rem }
   .street { order: 0 }
@@ -446,22 +461,44 @@
   .neighbor { align-self: center; min-height: 0; padding: 0.35rem }
   .controls, .study-bar { flex-wrap: nowrap }
   .study-bar p { flex-basis: auto }
-  .controls .tool:first-child { flex-basis: 52% }
+  .controls .scratcher { flex-basis: 52% }
   .controls .tool:last-child { flex: 0 0 clamp(13rem, 36vw, 20rem) }
   .controls .tool .side-button { min-width: 0; gap: 0.25rem }
   .main-button { min-width: 0; padding-inline: 0; font-size: 1rem; white-space: nowrap }
+
+  /* The row of controls needs about 42em with its icons, and with each gauge on one line. 46.25em
+     is a phone of 740 pixels, which has some to spare. */
+  @media (width < 46.25em) {
+    .side-button svg { display: none }
+  }
 }
 
-@media (35em <= width < 46.25em) and (max-height: 599px) {
-  .side-button svg { display: none }
+/* ==== The two-line gauge, for Small, Sideways and Column ====
+   Where a gauge has no room for its words side by side, they take two lines, in no more height than
+   the buttons have. "Scratch left 130 mm" fits beside three buttons from 26.875em, which is 430
+   pixels. Large text allows for a scroll bar too, and 46.25em is as in Sideways. */
+@media
+  (width < 26.875em),
+  (width < 28em) and (width < calc((1em - 16px) * 10000)),
+  (35em <= width < 46.25em) and (max-height: 599px) {
+  .gauge > span { flex-direction: column; line-height: 1 }
+  .meter { margin-block: 0 }
+
+  /* The angle is shorter, so it keeps to one line on all but the narrowest phones. */
+  @media (width >= 22.5em) {
+    .turner .gauge > span { flex-direction: row; line-height: inherit }
+  }
 }
 
-/* Large text. No window passes this first test unless the browser's font is over 16 pixels. */
+/* ==== Large text ====
+   In each part below, the page's height can follow its words. `overflow-y: scroll` keeps the scroll
+   bar there throughout, since one that came or went as they changed would shift the slab. */
 @media (width < calc((1em - 16px) * 10000)) {
   /* The browser mustn't scroll the slab away to follow a card whose words have changed. */
   html { overflow-anchor: none }
 
-  /* On a laptop the cards run on below, while the slab and the controls stay in view. */
+  /* Wide needs 55em by 40em to show everything. With less, the cards run on below, while the slab
+     and the controls stay in view. */
   @media (min-width: 861px) and (width > 50em) and (min-height: 600px) and ((height < 40em) or (width < 55em)) {
     html { overflow-y: scroll }
     .game { grid-template-rows: auto 1fr auto; height: auto; min-height: 100dvh }
@@ -480,7 +517,7 @@
     .controls .tool { gap: 0.3rem }
   }
 
-  /* They do so too on a phone that's held sideways. */
+  /* They do so too in Sideways. */
   @media (min-width: 35em) and (max-height: 599px) {
     html { overflow-y: scroll }
     .stage { contain: none }
@@ -488,15 +525,8 @@
     .neighbor { align-self: start }
   }
 
-  /* Words wrap a little sooner, since there may be a scroll bar. */
-  @media (width < 28em) {
-    .stage { --wrapped-lines: 1.9rem }
-    .scratcher .gauge > span { flex-direction: column; line-height: 1 }
-    .meter { margin-block: 0 }
-  }
-
-  /* On a phone little fits side by side. The note goes under the slab, so that it and the cards can
-     be as tall as their words. */
+  /* ==== Column: little fits side by side on a phone ====
+     The note goes under the slab, so that it and the cards can be as tall as their words. */
   @media (width < 21em) {
     html { overflow-y: scroll }
     .masthead h1 { flex: 1; white-space: normal }
@@ -519,9 +549,9 @@
     .neighbor.on_table { margin-right: 12% }
     .neighbor.overhang { margin-left: 12% }
     .controls { row-gap: 0.2rem }
-    .controls .tool, .controls .tool:first-child { flex-basis: 100% }
+    .controls .tool { flex-basis: 100% }
     .controls button.icon { height: 1.9rem }
-    label.gauge > span { flex-direction: row; line-height: 1 }
+    .turner .gauge > span { flex-direction: row }
     .gauge input { height: 1rem }
 
     .controls :is(.side-button, .main-button) {

@@ -91,7 +91,7 @@ view Scratcher() {
 view Turner() {
   live degrees = game.current_try.turn * edge.degrees_per_notch
 
-  <div class="tool">
+  <div class="tool turner">
     <button
       class="icon"
       aria-label="Turn left"
