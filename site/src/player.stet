@@ -1,5 +1,5 @@
 // What the player does to a try with a button or a shortcut. Whatever can change the scratch or the
-// angle lets go of the slab first, so that no gesture outlives the ones that it began with.
+// angle lets go of the slab first, so that a drag never carries on across such a change.
 import ./edge { Turn }
 import ./game
 import ./hand
