@@ -1,4 +1,4 @@
-// A plain model of "How a slab cracks" and "Why not here?" in README.md. It works from what a
+// A plain model of "How a slab cracks" and "Studying a miss" in README.md. It works from what a
 // player sees on the screen, and takes nothing from the mosaic but where its corners are and which
 // of them are joined. Keep it apart from the code that it checks, so one slip can't change both.
 import math { pi }
